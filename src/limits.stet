@@ -1,0 +1,4 @@
+// SPEC.md gives no sizes, so these are generous ones for a club.
+pub const max_players = 100
+pub const max_name_length = 20   // in characters
+pub const max_line_size = 2_000  // in bytes

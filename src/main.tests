@@ -1,0 +1,67 @@
+// These tests run the real main on a simulated network and clock.
+import tasks
+import server/scenarios { checkpoint, close, send_sigterm, write_bytes }
+
+with scenarios
+
+fn with_server(scenario: fn()) {
+  scenarios.run(main, settings: ["--listen", "127.0.0.1:8090"], scenario)
+}
+
+// Sends a line on the named connection, and returns all that has arrived since it was last read.
+fn say(connection: Str, line: Str) -> Text {
+  write_bytes(connection, "{line}\n", 1s).bytes().utf8_lossy()
+}
+
+fn hear(connection: Str) -> Text { write_bytes(connection, "", 100ms).bytes().utf8_lossy() }
+
+fn join(name: Str) { expect say(name, "join {name}").contains("Welcome, {name}.") }
+
+// ## Coming and going
+
+test "players see each other come and go" {
+  with_server(() => {
+    expect hear("ann").starts_with("The Setter's Prize. Type: join NAME")
+    join("ann")
+    expect say("bo", "\njoin ANN").contains("Sorry, that name is taken.")
+    join("bo")
+    close("bo")
+    expect hear("ann") == "bo joined.\nbo left.\n"
+  })
+}
+
+test "of several who ask for one name at once, one gets it" {
+  with_server(() => {
+    replies = simulate(only: [], () => tasks.map_index(3, i => say("client-{i}", "join ann")))
+    expect replies.count(reply => reply.contains("Welcome")) == 1
+    expect replies.count(reply => reply.contains("taken")) == 2
+  })
+}
+
+test "a stranger's lines don't run" {
+  with_server(() => {
+    reply = write_bytes("stranger", "EHLO there\njoin ann\n", 1s)
+    expect reply.bytes().contains("you have to join first") and reply.is_closed()
+    join("ann")
+  })
+}
+
+test "a line that's too long doesn't cost a player their seat" {
+  with_server(() => {
+    join("ann")
+    expect say("ann", "x".repeat(2_001)) == "Sorry, a line can have at most 2000 bytes.\n"
+    join("bo")
+    expect hear("ann") == "bo joined.\n"
+  })
+}
+
+test "a shutdown doesn't wait for an idle player" {
+  with_server(() => {
+    join("ann")
+    since = checkpoint()
+    send_sigterm()
+    expect since.exit_codes() == [0]
+    expect checkpoint().at - since.at < 1000
+    expect hear("ann") == "The server is stopping. Goodbye.\n"
+  })
+}

@@ -1,0 +1,7 @@
+expect split_line("  JOIN\t Ann ") == Line { word: "join", rest: "Ann" }
+expect split_line("") == Line { word: "", rest: "" }
+expect split_line([0xff]) fails :not_plain_text
+
+test "a line can't hold what would rewrite a terminal" {
+  expect split_line(each("a\rb", "a\u{1b}[2J", "a\u{9b}", "a\u{202e}b")) fails :not_plain_text
+}
