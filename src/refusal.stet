@@ -1,10 +1,14 @@
 // Why a line was refused, and what its sender is told.
 import ./limits
 
-pub table Refusal | message: Text {
-  line_too_long   | "a line can have at most {limits.max_line_size} bytes."
-  not_plain_text  | "that line isn't plain text. Did you press an arrow key?"
-  bad_name        | "a name is one word of up to {limits.max_name_length} letters, digits, - or _."
-  name_taken      | "that name is taken."
-  room_full       | "the quiz already has {limits.max_players} players."
+pub table Refusal  | message: Text {
+  line_too_long    | "a line can have at most {limits.max_line_size} bytes."
+  not_plain_text   | "that line isn't plain text. Did you press an arrow key?"
+  bad_name         | "a name is one word of up to {limits.max_name_length} letters, digits, - or _."
+  name_taken       | "that name is taken."
+  room_full        | "the quiz already has {limits.max_players} players."
+  bad_choice_count | "a question needs 2 to {limits.max_choices} choices, each after a |."
+  blank_part       | "neither the question nor a choice can be blank."
+  not_one_star     | "put a * before the right choice, and before no other."
+  repeated_choice  | "two of those choices are the same."
 }

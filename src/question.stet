@@ -1,0 +1,43 @@
+// A multiple-choice question, and the one line that it's written in.
+import unicode
+import ./limits
+import ./refusal { Refusal }
+
+const letters = "abcdef"
+
+// A choice's position, which players know by its letter.
+pub type Choice = Int where 0 <= it < limits.max_choices
+
+pub data Question { text: Text, choices: List<Text>, right_choice: Choice }
+  where 2 <= choices.size <= limits.max_choices and right_choice < choices.size
+
+pub fn letter(choice: Choice) -> Str { letters[choice..choice + 1] }
+
+pub fn choice_of(word: Str) -> Choice? {
+  if word.size != 1 { return none }
+  Choice.of(try letters.find(word[0]))
+}
+
+// Reads a line such as "Capital of Australia? | Sydney | *Canberra | Perth".
+pub fn parse(line: Str) -> Question {
+  parts = line.split('|').map(part => unicode.trim(part))
+  if not 2 <= parts.size - 1 <= limits.max_choices { fail Refusal.bad_choice_count }
+
+  var choices = List<Text>(), starred = List<Choice>()
+  for at, part in parts[1..] {
+    if part.starts_with("*") { starred.push(at) }
+    choice = unicode.trim(part.trim_prefix("*"))
+    if choice.is_empty() { fail Refusal.blank_part }
+
+    // With two choices that look the same, an author could divide the room by luck.
+    if choices.any(other => unicode.nfc(other) == unicode.nfc(choice)) {
+      fail Refusal.repeated_choice
+    }
+
+    choices.push(choice)
+  }
+
+  if parts[0].is_empty() { fail Refusal.blank_part }
+  [right_choice] = starred else fail Refusal.not_one_star
+  Question { text: parts[0], choices, right_choice }
+}

@@ -1,0 +1,32 @@
+expect parse("Capital of Australia? |Sydney| * Canberra | Perth") == Question {
+  text: "Capital of Australia?",
+  choices: ["Sydney", "Canberra", "Perth"],
+  right_choice: 1,
+}
+
+// Case can be the point of a question.
+expect parse("Cobalt? | CO | *Co").choices == ["CO", "Co"]
+expect parse("Six? | 2*2 | *2*3").choices == ["2*2", "2*3"]
+expect parse("Last? | 1 | 2 | 3 | 4 | 5 | *6").right_choice == 5
+
+test "a question has two to six choices" {
+  expect parse(each("", "Why?", "Why? | *a", "Why? | *1|2|3|4|5|6|7")) fails :bad_choice_count
+}
+
+test "no part of a question is blank" {
+  expect parse(each(" | *a | b", "Why? | * | b", "Why? | *a | b |")) fails :blank_part
+}
+
+test "exactly one choice is right" {
+  expect parse(each("Why? | a | b", "Why? | *a | *b")) fails :not_one_star
+}
+
+test "no choice is given twice" {
+  expect parse(each("Why? | *a | a", "Why? | *é | e\u{301}")) fails :repeated_choice
+}
+
+test "a choice is found by its letter" (choice: Choice) {
+  expect choice_of(letter(choice)) == choice
+}
+
+test "no other word is a choice" { expect choice_of(each("", "g", "ab", "1", "é")) is none }
