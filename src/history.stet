@@ -16,6 +16,10 @@ pub fn History.right_answers(self, player: PlayerId) -> Size {
   @rounds.count(played => played.value.is_right(player))
 }
 
+pub fn History.has_heard_from(self, player: PlayerId) -> Bool {
+  @rounds.any(played => played.value.has_answered(player))
+}
+
 // How many questions were set by someone else.
 pub fn History.chances(self, player: PlayerId) -> Size {
   @rounds.count(played => played.author != player)
