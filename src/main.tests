@@ -15,7 +15,13 @@ fn say(connection: Str, line: Str) -> Text {
 
 fn hear(connection: Str) -> Text { write_bytes(connection, "", 100ms).bytes().utf8_lossy() }
 
-fn join(name: Str) { expect say(name, "join {name}").contains("Welcome, {name}.") }
+// Returns the line with which the player can come back.
+fn join(name: Str) -> ignorable Text {
+  reply = say(name, "join {name}")
+  expect reply.contains("Welcome, {name}.")
+  line = reply.lines().first_where(line => line.starts_with("  rejoin ")) else panic("no key")
+  line.trim()
+}
 
 // ## Coming and going
 
@@ -38,6 +44,34 @@ test "of several who ask for one name at once, one gets it" {
   })
 }
 
+test "only a player's key gets their place back" {
+  with_server(() => {
+    rejoin = join("ann")
+    join("bo")
+    expect say("ann", "quit").ends_with("Goodbye.\n")
+    expect say("bo", "who").contains("ann  away")
+
+    expect say("thief", "join ann").contains("that name is taken")
+    guess = write_bytes("thief", "rejoin {"0".repeat(32)}\n", 1s)
+    expect guess.bytes() == "Sorry, nobody has that key.\n" and guess.is_closed()
+
+    expect say("phone", rejoin).contains("Welcome back, ann.")
+    expect hear("bo") == "ann is back.\n"
+  })
+}
+
+test "a player who rejoins from several places at once is left with one connection" {
+  with_server(() => {
+    rejoin = join("ann")
+    join("bo")
+    replies = simulate(only: [], () => tasks.map_index(3, i => say("phone-{i}", rejoin)))
+    expect hear("ann").ends_with("You've rejoined from somewhere else.\n")
+    heard = tasks.map_index(3, i => replies[i] + hear("phone-{i}"))
+    expect heard.count(text => text.contains("somewhere else")) == 2
+    expect say("bo", "who").starts_with("ann  here")
+  })
+}
+
 test "a stranger's lines don't run" {
   with_server(() => {
     reply = write_bytes("stranger", "EHLO there\njoin ann\n", 1s)
@@ -46,9 +80,10 @@ test "a stranger's lines don't run" {
   })
 }
 
-test "a line that's too long doesn't cost a player their seat" {
+test "a bad line doesn't cost a player their seat" {
   with_server(() => {
     join("ann")
+    expect say("ann", "hlep") == "Sorry, I didn't follow that. Type help for the commands.\n"
     expect say("ann", "x".repeat(2_001)) == "Sorry, a line can have at most 2000 bytes.\n"
     join("bo")
     expect hear("ann") == "bo joined.\n"

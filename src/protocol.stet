@@ -3,9 +3,9 @@ import unicode
 import ./refusal { Refusal }
 
 // A line's first word in lower case, and what follows it.
-pub data Line { word: Text, rest: Text }
+data Line { word: Text, rest: Text }
 
-pub fn split_line(bytes: [u8]) -> Line {
+fn split_line(bytes: [u8]) -> Line {
   text = (bytes.utf8() else fail Refusal.not_plain_text).replace("\t", " ")
 
   // What one player types reaches the others' terminals, which a control character could rewrite.
@@ -15,4 +15,28 @@ pub fn split_line(bytes: [u8]) -> Line {
 
   (word, rest) = unicode.trim(text).cut(' ')
   Line { word: word.lower_ascii(), rest: unicode.trim(rest else "") }
+}
+
+// What a caller can say before they have a seat.
+pub type Greeting = join(name: Text) | rejoin(key: Text)
+
+pub fn parse_greeting(bytes: [u8]) -> Greeting {
+  line = split_line(bytes)
+  match line.word {
+    "join" => :join(line.rest)
+    "rejoin" => :rejoin(line.rest)
+    else => fail Refusal.unknown_command
+  }
+}
+
+pub type Command = who | help | quit
+
+pub fn parse_command(bytes: [u8]) -> Command {
+  line = split_line(bytes)
+  match (line.word[..], line.rest[..]) {
+    ("who", "") => :who
+    ("help", _) => :help
+    ("quit", "") => :quit
+    else => fail Refusal.unknown_command
+  }
 }

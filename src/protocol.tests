@@ -5,3 +5,13 @@ expect split_line([0xff]) fails :not_plain_text
 test "a line can't hold what would rewrite a terminal" {
   expect split_line(each("a\rb", "a\u{1b}[2J", "a\u{9b}", "a\u{202e}b")) fails :not_plain_text
 }
+
+expect parse_greeting("Join Ann") == :join("Ann")
+expect parse_greeting("who") fails :unknown_command
+expect parse_command("WHO") == :who
+expect parse_command("quit stalling") fails :unknown_command
+
+test "no line causes a panic" (bytes: List<u8>) {
+  _ = parse_greeting(bytes) catch _ {}
+  _ = parse_command(bytes) catch _ {}
+}

@@ -5,7 +5,7 @@ pub table Refusal  | message: Text {
   line_too_long    | "a line can have at most {limits.max_line_size} bytes."
   not_plain_text   | "that line isn't plain text. Did you press an arrow key?"
   bad_name         | "a name is one word of up to {limits.max_name_length} letters, digits, - or _."
-  name_taken       | "that name is taken."
+  name_taken       | "that name is taken. If it's yours, type: rejoin KEY"
   room_full        | "the quiz already has {limits.max_players} players."
   bad_choice_count | "a question needs 2 to {limits.max_choices} choices, each after a |."
   blank_part       | "neither the question nor a choice can be blank."
@@ -14,4 +14,6 @@ pub table Refusal  | message: Text {
   own_question     | "it's your own question, so you sit this one out."
   already_answered | "you've answered, and your first answer stands."
   no_such_choice   | "that isn't one of the choices."
+  wrong_key        | "nobody has that key."
+  unknown_command  | "I didn't follow that. Type help for the commands."
 }

@@ -1,8 +1,12 @@
 // The state that all connections share. A change runs on a draft, so one that's refused or panics
 // leaves the room as it was.
+import codec
 import shared_state { SharedState, Table, Tx, Visitor }
 import tasks
+import ./protocol { Command, Greeting }
+import ./refusal { Refusal }
 import ./roster { PlayerId, Roster }
+import ./wording
 
 const max_unsent_messages = 1_000  // A player who falls further behind is disconnected.
 const mail_arrived = tasks.Notify.new()
@@ -12,52 +16,117 @@ pub shared port Shared = SharedState<Room>
 // What a connection has yet to be sent. If `is_last` is set, it ends after that.
 pub data Outbox { messages: List<Frozen<Text>> = [], is_last: Bool = false }
 
-pub type Room { roster: Roster = Roster(), outboxes: Table<PlayerId, Outbox> = Table() }
+// One connection of one player.
+pub data Session { player: PlayerId, serial: Int }
 
-fn Room.visit_tables(edit self, edit visitor: Visitor) { @outboxes.visit(edit visitor) }
+pub type Room {
+  roster: Roster = Roster(),
+  keys: Table<Text, PlayerId> = Table(),
+  sessions: Table<PlayerId, Session> = Table(),  // the one that speaks for each connected player
+  outboxes: Table<Session, Outbox> = Table(),
+  sessions_opened: Int = 0,
+}
+
+fn Room.visit_tables(edit self, edit visitor: Visitor) {
+  @keys.visit(edit visitor)
+  @sessions.visit(edit visitor)
+  @outboxes.visit(edit visitor)
+}
 
 pub fn new() -> SharedState<Room> { shared_state.new(Room {}, Room.visit_tables) }
 
 // ## Mail
 
-pub fn mail_signal(player: PlayerId) -> tasks.Notify { mail_arrived.derive(player) }
+pub fn mail_signal(session: Session) -> tasks.Notify { mail_arrived.derive(session.serial) }
 
-fn Room.post(edit self, edit tx: Tx, player: PlayerId, message: Frozen<Text>) {
-  edit outbox = @outboxes.at_to_edit(player)
+fn Room.post(edit self, edit tx: Tx, session: Session, message: Frozen<Text>) {
+  edit outbox = @outboxes.at_to_edit(session)
   if outbox.is_last { return }
   outbox.is_last = outbox.messages.size >= max_unsent_messages
   outbox.messages.push(if outbox.is_last { Frozen.of("You fell too far behind.") } else { message })
-  tx.wake_all(mail_signal(player))
+  tx.wake_all(mail_signal(session))
 }
 
-fn Room.tell(edit self, edit tx: Tx, player: PlayerId, take message: Text) {
-  @post(edit tx, player, Frozen.of(message))
+fn Room.tell(edit self, edit tx: Tx, session: Session, take message: Text) {
+  @post(edit tx, session, Frozen.of(message))
+}
+
+fn Room.dismiss(edit self, edit tx: Tx, session: Session, take message: Text) {
+  @tell(edit tx, session, message)
+  @outboxes.at_to_edit(session).is_last = true
 }
 
 fn Room.announce(edit self, edit tx: Tx, take message: Text) {
   shared_message = Frozen.of(message)
-  for player in @outboxes.keys() { @post(edit tx, player, shared_message) }
+  for session in @outboxes.keys() { @post(edit tx, session, shared_message) }
 }
 
-pub fn Room.has_mail(self, player: PlayerId) -> Bool {
-  not @outboxes.at(player).messages.is_empty()
+pub fn Room.has_mail(self, session: Session) -> Bool {
+  not @outboxes.at(session).messages.is_empty()
 }
 
-pub fn Room.take_mail(edit self, player: PlayerId) -> Outbox {
-  replace(edit @outboxes.at_to_edit(player), Outbox {})
+pub fn Room.take_mail(edit self, session: Session) -> Outbox {
+  replace(edit @outboxes.at_to_edit(session), Outbox {})
 }
 
 // ## Coming and going
 
-pub fn Room.join(edit self, edit tx: Tx, name: Str) -> PlayerId {
-  player = @roster.add(name)
-  @announce(edit tx, "{name} joined.")
-  @outboxes.put(player, Outbox {})
-  @tell(edit tx, player, "Welcome, {name}.")
-  player
+pub fn Room.admit(edit self, edit tx: Tx, greeting: Greeting) -> Session {
+  match greeting {
+    :join(name) => @join(edit tx, name)
+    :rejoin(key) => @rejoin(edit tx, key)
+  }
 }
 
-pub fn Room.leave(edit self, edit tx: Tx, player: PlayerId) {
-  @outboxes.remove(player)
-  @announce(edit tx, "{@roster.name(player)} left.")
+fn Room.join(edit self, edit tx: Tx, name: Str) -> Session {
+  player = @roster.add(name)
+  key = codec.hex(Random.bytes(16))
+  @keys.put(key, player)
+  @announce(edit tx, "{name} joined.")
+  @open_session(edit tx, player, wording.welcome(name, key))
+}
+
+// The server may not know yet that the player's last connection is dead, so this one replaces it.
+fn Room.rejoin(edit self, edit tx: Tx, key: Str) -> Session {
+  player = @keys.get(key) else fail Refusal.wrong_key
+  name = copy @roster.name(player)
+  match @sessions.get(player) {
+    some(replaced) => @dismiss(edit tx, replaced, "You've rejoined from somewhere else.")
+    none => @announce(edit tx, "{name} is back.")
+  }
+
+  @open_session(edit tx, player, "Welcome back, {name}.")
+}
+
+fn Room.open_session(edit self, edit tx: Tx, player: PlayerId, take welcome: Text) -> Session {
+  @sessions_opened += 1
+  session = Session { player, serial: @sessions_opened }
+  @sessions.put(player, session)
+  @outboxes.put(session, Outbox {})
+  @roster.connect(player)
+  @tell(edit tx, session, welcome)
+  session
+}
+
+fn Room.is_current(self, session: Session) -> Bool { @sessions.get(session.player) == session }
+
+pub fn Room.leave(edit self, edit tx: Tx, session: Session) {
+  @outboxes.remove(session)
+  if not @is_current(session) { return }
+  @sessions.remove(session.player)
+  @roster.disconnect(session.player)
+  @announce(edit tx, "{@roster.name(session.player)} left.")
+}
+
+// ## Commands
+
+pub fn Room.run(edit self, edit tx: Tx, session: Session, command: Command) {
+  if not @is_current(session) { return }
+  reply: Text = match command {
+    :who => wording.who(@roster)
+    :help => wording.help
+    :quit => return @dismiss(edit tx, session, "Goodbye.")
+  }
+
+  @tell(edit tx, session, reply)
 }

@@ -6,7 +6,9 @@ import ./refusal { Refusal }
 // A player's place in the order of joining. Nobody is ever removed, so it stays valid.
 pub type PlayerId = Size
 
-pub data Player { name: Text }
+pub type Presence = here | away
+
+pub data Player { name: Text, presence: Presence = :here }
 
 pub type Roster { pub readonly players: List<Player> = [] }
 
@@ -35,3 +37,7 @@ pub fn Roster.add(edit self, name: Str) -> PlayerId {
 }
 
 pub fn Roster.name(self, player: PlayerId) -> Str { @players[player].name }
+
+pub fn Roster.connect(edit self, player: PlayerId) { @players[player].presence = :here }
+
+pub fn Roster.disconnect(edit self, player: PlayerId) { @players[player].presence = :away }

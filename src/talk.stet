@@ -5,10 +5,9 @@ import server/listener { Connection, EndReason }
 import ./limits
 import ./protocol
 import ./refusal { Refusal }
-import ./room { Shared }
-import ./roster { PlayerId }
+import ./room { Session, Shared }
 
-const how_to_join = "Type: join NAME"
+const how_to_join = "Type: join NAME (or, to come back: rejoin KEY)"
 
 pub const options: listener.Options = listener.Options {
   idle_timeout: 5m,
@@ -17,10 +16,10 @@ pub const options: listener.Options = listener.Options {
 }
 
 // However the connection ends, even in a panic, dropping this tells the room.
-unique type Seat { player: PlayerId } cleanup leave(player)
+unique type Seat { session: Session } cleanup leave(session)
 
-fn leave(player: PlayerId) {
-  shared_state.change(Shared, (state, tx) => state.leave(edit tx, player))
+fn leave(session: Session) {
+  shared_state.change(Shared, (state, tx) => state.leave(edit tx, session))
 }
 
 pub fn handle_connection(edit connection: Connection) {
@@ -42,17 +41,14 @@ fn admit(edit connection: Connection) -> Seat? {
     if bytes.trim().is_empty() { continue }
 
     // A stranger may be speaking another protocol, so anything else ends the connection.
-    line = protocol.split_line(bytes) catch _ { break }
-    if line.word != "join" { break }
-    player = shared_state.change(
-      Shared,
-      (state, tx) => state.join(edit tx, line.rest),
-    ) catch reason {
-      refuse(edit connection, reason)
+    greeting = protocol.parse_greeting(bytes) catch _ { break }
+    session = shared_state.change(Shared, (state, tx) => state.admit(edit tx, greeting)) catch e {
+      refuse(edit connection, e)
+      if e is :wrong_key { return none }
       continue
     }
 
-    return Seat { player }
+    return Seat { session }
   }
 
   connection.send("Sorry, you have to join first. Connect again. {how_to_join}\n")
@@ -61,12 +57,19 @@ fn admit(edit connection: Connection) -> Seat? {
 
 fn play(edit connection: Connection, seat: Seat) {
   loop {
-    mail = shared_state.change(Shared, (state, _) => state.take_mail(seat.player))
+    mail = shared_state.change(Shared, (state, _) => state.take_mail(seat.session))
     connection.send(mail.messages.map(message => "{message.value}\n").join(""))
     if mail.is_last { return }
 
-    _ = next_line(edit connection, seat)
+    line = next_line(edit connection, seat) else continue
+    if line.trim().is_empty() { continue }
+    run_line(seat.session, line) catch reason { refuse(edit connection, reason) }
   }
+}
+
+fn run_line(session: Session, line: [u8]) {
+  command = protocol.parse_command(line)
+  shared_state.change(Shared, (state, tx) => state.run(edit tx, session, command))
 }
 
 // Returns none if mail came first, or the line was too long.
@@ -74,8 +77,8 @@ fn next_line(edit connection: Connection, seat: Seat) -> List<u8>? {
   connection.mark_idle()
   connection.read_line_or(
     limits.max_line_size,
-    room.mail_signal(seat.player),
-    () => shared_state.read(Shared, state => state.has_mail(seat.player)),
+    room.mail_signal(seat.session),
+    () => shared_state.read(Shared, state => state.has_mail(seat.session)),
   ) catch :too_long {
     connection.skip_line()
     refuse(edit connection, :line_too_long)
