@@ -16,4 +16,6 @@ pub table Refusal  | message: Text {
   no_such_choice   | "that isn't one of the choices."
   wrong_key        | "nobody has that key."
   unknown_command  | "I didn't follow that. Type help for the commands."
+  allowance_used   | "you've brought all the questions that you may. To swap one, see: mine"
+  not_in_hand      | "you have no unasked question with that number. See: mine"
 }

@@ -1,0 +1,59 @@
+// The questions that haven't been asked yet, and the order in which they come up.
+import random
+import ./limits
+import ./question { Question }
+import ./refusal { Refusal }
+import ./roster { PlayerId }
+
+pub type Allowance = Int where 1 <= it <= limits.max_questions_each
+
+data Hand { unasked: List<Frozen<Question>> = [], turns_taken: Size = 0 }
+
+pub type Deck {
+  pub readonly allowance: Allowance,
+  rng: random.Rng,
+  hands: Map<PlayerId, Hand> = Map(),
+}
+
+pub fn Deck.new(allowance: Allowance, seed: Int) -> Deck {
+  Deck { allowance, rng: random.new(seed) }
+}
+
+pub fn Deck.unasked(self, author: PlayerId) -> List<Frozen<Question>> {
+  hand = @hands.get(author) else return []
+  hand.unasked
+}
+
+pub fn Deck.size(self) -> Int { @hands.map((_, hand) => hand.unasked.size).sum() }
+
+// Returns how many more the author may add.
+pub fn Deck.add(edit self, author: PlayerId, take written: Question) -> ignorable Int {
+  edit hand = @hands.get_or_insert(author, Hand {})
+  room_left = @allowance - hand.turns_taken - hand.unasked.size
+  if room_left <= 0 { fail Refusal.allowance_used }
+  hand.unasked.push(Frozen.of(written))
+  room_left - 1
+}
+
+// `position` counts the author's unasked questions from 1.
+pub fn Deck.withdraw(edit self, author: PlayerId, position: Int) {
+  edit hand = @hands.get(author) else fail Refusal.not_in_hand
+  if not 1 <= position <= hand.unasked.size { fail Refusal.not_in_hand }
+  _ = hand.unasked.remove(position - 1)
+}
+
+// Early questions have the most pairs to win. So the next author is drawn by lot from those who
+// have had the fewest turns, and their questions come in the order that they wrote them.
+pub fn Deck.draw(edit self) -> (PlayerId, Question)? {
+  var waiting = List<(PlayerId, Size)>()
+  for author, hand in @hands {
+    if not hand.unasked.is_empty() { waiting.push((author, hand.turns_taken)) }
+  }
+
+  fewest = try waiting.map(((_, turns)) => turns).min()
+  (author, _) = @rng.choice(waiting.filter(((_, turns)) => turns == fewest))
+    else panic("someone has had the fewest turns")
+  edit hand = @hands.get(author) else panic("a waiting author has a hand")
+  hand.turns_taken += 1
+  (author, hand.unasked.remove(0).value)
+}

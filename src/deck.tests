@@ -1,0 +1,52 @@
+fn titled(text: Str) -> Question { question.parse("{text} | *yes | no") }
+
+type Brought = Int where 0 <= it <= 3
+
+test "every question comes up once, and nobody gets a turn ahead" (
+  brought: [Brought; 4],
+  seed: Int,
+) {
+  var pile = Deck(3, seed)
+  for author, count in brought {
+    for turn in 0..count { pile.add(author, titled("{author}.{turn}")) }
+  }
+
+  expect pile.size() == brought.sum()
+  var turns = [0; 4]
+  while pile.draw() is some((author, drawn)) {
+    expect drawn.text == "{author}.{turns[author]}"
+    for other in 0..4 {
+      expect turns[other] >= turns[author] or turns[other] == brought[other]
+    }
+
+    turns[author] += 1
+  }
+
+  for author in 0..4 { expect turns[author] == brought[author] }
+}
+
+test "joining or writing first doesn't help an author to go first" {
+  var firsts = [0; 3]
+  for seed in 0..900 {
+    var pile = Deck(1, seed)
+    for author in 0..3 { pile.add(author, titled("Why?")) }
+    (author, _) = pile.draw() else panic("the deck is empty")
+    firsts[author] += 1
+  }
+
+  expect firsts.all(count => 250 < count < 350)
+}
+
+test "a withdrawn question frees its place, and one that was asked doesn't" {
+  var pile = Deck(2, 0)
+  expect pile.add(0, titled("one")) == 1
+  expect pile.add(0, titled("two")) == 0
+  expect pile.add(0, titled("three")) fails :allowance_used
+  expect pile.withdraw(0, each(-1, 0, 3)) fails :not_in_hand
+  expect pile.withdraw(1, 1) fails :not_in_hand
+
+  pile.withdraw(0, 1)
+  pile.add(0, titled("three"))
+  expect pile.draw() == (0, titled("two"))
+  expect pile.add(0, titled("four")) fails :allowance_used
+}
