@@ -103,7 +103,7 @@ fn Room.open_session(edit self, edit tx: Tx, player: PlayerId, take welcome: Tex
   session = Session { player, serial: @sessions_opened }
   @sessions.put(player, session)
   @outboxes.put(session, Outbox {})
-  @roster.connect(player)
+  @roster.set_presence(player, :here)
   @tell(edit tx, session, welcome)
   session
 }
@@ -114,7 +114,7 @@ pub fn Room.leave(edit self, edit tx: Tx, session: Session) {
   @outboxes.remove(session)
   if not @is_current(session) { return }
   @sessions.remove(session.player)
-  @roster.disconnect(session.player)
+  @roster.set_presence(session.player, :dropped)
   @announce(edit tx, "{@roster.name(session.player)} left.")
 }
 

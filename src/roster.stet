@@ -6,9 +6,12 @@ import ./refusal { Refusal }
 // A player's place in the order of joining. Nobody is ever removed, so it stays valid.
 pub type PlayerId = Size
 
-pub type Presence = here | away
+pub type Presence =
+  | here
+  | dropped  // Their connection broke during this phase, so the room still waits for them.
+  | away
 
-pub data Player { name: Text, presence: Presence = :here }
+pub data Player { name: Text, presence: Presence = :here, is_ready: Bool = false }
 
 pub type Roster { pub readonly players: List<Player> = [] }
 
@@ -38,6 +41,40 @@ pub fn Roster.add(edit self, name: Str) -> PlayerId {
 
 pub fn Roster.name(self, player: PlayerId) -> Str { @players[player].name }
 
-pub fn Roster.connect(edit self, player: PlayerId) { @players[player].presence = :here }
+pub fn Roster.everyone(self) -> List<PlayerId> {
+  List.filled_by(@players.size, player => PlayerId(player))
+}
 
-pub fn Roster.disconnect(edit self, player: PlayerId) { @players[player].presence = :away }
+// ## Who the room waits for
+
+pub fn Roster.set_presence(edit self, player: PlayerId, presence: Presence) {
+  @players[player].presence = presence
+}
+
+pub fn Roster.in_room(self) -> List<PlayerId> {
+  @everyone().filter(player => @players[player].presence is not :away)
+}
+
+pub fn Roster.connected_count(self) -> Size { @players.count(player => player.presence is :here) }
+
+pub fn Roster.mark_ready(edit self, player: PlayerId) {
+  if @players[player].is_ready { fail Refusal.already_ready }
+  @players[player].is_ready = true
+}
+
+pub fn Roster.ready_count(self) -> Size {
+  @players.count(player => player.presence is :here and player.is_ready)
+}
+
+pub fn Roster.are_most_ready(self) -> Bool { 2 * @ready_count() > @connected_count() }
+
+pub fn Roster.are_all_ready(self) -> Bool {
+  @are_most_ready() and @in_room().all(player => @players[player].is_ready)
+}
+
+pub fn Roster.begin_phase(edit self) {
+  for edit player in @players {
+    player.is_ready = false
+    if player.presence is :dropped { player.presence = :away }
+  }
+}

@@ -1,0 +1,158 @@
+// The course of a quiz. There's no quizmaster, so a phase ends when everyone has acted, or when its
+// time runs out. Nothing here waits or reads a clock.
+import ./deck { Allowance, Deck }
+import ./history { History }
+import ./question { Choice, Question }
+import ./refusal { Refusal }
+import ./roster { PlayerId, Roster }
+import ./round { Round }
+
+pub const players_to_start = 3  // an author and a pair
+
+// This gap also keeps an answer that's typed just too late from landing on the next question.
+pub const interval_length = 10s
+
+pub data Settings { allowance: Allowance, time_limit: Duration }
+
+pub type Phase =
+  | lobby      // Players join and write their questions.
+  | countdown  // Most are ready, and the rest have one time limit to finish.
+  | asking(Round)
+  | interval   // Players read the last result.
+  | last_call  // Nothing is left to ask, but the scores aren't final yet.
+  | finished
+
+// What has just happened, for the room to announce.
+pub type Event =
+  | countdown_began
+  | countdown_stopped
+  | question_opened(Round)
+  | question_closed(Round)
+  | last_call_began
+  | finished
+
+pub type Quiz {
+  pub roster: Roster = Roster(),
+  pub readonly time_limit: Duration,
+  pub readonly deck: Deck,
+  pub readonly history: History = History {},
+  pub readonly asked_count: Int = 0,
+  pub readonly phase: Phase = :lobby,
+  pub readonly deadline: MonotonicTime? = none,
+}
+
+pub fn Quiz.new(settings: Settings, seed: Int) -> Quiz {
+  Quiz { time_limit: settings.time_limit, deck: Deck(settings.allowance, seed) }
+}
+
+pub fn Quiz.player_count(self) -> Size { @roster.players.size }
+
+// ## What players do
+
+fn Quiz.check_not_finished(self) {
+  if @phase is :finished { fail Refusal.quiz_over }
+}
+
+pub fn Quiz.join(edit self, name: Str) -> ignorable PlayerId {
+  @check_not_finished()
+  @roster.add(name)
+}
+
+// Returns how many more the author may write.
+pub fn Quiz.write(edit self, author: PlayerId, take written: Question) -> ignorable Int {
+  @check_not_finished()
+  @deck.add(author, written)
+}
+
+pub fn Quiz.withdraw(edit self, author: PlayerId, position: Int) {
+  @deck.withdraw(author, position)
+}
+
+pub fn Quiz.mark_ready(edit self, player: PlayerId) {
+  match @phase {
+    :lobby | :countdown | :interval | :last_call => @roster.mark_ready(player)
+    :asking(_) => fail Refusal.not_waiting
+    :finished => fail Refusal.quiz_over
+  }
+}
+
+pub fn Quiz.answer(edit self, player: PlayerId, choice: Choice) {
+  if edit @phase is :asking(open) {
+    open.answer(player, choice)
+  } else {
+    fail Refusal.no_open_question
+  }
+}
+
+// ## Moving on
+
+// Moves to the next phase if this one is over. Call it until it returns none, after anything that a
+// player does and at the deadline.
+pub fn Quiz.advance(edit self, now: MonotonicTime) -> Event? {
+  is_time_up = @deadline is some(deadline) and now >= deadline
+  is_wait_over = is_time_up or @roster.are_all_ready()
+  match @phase {
+    :lobby => if @can_start() {
+      if is_wait_over { return @take_up_business(now) }
+      @phase = :countdown
+      @deadline = now + @time_limit
+      return :countdown_began
+    }
+    :countdown if not @can_start() => {
+      @phase = :lobby
+      @deadline = none
+      return :countdown_stopped
+    }
+    :countdown => if is_wait_over { return @take_up_business(now) }
+    :asking(open) => if is_time_up or @awaited().is_empty() { return @close_question(open, now) }
+    :interval => if is_wait_over or not @has_business() { return @take_up_business(now) }
+    :last_call if @has_business() => return @take_up_business(now)
+    :last_call => if is_wait_over {
+      @begin(:finished, none)
+      return :finished
+    }
+    :finished => {}
+  }
+
+  none
+}
+
+// The players that the room is waiting for.
+pub fn Quiz.awaited(self) -> List<PlayerId> {
+  @roster.in_room().filter(player => match @phase {
+    :lobby | :countdown | :interval | :last_call => not @roster.players[player].is_ready
+    :asking(open) => player != open.author and not open.has_answered(player)
+    :finished => false
+  })
+}
+
+fn Quiz.can_start(self) -> Bool {
+  @roster.connected_count() >= players_to_start and @has_business() and @roster.are_most_ready()
+}
+
+fn Quiz.has_business(self) -> Bool { @deck.size() > 0 }
+
+fn Quiz.begin(edit self, take phase: Phase, deadline: MonotonicTime?) {
+  @phase = phase
+  @deadline = deadline
+  @roster.begin_phase()
+}
+
+fn Quiz.take_up_business(edit self, now: MonotonicTime) -> Event {
+  deadline = now + @time_limit
+  if @deck.draw() is some((author, drawn)) {
+    @asked_count += 1
+    open = Round(@asked_count, author, drawn)
+    @begin(:asking(open), deadline)
+    return :question_opened(open)
+  }
+
+  @begin(:last_call, deadline)
+  :last_call_began
+}
+
+fn Quiz.close_question(edit self, closed: Round, now: MonotonicTime) -> Event {
+  @begin(:interval, now + interval_length)
+  @history.record(Frozen.of(closed))
+  :question_closed(closed)
+}

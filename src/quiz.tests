@@ -1,0 +1,76 @@
+import tasks
+
+// A lobby in which each of `authors` has written a question whose right choice is 0.
+fn lobby_of(player_count: Size, authors: [PlayerId]) -> Quiz {
+  var game = Quiz(Settings { allowance: 3, time_limit: 60s }, 0)
+  for player in 0..player_count { game.join("p{player}") }
+  for author in authors { game.write(author, question.parse("Why? | *yes | no")) }
+  game
+}
+
+fn Quiz.wait(edit self, length: Duration) {
+  _ = tasks.sleep(length)
+  while @advance(Clock.monotonic()) is not none {}
+}
+
+fn Quiz.get_ready(edit self, players: [PlayerId]) {
+  for player in players { @mark_ready(player) }
+  @wait(0s)
+}
+
+test "a quiz needs three players, a question, and more than half of them ready" {
+  var two = lobby_of(2, [0]), unwritten = lobby_of(3, []), half = lobby_of(4, [0])
+  two.get_ready([0, 1])
+  unwritten.get_ready([0, 1, 2])
+  half.get_ready([0, 1])
+  expect two.phase is :lobby and unwritten.phase is :lobby and half.phase is :lobby
+}
+
+test "silent players can't hold up any phase" {
+  var game = lobby_of(3, [0, 0])
+  game.get_ready([0, 1])
+  game.wait(59s)
+  expect game.phase is :countdown
+  game.wait(1s)
+  game.wait(59s)
+  expect game.phase is :asking(_) and game.awaited() == [1, 2]
+  game.wait(1s)
+  expect game.answer(1, 0) fails :no_open_question
+  game.wait(10s)
+  expect game.asked_count == 2
+  game.wait(60s)
+  expect game.phase is :last_call
+  game.wait(60s)
+  expect game.phase is :finished and game.deadline is none
+  expect game.join("late") fails :quiz_over
+}
+
+test "newcomers can stop a countdown" {
+  var game = lobby_of(3, [0])
+  game.get_ready([0, 1])
+  game.join("new")
+  game.wait(60s)
+  expect game.phase is :lobby and game.deadline is none
+}
+
+test "a player who drops is waited for during that question, and not the next" {
+  var game = lobby_of(3, [0, 0])
+  game.get_ready([0, 1, 2])
+  game.answer(1, 0)
+  game.roster.set_presence(2, :dropped)
+  game.wait(59s)
+  expect game.awaited() == [2]
+  game.wait(1s)
+  game.get_ready([0, 1])
+  expect game.asked_count == 2 and game.awaited() == [1]
+}
+
+test "a question that's written as late as the last call is still asked" {
+  var game = lobby_of(3, [0])
+  game.get_ready([0, 1, 2])
+  game.wait(60s)
+  late = game.join("late")
+  game.write(late, question.parse("When? | *now | never"))
+  game.wait(0s)
+  expect game.phase is :asking(open) and open.author == late
+}
