@@ -1,21 +1,29 @@
-// setters-prize --listen HOST:PORT
+// setters-prize --listen HOST:PORT [--questions N] [--seconds N]
 //
 // Runs one quiz, which players reach with a line-by-line client such as nc.
 import cli
 import net
 import tasks
 import server/listener
+import ./deck
+import ./quiz { Quiz }
 import ./room { Shared }
 import ./talk
+import ./timekeeper
+
+type Seconds = Int where 1 <= it <= 86_400
 
 data Options is cli.Cli {
-  listen: net.Address,  // where players connect
+  listen: net.Address,            // where players connect
+  questions: deck.Allowance = 3,  // how many each player may bring
+  seconds: Seconds = 60,          // how long the room waits for a slow player
 }
 
 // The exit code is 2 for a bad option, and 1 for any other failure.
 fn main() {
-  Options { listen: address } = cli.read<Options>("setters-prize")
-  with Shared = room.new() {
+  Options { listen: address, questions, seconds } = cli.read<Options>("setters-prize")
+  settings = quiz.Settings { allowance: questions, time_limit: Duration.from_seconds(seconds) }
+  with Shared = room.new(Quiz(settings, Random.below(Int.max_value()))) {
     has_listened = listener.serve(
       address.host,
       address.port,
@@ -23,6 +31,7 @@ fn main() {
       port => Console.line("listening on {address.line_with_port(port)}"),
       connection => talk.handle_connection(edit connection),
       talk.send_goodbye,
+      background: timekeeper.run,
     )
     if not has_listened { tasks.quit(1) }
   }

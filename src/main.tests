@@ -1,6 +1,6 @@
 // These tests run the real main on a simulated network and clock.
 import tasks
-import server/scenarios { checkpoint, close, send_sigterm, write_bytes }
+import server/scenarios { checkpoint, close, send_sigterm, wait, write_bytes }
 
 with scenarios
 
@@ -68,7 +68,7 @@ test "a player who rejoins from several places at once is left with one connecti
     expect hear("ann").ends_with("You've rejoined from somewhere else.\n")
     heard = tasks.map_index(3, i => replies[i] + hear("phone-{i}"))
     expect heard.count(text => text.contains("somewhere else")) == 2
-    expect say("bo", "who").starts_with("ann  here")
+    expect say("bo", "who").starts_with("Players:\n  ann  here")
   })
 }
 
@@ -98,5 +98,80 @@ test "a shutdown doesn't wait for an idle player" {
     expect since.exit_codes() == [0]
     expect checkpoint().at - since.at < 1000
     expect hear("ann") == "The server is stopping. Goodbye.\n"
+  })
+}
+
+// ## Playing
+
+const club: List<Text> = ["ann", "bo", "cy", "di"]
+
+// Returns what ann hears, and leaves nothing unread for anyone.
+fn catch_up() -> ignorable Text { tasks.map(club, name => hear(name))[0] }
+
+fn all_ready() -> ignorable Text {
+  heard = tasks.map(club, name => say(name, "ready"))[0]
+  heard + catch_up()
+}
+
+// Opens the first of two questions, both ann's so that their order is known. Returns each player's
+// line for rejoining.
+fn start_quiz() -> ignorable List<Text> {
+  rejoins = club.map(name => join(name))
+  _ = say("ann", "ask Capital of Australia? | Sydney | *Canberra | Perth")
+  _ = say("ann", "ask Largest moon? | *Ganymede | Titan")
+  expect all_ready().contains("Q1, set by ann")
+  rejoins
+}
+
+// Has bo, cy and di each send a line at the same time, and returns what ann hears.
+fn others_say(lines: [Str]) -> ignorable Text {
+  _ = tasks.map_index(lines.size, at => say(club[at + 1], lines[at]))
+  catch_up()
+}
+
+test "only its author sees an unasked question" {
+  with_server(() => {
+    join("ann")
+    join("bo")
+    expect say("bo", "ask One? | *x | y") == "Got it. You can bring 2 more.\n"
+    expect say("bo", "ask Two? | x | *y") == "Got it. You can bring 1 more.\n"
+    expect say("ann", "mine") == "bo joined.\nYou have no unasked questions.\n"
+    expect say("bo", "drop 1") == "Dropped. Your unasked questions:\n  1. Two? | x | *y\n"
+  })
+}
+
+test "an author can't answer, and nobody can answer twice" {
+  with_server(() => {
+    rejoins = start_quiz()
+    expect say("ann", "b") == "Sorry, it's your own question, so you sit this one out.\n"
+    expect say("bo", "d") == "Sorry, that isn't one of the choices.\n"
+    expect say("bo", "a") == "You answered a.\n"
+    expect hear("cy") == ""
+    expect say("phone", rejoins[1]).contains("Q1, set by ann: Capital of Australia?\n    a) Sydney")
+    expect say("phone", "b") == "Sorry, you've answered, and your first answer stands.\n"
+  })
+}
+
+test "answers that arrive together all count, and close the question once" {
+  with_server(() => {
+    start_quiz()
+    heard = simulate(only: [], () => others_say(["b", "a", "b"]))
+    expect heard.count("Answer to Q1") == 1
+    expect heard.contains("    a) Sydney  <- cy\n  * b) Canberra  <- bo, di\n    c) Perth\n")
+  })
+}
+
+test "the clock moves the quiz on, and a late answer doesn't land on the next question" {
+  with_server(() => {
+    start_quiz()
+    wait(58s)
+    expect hear("bo") == ""
+    wait(2s)
+    expect hear("bo").contains("Answer to Q1")
+    expect say("bo", "b") == "Sorry, no question is open.\n"
+    wait(10s)
+    expect hear("bo").starts_with("\nQ2, set by ann")
+    wait(120s)
+    expect hear("bo").contains("The quiz is over.")
   })
 }

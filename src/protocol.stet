@@ -1,5 +1,6 @@
 // Reads the lines that players type.
 import unicode
+import ./question { Choice, Question }
 import ./refusal { Refusal }
 
 // A line's first word in lower case, and what follows it.
@@ -29,14 +30,29 @@ pub fn parse_greeting(bytes: [u8]) -> Greeting {
   }
 }
 
-pub type Command = who | help | quit
+pub type Command =
+  | ask(Question)
+  | mine
+  | drop(position: Int)
+  | ready
+  | answer(Choice)
+  | look
+  | who
+  | help
+  | quit
 
 pub fn parse_command(bytes: [u8]) -> Command {
   line = split_line(bytes)
   match (line.word[..], line.rest[..]) {
+    ("ask", written) => :ask(question.parse(written))
+    ("mine", "") => :mine
+    ("drop", position) => :drop(position.to_int() else fail Refusal.not_in_hand)
+    ("ready", "") => :ready
+    ("look", "") => :look
     ("who", "") => :who
     ("help", _) => :help
     ("quit", "") => :quit
+    (word, "") => :answer(question.choice_of(word) else fail Refusal.unknown_command)
     else => fail Refusal.unknown_command
   }
 }

@@ -26,7 +26,7 @@ pub type Phase =
 pub type Event =
   | countdown_began
   | countdown_stopped
-  | question_opened(Round)
+  | question_opened
   | question_closed(Round)
   | last_call_began
   | finished
@@ -130,7 +130,7 @@ fn Quiz.can_start(self) -> Bool {
   @roster.connected_count() >= players_to_start and @has_business() and @roster.are_most_ready()
 }
 
-fn Quiz.has_business(self) -> Bool { @deck.size() > 0 }
+pub fn Quiz.has_business(self) -> Bool { @deck.size() > 0 }
 
 fn Quiz.begin(edit self, take phase: Phase, deadline: MonotonicTime?) {
   @phase = phase
@@ -142,9 +142,8 @@ fn Quiz.take_up_business(edit self, now: MonotonicTime) -> Event {
   deadline = now + @time_limit
   if @deck.draw() is some((author, drawn)) {
     @asked_count += 1
-    open = Round(@asked_count, author, drawn)
-    @begin(:asking(open), deadline)
-    return :question_opened(open)
+    @begin(:asking(Round(@asked_count, author, drawn)), deadline)
+    return :question_opened
   }
 
   @begin(:last_call, deadline)

@@ -4,12 +4,15 @@ import codec
 import shared_state { SharedState, Table, Tx, Visitor }
 import tasks
 import ./protocol { Command, Greeting }
+import ./question
+import ./quiz { Quiz }
 import ./refusal { Refusal }
-import ./roster { PlayerId, Roster }
+import ./roster { PlayerId }
 import ./wording
 
 const max_unsent_messages = 1_000  // A player who falls further behind is disconnected.
 const mail_arrived = tasks.Notify.new()
+pub const deadline_moved = tasks.Notify.new()
 
 pub shared port Shared = SharedState<Room>
 
@@ -20,7 +23,7 @@ pub data Outbox { messages: List<Frozen<Text>> = [], is_last: Bool = false }
 pub data Session { player: PlayerId, serial: Int }
 
 pub type Room {
-  roster: Roster = Roster(),
+  game: Quiz,
   keys: Table<Text, PlayerId> = Table(),
   sessions: Table<PlayerId, Session> = Table(),  // the one that speaks for each connected player
   outboxes: Table<Session, Outbox> = Table(),
@@ -33,7 +36,9 @@ fn Room.visit_tables(edit self, edit visitor: Visitor) {
   @outboxes.visit(edit visitor)
 }
 
-pub fn new() -> SharedState<Room> { shared_state.new(Room {}, Room.visit_tables) }
+pub fn new(take game: Quiz) -> SharedState<Room> {
+  shared_state.new(Room { game }, Room.visit_tables)
+}
 
 // ## Mail
 
@@ -79,17 +84,17 @@ pub fn Room.admit(edit self, edit tx: Tx, greeting: Greeting) -> Session {
 }
 
 fn Room.join(edit self, edit tx: Tx, name: Str) -> Session {
-  player = @roster.add(name)
+  player = @game.join(name)
   key = codec.hex(Random.bytes(16))
   @keys.put(key, player)
   @announce(edit tx, "{name} joined.")
-  @open_session(edit tx, player, wording.welcome(name, key))
+  @open_session(edit tx, player, wording.welcome(@game, name, key))
 }
 
 // The server may not know yet that the player's last connection is dead, so this one replaces it.
 fn Room.rejoin(edit self, edit tx: Tx, key: Str) -> Session {
   player = @keys.get(key) else fail Refusal.wrong_key
-  name = copy @roster.name(player)
+  name = copy @game.roster.name(player)
   match @sessions.get(player) {
     some(replaced) => @dismiss(edit tx, replaced, "You've rejoined from somewhere else.")
     none => @announce(edit tx, "{name} is back.")
@@ -103,30 +108,73 @@ fn Room.open_session(edit self, edit tx: Tx, player: PlayerId, take welcome: Tex
   session = Session { player, serial: @sessions_opened }
   @sessions.put(player, session)
   @outboxes.put(session, Outbox {})
-  @roster.set_presence(player, :here)
+  @game.roster.set_presence(player, :here)
   @tell(edit tx, session, welcome)
+  @tell(edit tx, session, wording.situation(@game, Clock.monotonic()))
+  @move_on(edit tx)
   session
 }
 
 fn Room.is_current(self, session: Session) -> Bool { @sessions.get(session.player) == session }
 
+// Called once for each session, when its connection ends.
 pub fn Room.leave(edit self, edit tx: Tx, session: Session) {
   @outboxes.remove(session)
   if not @is_current(session) { return }
-  @sessions.remove(session.player)
-  @roster.set_presence(session.player, :dropped)
-  @announce(edit tx, "{@roster.name(session.player)} left.")
+  @unseat(edit tx, session.player, :dropped)
+  @move_on(edit tx)
 }
 
-// ## Commands
+fn Room.unseat(edit self, edit tx: Tx, player: PlayerId, presence: roster.Presence) {
+  @sessions.remove(player)
+  @game.roster.set_presence(player, presence)
+  @announce(edit tx, "{@game.roster.name(player)} left.")
+}
+
+// ## Playing
 
 pub fn Room.run(edit self, edit tx: Tx, session: Session, command: Command) {
   if not @is_current(session) { return }
-  reply: Text = match command {
-    :who => wording.who(@roster)
-    :help => wording.help
-    :quit => return @dismiss(edit tx, session, "Goodbye.")
+  player = session.player
+  name = copy @game.roster.name(player)
+  match command {
+    :ask(written) => {
+      room_left = @game.write(player, written)
+      @tell(edit tx, session, "Got it. You can bring {room_left} more.")
+    }
+    :drop(position) => {
+      @game.withdraw(player, position)
+      @tell(edit tx, session, "Dropped. {wording.hand(@game, player)}")
+    }
+    :ready => {
+      @game.mark_ready(player)
+      tally = "{@game.roster.ready_count()} of {@game.roster.connected_count()}"
+      @announce(edit tx, "{name} is ready ({tally}).")
+    }
+    :answer(choice) => {
+      @game.answer(player, choice)
+      @tell(edit tx, session, "You answered {question.letter(choice)}.")
+    }
+    :quit => {
+      @dismiss(edit tx, session, "Goodbye.")
+      @unseat(edit tx, player, :away)
+    }
+    :mine => @tell(edit tx, session, wording.hand(@game, player))
+    :look => @tell(edit tx, session, wording.situation(@game, Clock.monotonic()))
+    :who => @tell(edit tx, session, wording.who(@game))
+    :help => @tell(edit tx, session, wording.help)
   }
 
-  @tell(edit tx, session, reply)
+  @move_on(edit tx)
+}
+
+pub fn Room.deadline(self) -> MonotonicTime? { @game.deadline }
+
+// Takes the quiz as far as it can go now, and announces each step.
+pub fn Room.move_on(edit self, edit tx: Tx) {
+  now = Clock.monotonic()
+  while @game.advance(now) is some(event) {
+    @announce(edit tx, "\n{wording.event(@game, event, now)}")
+    tx.wake_all(deadline_moved)
+  }
 }

@@ -1,26 +1,126 @@
 // What players are told as the quiz goes along.
 import unicode
-import ./roster { Roster }
+import ./question { letter }
+import ./quiz { Event, Quiz }
+import ./roster { PlayerId, Roster }
+import ./round { Round }
 
-pub const help = """
+const sample_question = "ask Capital of Australia? | Sydney | *Canberra | Perth"
+
+pub const help: Text = """
   Commands:
-    who     who's here
-    help    this list
-    quit    leave, keeping your place
+    {sample_question}
+                      bring a question, with a * on the right choice
+    mine              list your unasked questions
+    drop N            take one of them back
+    ready             tell the room that you're ready to go on
+    a, b, c ...       answer the open question
+    look              what's happening now
+    who               who's here, and who we're waiting for
+    quit              leave, keeping your place
   """
 
-pub fn welcome(name: Str, key: Str) -> Text {
+pub fn welcome(game: Quiz, name: Str, key: Str) -> Text {
   """
     Welcome, {name}. If you lose your connection, come back with this secret line:
       rejoin {key}
+    Bring up to {game.deck.allowance.with_noun("question", "questions")}, with a * on the right choice:
+      {sample_question}
+    You earn a point for each pair of players that you're the first to tell apart,
+    one right and the other wrong. Type help for the commands.
     """
 }
 
-pub fn who(roster: Roster) -> Text {
+pub fn names(roster: Roster, players: [PlayerId]) -> Text {
+  players.map(player => copy roster.name(player)).join(", ")
+}
+
+pub fn indented_table(rows: [List<Text>], alignments: [unicode.Align] = []) -> Text {
+  unicode.format_table(rows, alignments).lines().map(line => "  {line.trim_end()}").join("\n")
+}
+
+pub fn who(game: Quiz) -> Text {
+  awaited = game.awaited()
   var rows = List<List<Text>>()
-  for player in roster.players {
-    rows.push([player.name, if player.presence is :here { "here" } else { "away" }])
+  for id, player in game.roster.players {
+    unasked = game.deck.unasked(id).size
+    rows.push([
+      player.name,
+      if player.presence is :here { "here" } else { "away" },
+      "{unasked} to ask",
+      if awaited.has(id) { "(waiting for them)" } else { "" },
+    ])
   }
 
-  unicode.format_table(rows, []).trim_end()
+  "Players:\n{indented_table(rows)}"
+}
+
+pub fn hand(game: Quiz, author: PlayerId) -> Text {
+  var lines = List<Text>()
+  for at, written in game.deck.unasked(author) {
+    var choices = copy written.choices
+    choices[written.right_choice].insert(0, "*")
+    lines.push("  {at + 1}. {written.text} | {choices.join(" | ")}")
+  }
+
+  if lines.is_empty() { return "You have no unasked questions." }
+  "Your unasked questions:\n{lines.join("\n")}"
+}
+
+pub fn event(game: Quiz, happened: Event, now: MonotonicTime) -> Text {
+  match happened {
+    :countdown_began | :question_opened | :last_call_began | :finished => situation(game, now)
+    :countdown_stopped => "The countdown has stopped. {situation(game, now)}"
+    :question_closed(closed) => answers(game.roster, closed) + what_follows(game, now)
+  }
+}
+
+// With no business left there's no interval, and the last call is announced next.
+fn what_follows(game: Quiz, now: MonotonicTime) -> Text {
+  if game.has_business() { "\n{situation(game, now)}" } else { "" }
+}
+
+pub fn situation(game: Quiz, now: MonotonicTime) -> Text {
+  match game.phase {
+    :lobby =>
+      "We start once {quiz.players_to_start} or more are here, there's a question, and most "
+        + "have typed: ready"
+    :countdown =>
+      "Most of the room is ready. We start in {time_left(game, now)}, or when all type: ready"
+    :asking(open) => {
+      var lines: List<Text> = [heading(game.roster, open)]
+      for choice, text in open.question.choices { lines.push("    {letter(choice)}) {text}") }
+      lines.push(
+        "Everyone but {game.roster.name(open.author)}: type a letter within {time_left(game, now)}."
+      )
+      lines.join("\n")
+    }
+    :interval => "We go on in {time_left(game, now)}, or when all type: ready"
+    :last_call =>
+      "Nothing is left to ask. We finish in {time_left(game, now)}, or when all type: ready"
+    :finished => "The quiz is over."
+  }
+}
+
+fn time_left(game: Quiz, now: MonotonicTime) -> Text {
+  deadline = game.deadline else panic("this phase has a deadline")
+
+  // The deadline may have passed a moment before the timekeeper wakes.
+  "{max((deadline - now).ms().ceil_div(1_000), 0)}s"
+}
+
+fn heading(roster: Roster, played: Round) -> Text {
+  "Q{played.number}, set by {roster.name(played.author)}: {played.question.text}"
+}
+
+fn answers(roster: Roster, closed: Round) -> Text {
+  var lines: List<Text> = ["Answer to {heading(roster, closed)}"]
+  for choice, text in closed.question.choices {
+    star = if choice == closed.question.right_choice { "*" } else { " " }
+    choosers = roster.everyone().filter(player => closed.answer_of(player) == choice)
+    chosen_by = if choosers.is_empty() { "" } else { "  <- {names(roster, choosers)}" }
+    lines.push("  {star} {letter(choice)}) {text}{chosen_by}")
+  }
+
+  lines.join("\n")
 }
