@@ -175,3 +175,36 @@ test "the clock moves the quiz on, and a late answer doesn't land on the next qu
     expect hear("bo").contains("The quiz is over.")
   })
 }
+
+// ## Results
+
+test "a quiz ends with the tree, both standings and the prize" {
+  with_server(() => {
+    start_quiz()
+    first = others_say(["b", "a", "b"])
+    expect first.contains("ann earns 2 points for telling apart bo/cy, cy/di.\n4 pairs still look")
+    all_ready()
+    expect others_say(["a", "b", "b"]).contains("ann earns 1 point for telling apart bo/di.")
+    expect say("bo", "show Q1").contains("ann earns 2 points")
+    expect say("bo", "alike").contains("bo looks like ann\n")
+
+    ending = all_ready()
+    expect ending.contains("Answering:\n  1.  bo   2  of 2\n  2.  di   1  of 2\n")
+    expect ending.contains("Setting:\n  1.  ann  3\n")
+    expect ending.contains(say("bo", "tree")) and ending.contains(say("bo", "scores"))
+    expect ending.ends_with("The Setter's Prize goes to ann!\n")
+  })
+}
+
+test "no command gives anything away while a question is open" {
+  with_server(() => {
+    start_quiz()
+    commands = "scores\nalike\ntree\nshow 1\nshow 2\nmine"
+    before = say("di", commands)
+    expect others_say(["b", "a"]) == ""
+    expect say("di", commands) == before
+    expect not before.contains("Canberra") and not before.contains("moon")
+    expect say("di", "look").contains("    a) Sydney\n    b) Canberra\n    c) Perth\n")
+    expect say("di", "who").contains("  bo   here  0 to ask\n  cy   here  0 to ask\n")
+  })
+}

@@ -38,6 +38,10 @@ pub type Command =
   | answer(Choice)
   | look
   | who
+  | show(number: Int)
+  | scores
+  | alike
+  | tree
   | help
   | quit
 
@@ -50,9 +54,18 @@ pub fn parse_command(bytes: [u8]) -> Command {
     ("ready", "") => :ready
     ("look", "") => :look
     ("who", "") => :who
+    ("show", number) => :show(question_number(number))
+    ("scores", "") => :scores
+    ("alike", "") => :alike
+    ("tree", "") => :tree
     ("help", _) => :help
     ("quit", "") => :quit
     (word, "") => :answer(question.choice_of(word) else fail Refusal.unknown_command)
     else => fail Refusal.unknown_command
   }
+}
+
+// Reads "3" or "Q3".
+fn question_number(word: Str) -> Int {
+  word.lower_ascii().trim_prefix("q").to_int() else fail Refusal.not_standing
 }

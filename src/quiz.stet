@@ -27,7 +27,7 @@ pub type Event =
   | countdown_began
   | countdown_stopped
   | question_opened
-  | question_closed(Round)
+  | question_closed
   | last_call_began
   | finished
 
@@ -45,7 +45,10 @@ pub fn Quiz.new(settings: Settings, seed: Int) -> Quiz {
   Quiz { time_limit: settings.time_limit, deck: Deck(settings.allowance, seed) }
 }
 
-pub fn Quiz.player_count(self) -> Size { @roster.players.size }
+// Finds a question in the history by the number that players know it by.
+pub fn Quiz.position_of(self, number: Int) -> Size {
+  @history.rounds.find_where(played => played.number == number) else fail Refusal.not_standing
+}
 
 // ## What players do
 
@@ -153,5 +156,5 @@ fn Quiz.take_up_business(edit self, now: MonotonicTime) -> Event {
 fn Quiz.close_question(edit self, closed: Round, now: MonotonicTime) -> Event {
   @begin(:interval, now + interval_length)
   @history.record(Frozen.of(closed))
-  :question_closed(closed)
+  :question_closed
 }

@@ -22,4 +22,5 @@ pub table Refusal  | message: Text {
   not_waiting      | "there's nothing to be ready for just now."
   already_ready    | "you've already said that you're ready."
   quiz_over        | "the quiz is over."
+  not_standing     | "give the number of a question that has closed and hasn't been struck."
 }

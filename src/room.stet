@@ -7,6 +7,7 @@ import ./protocol { Command, Greeting }
 import ./question
 import ./quiz { Quiz }
 import ./refusal { Refusal }
+import ./reports
 import ./roster { PlayerId }
 import ./wording
 
@@ -162,6 +163,10 @@ pub fn Room.run(edit self, edit tx: Tx, session: Session, command: Command) {
     :mine => @tell(edit tx, session, wording.hand(@game, player))
     :look => @tell(edit tx, session, wording.situation(@game, Clock.monotonic()))
     :who => @tell(edit tx, session, wording.who(@game))
+    :show(number) => @tell(edit tx, session, wording.result_at(@game, @game.position_of(number)))
+    :scores => @tell(edit tx, session, reports.standings(@game.roster, @game.history))
+    :alike => @tell(edit tx, session, reports.look_alikes(@game.roster, @game.history))
+    :tree => @tell(edit tx, session, reports.knowledge_tree(@game.roster, @game.history))
     :help => @tell(edit tx, session, wording.help)
   }
 

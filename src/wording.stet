@@ -1,7 +1,7 @@
 // What players are told as the quiz goes along.
-import unicode
 import ./question { letter }
 import ./quiz { Event, Quiz }
+import ./reports { indented_table, names }
 import ./roster { PlayerId, Roster }
 import ./round { Round }
 
@@ -17,6 +17,10 @@ pub const help: Text = """
     a, b, c ...       answer the open question
     look              what's happening now
     who               who's here, and who we're waiting for
+    show N            question N's answer, and what it earns
+    scores            the standings for answering and for setting
+    alike             who still looks alike
+    tree              the tree of shared knowledge
     quit              leave, keeping your place
   """
 
@@ -29,14 +33,6 @@ pub fn welcome(game: Quiz, name: Str, key: Str) -> Text {
     You earn a point for each pair of players that you're the first to tell apart,
     one right and the other wrong. Type help for the commands.
     """
-}
-
-pub fn names(roster: Roster, players: [PlayerId]) -> Text {
-  players.map(player => copy roster.name(player)).join(", ")
-}
-
-pub fn indented_table(rows: [List<Text>], alignments: [unicode.Align] = []) -> Text {
-  unicode.format_table(rows, alignments).lines().map(line => "  {line.trim_end()}").join("\n")
 }
 
 pub fn who(game: Quiz) -> Text {
@@ -71,7 +67,7 @@ pub fn event(game: Quiz, happened: Event, now: MonotonicTime) -> Text {
   match happened {
     :countdown_began | :question_opened | :last_call_began | :finished => situation(game, now)
     :countdown_stopped => "The countdown has stopped. {situation(game, now)}"
-    :question_closed(closed) => answers(game.roster, closed) + what_follows(game, now)
+    :question_closed => latest_result(game) + what_follows(game, now)
   }
 }
 
@@ -98,7 +94,7 @@ pub fn situation(game: Quiz, now: MonotonicTime) -> Text {
     :interval => "We go on in {time_left(game, now)}, or when all type: ready"
     :last_call =>
       "Nothing is left to ask. We finish in {time_left(game, now)}, or when all type: ready"
-    :finished => "The quiz is over."
+    :finished => "The quiz is over.\n\n{reports.final_results(game.roster, game.history)}"
   }
 }
 
@@ -111,6 +107,16 @@ fn time_left(game: Quiz, now: MonotonicTime) -> Text {
 
 fn heading(roster: Roster, played: Round) -> Text {
   "Q{played.number}, set by {roster.name(played.author)}: {played.question.text}"
+}
+
+fn latest_result(game: Quiz) -> Text {
+  "{result_at(game, game.history.rounds.size - 1)}\n{reports.pairs_left(game.roster, game.history)}"
+}
+
+// `at` is a position in the history.
+pub fn result_at(game: Quiz, at: Size) -> Text {
+  closed = game.history.rounds[at].value
+  "{answers(game.roster, closed)}\n{reports.payout(game.roster, game.history, at)}"
 }
 
 fn answers(roster: Roster, closed: Round) -> Text {

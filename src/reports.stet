@@ -1,0 +1,122 @@
+// The standings, who looks alike, and the tree, as text. These take the history and not the quiz,
+// so they can't give away anything about a question that's still open.
+import unicode
+import ./history { History }
+import ./roster { PlayerId, Roster }
+import ./round { Pair, Round }
+import ./tree { Tree }
+
+const max_pairs_named = 8
+
+pub fn names(roster: Roster, players: [PlayerId]) -> Text {
+  players.map(player => copy roster.name(player)).join(", ")
+}
+
+pub fn indented_table(rows: [List<Text>], alignments: [unicode.Align] = []) -> Text {
+  unicode.format_table(rows, alignments).lines().map(line => "  {line.trim_end()}").join("\n")
+}
+
+// What the round at this position in the history earns.
+pub fn payout(roster: Roster, past: History, at: Size) -> Text {
+  author = roster.name(past.rounds[at].author)
+  pairs = past.payouts(roster.players.size)[at]
+  if pairs.is_empty() {
+    return "{author} earns nothing: no pair was told apart for the first time."
+  }
+
+  var named = pairs.first_items(max_pairs_named)
+    .map(pair => "{roster.name(pair.first)}/{roster.name(pair.second)}")
+  if pairs.size > named.size { named.push("and {pairs.size - named.size} more") }
+  "{author} earns {pairs.size.with_noun("point", "points")} for telling apart {named.join(", ")}."
+}
+
+// ## Standings
+
+pub fn standings(roster: Roster, past: History) -> Text {
+  right_answers = roster.everyone().map(player => Int(past.right_answers(player)))
+  answering = ranking(roster, right_answers, player => "of {past.chances(player)}")
+  setting = ranking(roster, past.setting_points(roster.players.size), _ => "")
+  "Answering:\n{answering}\nSetting:\n{setting}"
+}
+
+// Players with the same score share a place.
+fn ranking(roster: Roster, scores: [Int], note: fn(PlayerId) -> Text) -> Text {
+  var rows = List<List<Text>>()
+  for player in roster.everyone().sorted_by(player => -scores[player]) {
+    place = 1 + scores.count(score => score > scores[player])
+    rows.push(["{place}.", roster.name(player), "{scores[player]}", note(player)])
+  }
+
+  indented_table(rows, [:right, :left, :right])
+}
+
+fn prize(roster: Roster, past: History) -> Text {
+  points = past.setting_points(roster.players.size)
+  winners =
+    roster.everyone().filter(player => points[player] > 0 and points.max() == points[player])
+  match winners.size {
+    0 => "Nobody divided the room, so the Setter's Prize goes unclaimed."
+    1 => "The Setter's Prize goes to {names(roster, winners)}!"
+    else => "The Setter's Prize is shared by {names(roster, winners)}!"
+  }
+}
+
+pub fn final_results(roster: Roster, past: History) -> Text {
+  "{knowledge_tree(roster, past)}\n\n{standings(roster, past)}\n\n{prize(roster, past)}"
+}
+
+// ## Who looks alike
+
+pub fn pairs_left(roster: Roster, past: History) -> Text {
+  count = past.alike_pairs(roster.players.size).size
+  if count == 0 { return "Every pair has been told apart." }
+  "{count.with_noun("pair still looks", "pairs still look")} alike."
+}
+
+// There's a line for each player and not for each group, because an author can look like two
+// players who differ from each other.
+pub fn look_alikes(roster: Roster, past: History) -> Text {
+  var lines: List<Text> = [pairs_left(roster, past)]
+  for first in roster.everyone() {
+    alike = roster.everyone()
+      .filter(second => second != first and past.look_alike(Pair { first, second }))
+    if not alike.is_empty() {
+      lines.push("  {roster.name(first)} looks like {names(roster, alike)}")
+    }
+  }
+
+  lines.join("\n")
+}
+
+// ## The tree
+
+pub fn knowledge_tree(roster: Roster, past: History) -> Text {
+  grown = tree.of(past, roster.players.size)
+  if grown is :leaf(_) {
+    return "No question has divided the room, so the tree has no branches."
+  }
+
+  var lines: List<Text> = ["Tree of shared knowledge:"]
+  draw(edit lines, roster, grown, "  ")
+  lines.push("  A (name) sat that question out, and follows the player most like them.")
+  lines.join("\n")
+}
+
+fn draw(edit lines: List<Text>, roster: Roster, branch: Tree, margin: Str) {
+  :fork(divider, right, wrong) = branch else return
+  lines.push("{margin}Q{divider.number}: {divider.question.text}")
+  lines.push("{margin}|-- right: {branch_names(roster, divider.value, right)}")
+  draw(edit lines, roster, right, "{margin}|   ")
+  lines.push("{margin}`-- wrong: {branch_names(roster, divider.value, wrong)}")
+  draw(edit lines, roster, wrong, "{margin}    ")
+}
+
+fn branch_names(roster: Roster, divider: Round, branch: Tree) -> Text {
+  var labels = List<Text>()
+  for member in branch.members().sorted() {
+    name = roster.name(member)
+    labels.push(if divider.has_answered(member) { name } else { "({name})" })
+  }
+
+  labels.join(", ")
+}

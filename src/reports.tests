@@ -1,0 +1,66 @@
+import ./samples { history_of }
+
+fn club(size: Size = 5) -> Roster {
+  var players = Roster()
+  for name in ["ann", "bo", "cy", "di", "ed", "flo", "gus"][..size] { _ = players.add(name) }
+  players
+}
+
+fn evening() -> History { history_of(["A++--", "+A+-+", "+-A--"]) }
+
+test "a payout names its pairs, up to a point" {
+  expect payout(club(), evening(), 1) == "bo earns 2 points for telling apart ann/di, di/ed."
+  expect payout(club(), history_of(["A++++"]), 0).starts_with("ann earns nothing")
+  large = payout(club(7), history_of(["A+++---"]), 0)
+  expect large.starts_with("ann earns 9 points") and large.ends_with("cy/gus, and 1 more.")
+}
+
+test "equal scores share a place" {
+  expect standings(club(), evening()) == """
+    Answering:
+      1.  ann  2  of 2
+      1.  cy   2  of 2
+      3.  bo   1  of 2
+      3.  ed   1  of 3
+      5.  di   0  of 3
+    Setting:
+      1.  ann  4
+      2.  bo   2
+      2.  cy   2
+      4.  di   0
+      4.  ed   0
+    """
+}
+
+test "the prize can be won, shared or unclaimed" {
+  expect prize(club(), evening()) == "The Setter's Prize goes to ann!"
+  expect prize(club(3), history_of(["A+-", "+A-"])) == "The Setter's Prize is shared by ann, bo!"
+  expect prize(club(), History {}).ends_with("unclaimed.")
+}
+
+test "an author can look like two players who differ" {
+  expect look_alikes(club(3), history_of(["A+-"])) == """
+    2 pairs still look alike.
+      ann looks like bo, cy
+      bo looks like ann
+      cy looks like ann
+    """
+  expect look_alikes(club(3), history_of(["A+-", "+A-", "+-A"]))
+    == "Every pair has been told apart."
+}
+
+test "the tree shows who went each way" {
+  expect knowledge_tree(club(), evening()) == """
+    Tree of shared knowledge:
+      Q1: Question 1?
+      |-- right: (ann), bo, cy
+      |   Q3: Question 3?
+      |   |-- right: ann, (cy)
+      |   `-- wrong: bo
+      `-- wrong: di, ed
+          Q2: Question 2?
+          |-- right: ed
+          `-- wrong: di
+      A (name) sat that question out, and follows the player most like them.
+    """
+}
