@@ -23,4 +23,5 @@ pub table Refusal  | message: Text {
   already_ready    | "you've already said that you're ready."
   quiz_over        | "the quiz is over."
   not_standing     | "give the number of a question that has closed and hasn't been struck."
+  already_voted    | "you've voted, and your first vote stands."
 }

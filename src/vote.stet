@@ -1,0 +1,55 @@
+// A vote on whether to strike a disputed question.
+import ./refusal { Refusal }
+import ./roster { PlayerId }
+import ./round { Round }
+
+pub data Dispute { disputed: Frozen<Round>, raised_by: PlayerId, reason: Frozen<Text> }
+
+pub type Ballot = strike | keep
+
+pub type Vote { pub readonly dispute: Dispute, ballots: Map<PlayerId, Ballot> = Map() }
+  // An author has no vote on their own question.
+  claim not @ballots.has(@dispute.disputed.author)
+
+pub data Tally { strike: Size, keep: Size, silent: Size }
+
+pub fn Vote.new(take dispute: Dispute) -> Vote { Vote { dispute } }
+
+pub fn Vote.awaits(self, player: PlayerId) -> Bool {
+  player != @dispute.disputed.author and not @ballots.has(player)
+}
+
+pub fn Vote.cast(edit self, player: PlayerId, ballot: Ballot) {
+  // **One vote each.** Anyone but the author can vote once, which changes nobody else's vote.
+  claim succeeds == (player != @dispute.disputed.author and not (old @ballots).has(player))
+  claim every other: PlayerId {
+    if succeeds and other == player {
+      @ballots.get(other) == ballot
+    } else {
+      @ballots.get(other) == (old @ballots).get(other)
+    }
+  }
+
+  if player == @dispute.disputed.author { fail Refusal.own_question }
+  if @ballots.has(player) { fail Refusal.already_voted }
+  @ballots[player] = ballot
+}
+
+// A ballot counts even if its voter has since left the room.
+pub fn Vote.tally(self, in_room: [PlayerId]) -> Tally {
+  Tally {
+    strike: @ballots.count((_, ballot) => ballot is :strike),
+    keep: @ballots.count((_, ballot) => ballot is :keep),
+    silent: in_room.count(player => @awaits(player)),
+  }
+}
+
+pub fn Tally.is_carried(self) -> Bool {
+  // **Majority.** It takes more than half of all who could vote.
+  claim result == (2 * @strike > @strike + @keep + @silent)
+
+  // One player can't strike a question while anyone else could object.
+  claim if result and @strike <= 1 { @strike == 1 and @keep == 0 and @silent == 0 }
+
+  @strike > @keep + @silent
+}
