@@ -208,3 +208,41 @@ test "no command gives anything away while a question is open" {
     expect say("di", "who").contains("  bo   here  0 to ask\n  cy   here  0 to ask\n")
   })
 }
+
+// ## Disputes
+
+test "a strike passes a question's pairs to the next that told them apart" {
+  with_server(() => {
+    start_quiz()
+    others_say(["b", "a", "b"])
+    all_ready()
+    others_say(["a", "b", "b"])
+    expect say("cy", "dispute 1 too easy").contains("Vote on Q1. cy says: too easy\n")
+    expect say("ann", "keep").contains("it's your own question")
+    verdict = others_say(["strike", "strike", "keep"])
+    expect verdict.contains("Q1 is struck (2 to strike, 1 to keep, 0 silent)")
+    expect verdict.contains("Answering:\n  1.  bo   1  of 1\n  2.  ann  0  of 0\n")
+    expect verdict.contains("Setting:\n  1.  ann  2\n")
+    expect say("bo", "show 2").contains("ann earns 2 points for telling apart bo/cy, bo/di.")
+    expect say("bo", "show 1").starts_with("Sorry")
+    ending = all_ready()
+    expect ending.contains("Q2: Largest moon?") and not ending.contains("Q1")
+  })
+}
+
+test "players who dispute and vote at the same time get one vote and one verdict" {
+  with_server(() => {
+    start_quiz()
+    others_say(["b", "a", "b"])
+    scores = say("ann", "scores")
+    simulate(only: [], () => {
+      expect others_say(["dispute 1 no"; 3]).count("disputes Q1") == 1
+      expect all_ready().count("Vote on Q1") == 1
+      heard = others_say(["keep", "strike", "keep"])
+      expect heard.count("Q1 stands (1 to strike, 2 to keep, 0 silent)") == 1
+    })
+
+    expect say("ann", "scores") == scores
+    expect all_ready().contains("Q2, set by ann")
+  })
+}

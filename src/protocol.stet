@@ -2,6 +2,7 @@
 import unicode
 import ./question { Choice, Question }
 import ./refusal { Refusal }
+import ./vote { Ballot }
 
 // A line's first word in lower case, and what follows it.
 data Line { word: Text, rest: Text }
@@ -36,6 +37,8 @@ pub type Command =
   | drop(position: Int)
   | ready
   | answer(Choice)
+  | dispute(number: Int, reason: Text)
+  | cast(Ballot)
   | look
   | who
   | show(number: Int)
@@ -52,6 +55,9 @@ pub fn parse_command(bytes: [u8]) -> Command {
     ("mine", "") => :mine
     ("drop", position) => :drop(position.to_int() else fail Refusal.not_in_hand)
     ("ready", "") => :ready
+    ("dispute", rest) => parse_dispute(rest)
+    ("strike", "") => :cast(:strike)
+    ("keep", "") => :cast(:keep)
     ("look", "") => :look
     ("who", "") => :who
     ("show", number) => :show(question_number(number))
@@ -63,6 +69,11 @@ pub fn parse_command(bytes: [u8]) -> Command {
     (word, "") => :answer(question.choice_of(word) else fail Refusal.unknown_command)
     else => fail Refusal.unknown_command
   }
+}
+
+fn parse_dispute(text: Str) -> Command {
+  (number, reason) = text.cut(' ')
+  :dispute(question_number(number), unicode.trim(reason else fail Refusal.no_reason))
 }
 
 // Reads "3" or "Q3".

@@ -9,6 +9,8 @@ test "a line can't hold what would rewrite a terminal" {
 expect parse_greeting("Join Ann") == :join("Ann")
 expect parse_greeting("who") fails :unknown_command
 expect parse_command("WHO") == :who
+expect parse_command("dispute Q3  it's Perth") == :dispute(3, "it's Perth")
+expect parse_command("dispute 3 ") fails :no_reason
 expect parse_command("B") == :answer(1)
 expect parse_command("a good question") fails :unknown_command
 expect parse_command("quit stalling") fails :unknown_command

@@ -6,6 +6,7 @@ import ./question { Choice, Question }
 import ./refusal { Refusal }
 import ./roster { PlayerId, Roster }
 import ./round { Round }
+import ./vote { Ballot, Dispute, Tally, Vote }
 
 pub const players_to_start = 3  // an author and a pair
 
@@ -18,8 +19,9 @@ pub type Phase =
   | lobby      // Players join and write their questions.
   | countdown  // Most are ready, and the rest have one time limit to finish.
   | asking(Round)
+  | voting(Vote)
   | interval   // Players read the last result.
-  | last_call  // Nothing is left to ask, but the scores aren't final yet.
+  | last_call  // Nothing is left to ask, but there's still time for a dispute.
   | finished
 
 // What has just happened, for the room to announce.
@@ -28,6 +30,8 @@ pub type Event =
   | countdown_stopped
   | question_opened
   | question_closed
+  | vote_opened
+  | vote_closed(number: Int, tally: Tally)
   | last_call_began
   | finished
 
@@ -39,6 +43,20 @@ pub type Quiz {
   pub readonly asked_count: Int = 0,
   pub readonly phase: Phase = :lobby,
   pub readonly deadline: MonotonicTime? = none,
+  waiting_disputes: List<Dispute> = [],
+  ever_disputed: Set<Int> = Set(),
+}
+  // No two questions share a number, so a strike can't take a second question with it.
+  claim every later in 0..@history.rounds.size {
+    every earlier in 0..later {
+      @history.rounds[earlier].number < @history.rounds[later].number
+    }
+  }
+  claim every played in @history.rounds { played.number <= @asked_count }
+  claim if @phase is :asking(open) { is_newest(open, @history, @asked_count) }
+
+spec fn is_newest(open: Round, past: History, asked_count: Int) -> Bool {
+  open.number <= asked_count and every played in past.rounds { played.number < open.number }
 }
 
 pub fn Quiz.new(settings: Settings, seed: Int) -> Quiz {
@@ -74,7 +92,7 @@ pub fn Quiz.withdraw(edit self, author: PlayerId, position: Int) {
 pub fn Quiz.mark_ready(edit self, player: PlayerId) {
   match @phase {
     :lobby | :countdown | :interval | :last_call => @roster.mark_ready(player)
-    :asking(_) => fail Refusal.not_waiting
+    :asking(_) | :voting(_) => fail Refusal.not_waiting
     :finished => fail Refusal.quiz_over
   }
 }
@@ -87,11 +105,32 @@ pub fn Quiz.answer(edit self, player: PlayerId, choice: Choice) {
   }
 }
 
+// The vote comes before the next question, and never interrupts one.
+pub fn Quiz.dispute(edit self, raised_by: PlayerId, number: Int, take reason: Text) {
+  @check_not_finished()
+  disputed = @history.rounds[@position_of(number)]
+  if not @ever_disputed.add(number) { fail Refusal.already_disputed }
+  @waiting_disputes.push(Dispute { disputed, raised_by, reason: Frozen.of(reason) })
+}
+
+pub fn Quiz.cast(edit self, player: PlayerId, ballot: Ballot) {
+  if edit @phase is :voting(open) { open.cast(player, ballot) } else { fail Refusal.no_open_vote }
+}
+
 // ## Moving on
 
 // Moves to the next phase if this one is over. Call it until it returns none, after anything that a
 // player does and at the deadline.
 pub fn Quiz.advance(edit self, now: MonotonicTime) -> Event? {
+  // **What changes the scores.** A question joins the history as it closes, with the answers that
+  // it had, and leaves only when a vote on that very question is carried.
+  claim match (old @phase, result) {
+    (:asking(open), some(_)) => @history.rounds == old @history.rounds + [Frozen.of(open)]
+    (:voting(open), some(_)) if open.tally((old @roster).in_room()).is_carried() => @history.rounds
+      == (old @history.rounds).filter(played => played.number != open.dispute.disputed.number)
+    else => @history == old @history
+  }
+
   is_time_up = @deadline is some(deadline) and now >= deadline
   is_wait_over = is_time_up or @roster.are_all_ready()
   match @phase {
@@ -108,6 +147,7 @@ pub fn Quiz.advance(edit self, now: MonotonicTime) -> Event? {
     }
     :countdown => if is_wait_over { return @take_up_business(now) }
     :asking(open) => if is_time_up or @awaited().is_empty() { return @close_question(open, now) }
+    :voting(open) => if is_time_up or @awaited().is_empty() { return @close_vote(open, now) }
     :interval => if is_wait_over or not @has_business() { return @take_up_business(now) }
     :last_call if @has_business() => return @take_up_business(now)
     :last_call => if is_wait_over {
@@ -125,6 +165,7 @@ pub fn Quiz.awaited(self) -> List<PlayerId> {
   @roster.in_room().filter(player => match @phase {
     :lobby | :countdown | :interval | :last_call => not @roster.players[player].is_ready
     :asking(open) => player != open.author and not open.has_answered(player)
+    :voting(open) => open.awaits(player)
     :finished => false
   })
 }
@@ -133,9 +174,11 @@ fn Quiz.can_start(self) -> Bool {
   @roster.connected_count() >= players_to_start and @has_business() and @roster.are_most_ready()
 }
 
-pub fn Quiz.has_business(self) -> Bool { @deck.size() > 0 }
+pub fn Quiz.has_business(self) -> Bool { @deck.size() > 0 or not @waiting_disputes.is_empty() }
 
 fn Quiz.begin(edit self, take phase: Phase, deadline: MonotonicTime?) {
+  proved require if phase is :asking(open) { is_newest(open, @history, @asked_count) }
+
   @phase = phase
   @deadline = deadline
   @roster.begin_phase()
@@ -143,6 +186,12 @@ fn Quiz.begin(edit self, take phase: Phase, deadline: MonotonicTime?) {
 
 fn Quiz.take_up_business(edit self, now: MonotonicTime) -> Event {
   deadline = now + @time_limit
+  if not @waiting_disputes.is_empty() {
+    open = Vote(@waiting_disputes.remove(0))
+    @begin(:voting(open), deadline)
+    return :vote_opened
+  }
+
   if @deck.draw() is some((author, drawn)) {
     @asked_count += 1
     @begin(:asking(Round(@asked_count, author, drawn)), deadline)
@@ -154,7 +203,17 @@ fn Quiz.take_up_business(edit self, now: MonotonicTime) -> Event {
 }
 
 fn Quiz.close_question(edit self, closed: Round, now: MonotonicTime) -> Event {
+  proved require is_newest(closed, @history, @asked_count)
+
   @begin(:interval, now + interval_length)
   @history.record(Frozen.of(closed))
   :question_closed
+}
+
+fn Quiz.close_vote(edit self, closed: Vote, now: MonotonicTime) -> Event {
+  number = closed.dispute.disputed.number
+  tally = closed.tally(@roster.in_room())
+  @begin(:interval, now + interval_length)
+  if tally.is_carried() { @history.strike(number) }
+  :vote_closed(number, tally)
 }

@@ -74,3 +74,37 @@ test "a question that's written as late as the last call is still asked" {
   game.wait(0s)
   expect game.phase is :asking(open) and open.author == late
 }
+
+test "disputes wait for the open question, and then come before the next, in order" {
+  var game = lobby_of(3, [0, 0, 0])
+  game.get_ready([0, 1, 2])
+  expect game.dispute(1, each(-1, 0, 1, 2), "not closed") fails :not_standing
+  game.wait(60s)
+  game.wait(10s)
+  game.dispute(1, 1, "unclear")
+  game.wait(59s)
+  expect game.phase is :asking(_)
+  game.wait(1s)
+  game.dispute(0, 2, "my mistake")
+  expect game.cast(1, :strike) fails :no_open_vote
+
+  for number in [1, 2] {
+    game.wait(10s)
+    expect game.phase is :voting(open) and open.dispute.disputed.number == number
+    game.cast(1, :strike)
+    game.wait(60s)
+    expect game.dispute(2, number, "again") fails :already_disputed
+  }
+
+  game.wait(10s)
+  expect game.history.rounds.size == 2 and game.asked_count == 3
+}
+
+test "the final scores are final" {
+  var game = lobby_of(3, [0])
+  game.get_ready([0, 1, 2])
+  game.wait(60s)
+  game.get_ready([0, 1, 2])
+  expect game.dispute(1, 1, "too late") fails :quiz_over
+  expect game.write(1, question.parse("More? | *yes | no")) fails :quiz_over
+}

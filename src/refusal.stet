@@ -24,4 +24,7 @@ pub table Refusal  | message: Text {
   quiz_over        | "the quiz is over."
   not_standing     | "give the number of a question that has closed and hasn't been struck."
   already_voted    | "you've voted, and your first vote stands."
+  no_open_vote     | "no vote is open."
+  no_reason        | "say why, as in: dispute 3 Perth is right too"
+  already_disputed | "that question has been disputed already, and gets only one vote."
 }

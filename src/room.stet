@@ -156,6 +156,14 @@ pub fn Room.run(edit self, edit tx: Tx, session: Session, command: Command) {
       @game.answer(player, choice)
       @tell(edit tx, session, "You answered {question.letter(choice)}.")
     }
+    :dispute(number, reason) => {
+      @game.dispute(player, number, reason)
+      @announce(edit tx, "{name} disputes Q{number}. We vote before the next question.")
+    }
+    :cast(ballot) => {
+      @game.cast(player, ballot)
+      @tell(edit tx, session, "You voted to {ballot.name}.")
+    }
     :quit => {
       @dismiss(edit tx, session, "Goodbye.")
       @unseat(edit tx, player, :away)

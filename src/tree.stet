@@ -48,6 +48,7 @@ fn grow(history: History, group: [PlayerId]) -> Tree {
     if divider.value.is_right(guide) { right.push(member) } else { wrong.push(member) }
   }
 
+  // allow(may-not-terminate): the divider sends a member each way, so both groups are smaller.
   :fork(divider, grow(history, right), grow(history, wrong))
 }
 

@@ -4,6 +4,7 @@ import ./quiz { Event, Quiz }
 import ./reports { indented_table, names }
 import ./roster { PlayerId, Roster }
 import ./round { Round }
+import ./vote { Dispute, Tally }
 
 const sample_question = "ask Capital of Australia? | Sydney | *Canberra | Perth"
 
@@ -15,6 +16,8 @@ pub const help: Text = """
     drop N            take one of them back
     ready             tell the room that you're ready to go on
     a, b, c ...       answer the open question
+    dispute N REASON  call a vote on striking question N
+    strike, keep      cast your vote
     look              what's happening now
     who               who's here, and who we're waiting for
     show N            question N's answer, and what it earns
@@ -65,8 +68,10 @@ pub fn hand(game: Quiz, author: PlayerId) -> Text {
 
 pub fn event(game: Quiz, happened: Event, now: MonotonicTime) -> Text {
   match happened {
-    :countdown_began | :question_opened | :last_call_began | :finished => situation(game, now)
+    :countdown_began | :question_opened | :vote_opened | :last_call_began | :finished =>
+      situation(game, now)
     :countdown_stopped => "The countdown has stopped. {situation(game, now)}"
+    :vote_closed(number, tally) => verdict(game, number, tally) + what_follows(game, now)
     :question_closed => latest_result(game) + what_follows(game, now)
   }
 }
@@ -86,16 +91,22 @@ pub fn situation(game: Quiz, now: MonotonicTime) -> Text {
     :asking(open) => {
       var lines: List<Text> = [heading(game.roster, open)]
       for choice, text in open.question.choices { lines.push("    {letter(choice)}) {text}") }
-      lines.push(
-        "Everyone but {game.roster.name(open.author)}: type a letter within {time_left(game, now)}."
-      )
+      lines.push(call_to_act(game, open.author, "a letter", now))
       lines.join("\n")
     }
+    :voting(open) => {
+      call = call_to_act(game, open.dispute.disputed.author, "strike or keep", now)
+      "{motion(game, open.dispute)}\n{call}"
+    }
     :interval => "We go on in {time_left(game, now)}, or when all type: ready"
-    :last_call =>
-      "Nothing is left to ask. We finish in {time_left(game, now)}, or when all type: ready"
+    :last_call => "Nothing is left to ask. Last call for: dispute N REASON\n"
+      + "We finish in {time_left(game, now)}, or when all type: ready"
     :finished => "The quiz is over.\n\n{reports.final_results(game.roster, game.history)}"
   }
+}
+
+fn call_to_act(game: Quiz, author: PlayerId, what: Str, now: MonotonicTime) -> Text {
+  "Everyone but {game.roster.name(author)}: type {what} within {time_left(game, now)}."
 }
 
 fn time_left(game: Quiz, now: MonotonicTime) -> Text {
@@ -129,4 +140,20 @@ fn answers(roster: Roster, closed: Round) -> Text {
   }
 
   lines.join("\n")
+}
+
+fn motion(game: Quiz, dispute: Dispute) -> Text {
+  """
+    Vote on Q{dispute.disputed.number}. {game.roster.name(dispute.raised_by)} says: {dispute.reason.value}
+    {answers(game.roster, dispute.disputed.value)}
+    """
+}
+
+fn verdict(game: Quiz, number: Int, tally: Tally) -> Text {
+  count = "{tally.strike} to strike, {tally.keep} to keep, {tally.silent} silent"
+  if not tally.is_carried() { return "Q{number} stands ({count})." }
+  """
+    Q{number} is struck ({count}), as if it had never been asked.
+    {reports.standings(game.roster, game.history)}
+    """
 }
