@@ -176,6 +176,19 @@ test "the clock moves the quiz on, and a late answer doesn't land on the next qu
   })
 }
 
+test "a network failure pauses the quiz until the room is back" {
+  with_server(() => {
+    rejoins = start_quiz()
+    others_say(["b", "a"])
+    for name in club { close(name) }
+    wait(5m)
+    for at, name in club { expect say(name, rejoins[at]).contains("The quiz is paused") }
+    expect say("di", "scores").contains("Setting:\n  1.  ann  1\n")
+    expect not others_say(["ready", "ready"]).contains("Q2")
+    expect say("di", "ready").contains("Q2, set by ann")
+  })
+}
+
 // ## Results
 
 test "a quiz ends with the tree, both standings and the prize" {

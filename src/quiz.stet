@@ -9,6 +9,7 @@ import ./round { Round }
 import ./vote { Ballot, Dispute, Tally, Vote }
 
 pub const players_to_start = 3  // an author and a pair
+pub const players_to_go_on = 2
 
 // This gap also keeps an answer that's typed just too late from landing on the next question.
 pub const interval_length = 10s
@@ -21,6 +22,7 @@ pub type Phase =
   | asking(Round)
   | voting(Vote)
   | interval   // Players read the last result.
+  | paused     // The room emptied, as it does when the network fails.
   | last_call  // Nothing is left to ask, but there's still time for a dispute.
   | finished
 
@@ -32,6 +34,7 @@ pub type Event =
   | question_closed
   | vote_opened
   | vote_closed(number: Int, tally: Tally)
+  | paused
   | last_call_began
   | finished
 
@@ -91,7 +94,7 @@ pub fn Quiz.withdraw(edit self, author: PlayerId, position: Int) {
 
 pub fn Quiz.mark_ready(edit self, player: PlayerId) {
   match @phase {
-    :lobby | :countdown | :interval | :last_call => @roster.mark_ready(player)
+    :lobby | :countdown | :interval | :paused | :last_call => @roster.mark_ready(player)
     :asking(_) | :voting(_) => fail Refusal.not_waiting
     :finished => fail Refusal.quiz_over
   }
@@ -149,6 +152,7 @@ pub fn Quiz.advance(edit self, now: MonotonicTime) -> Event? {
     :asking(open) => if is_time_up or @awaited().is_empty() { return @close_question(open, now) }
     :voting(open) => if is_time_up or @awaited().is_empty() { return @close_vote(open, now) }
     :interval => if is_wait_over or not @has_business() { return @take_up_business(now) }
+    :paused => if @can_go_on() and @roster.are_most_ready() { return @take_up_business(now) }
     :last_call if @has_business() => return @take_up_business(now)
     :last_call => if is_wait_over {
       @begin(:finished, none)
@@ -163,7 +167,7 @@ pub fn Quiz.advance(edit self, now: MonotonicTime) -> Event? {
 // The players that the room is waiting for.
 pub fn Quiz.awaited(self) -> List<PlayerId> {
   @roster.in_room().filter(player => match @phase {
-    :lobby | :countdown | :interval | :last_call => not @roster.players[player].is_ready
+    :lobby | :countdown | :interval | :paused | :last_call => not @roster.players[player].is_ready
     :asking(open) => player != open.author and not open.has_answered(player)
     :voting(open) => open.awaits(player)
     :finished => false
@@ -173,6 +177,8 @@ pub fn Quiz.awaited(self) -> List<PlayerId> {
 fn Quiz.can_start(self) -> Bool {
   @roster.connected_count() >= players_to_start and @has_business() and @roster.are_most_ready()
 }
+
+fn Quiz.can_go_on(self) -> Bool { @roster.connected_count() >= players_to_go_on }
 
 pub fn Quiz.has_business(self) -> Bool { @deck.size() > 0 or not @waiting_disputes.is_empty() }
 
@@ -185,6 +191,11 @@ fn Quiz.begin(edit self, take phase: Phase, deadline: MonotonicTime?) {
 }
 
 fn Quiz.take_up_business(edit self, now: MonotonicTime) -> Event {
+  if @has_business() and not @can_go_on() {
+    @begin(:paused, none)
+    return :paused
+  }
+
   deadline = now + @time_limit
   if not @waiting_disputes.is_empty() {
     open = Vote(@waiting_disputes.remove(0))

@@ -68,7 +68,7 @@ pub fn hand(game: Quiz, author: PlayerId) -> Text {
 
 pub fn event(game: Quiz, happened: Event, now: MonotonicTime) -> Text {
   match happened {
-    :countdown_began | :question_opened | :vote_opened | :last_call_began | :finished =>
+    :countdown_began | :question_opened | :vote_opened | :paused | :last_call_began | :finished =>
       situation(game, now)
     :countdown_stopped => "The countdown has stopped. {situation(game, now)}"
     :vote_closed(number, tally) => verdict(game, number, tally) + what_follows(game, now)
@@ -99,6 +99,7 @@ pub fn situation(game: Quiz, now: MonotonicTime) -> Text {
       "{motion(game, open.dispute)}\n{call}"
     }
     :interval => "We go on in {time_left(game, now)}, or when all type: ready"
+    :paused => "The quiz is paused until {quiz.players_to_go_on} or more are here, and most have typed: ready"
     :last_call => "Nothing is left to ask. Last call for: dispute N REASON\n"
       + "We finish in {time_left(game, now)}, or when all type: ready"
     :finished => "The quiz is over.\n\n{reports.final_results(game.roster, game.history)}"
