@@ -90,6 +90,16 @@ test "a bad line doesn't cost a player their seat" {
   })
 }
 
+test "a player may be silent for hours, but not in the middle of a line" {
+  with_server(() => {
+    join("ann")
+    join("bo")
+    _ = write_bytes("bo", "x".repeat(each(1, 3_000)), 1s)
+    wait(2h)
+    expect hear("ann") == "bo joined.\nbo left.\n"
+  })
+}
+
 test "a shutdown doesn't wait for an idle player" {
   with_server(() => {
     join("ann")

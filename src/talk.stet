@@ -11,6 +11,7 @@ const how_to_join = "Type: join NAME (or, to come back: rejoin KEY)"
 
 pub const options: listener.Options = listener.Options {
   idle_timeout: 5m,
+  request_read_timeout: 5m,
   shutdown_timeout: 4s,
   files_per_connection: 0,
 }
