@@ -171,6 +171,15 @@ test "answers that arrive together all count, and close the question once" {
   })
 }
 
+test "a player who's ready for the next question doesn't disturb those who are still reading" {
+  with_server(() => {
+    start_quiz()
+    others_say(["b", "a", "b"])
+    expect say("bo", "ready") == "You're ready (1 of 4).\n"
+    expect hear("ann") == ""
+  })
+}
+
 test "the clock moves the quiz on, and a late answer doesn't land on the next question" {
   with_server(() => {
     start_quiz()

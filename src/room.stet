@@ -147,11 +147,7 @@ pub fn Room.run(edit self, edit tx: Tx, session: Session, command: Command) {
       @game.withdraw(player, position)
       @tell(edit tx, session, "Dropped. {wording.hand(@game, player)}")
     }
-    :ready => {
-      @game.mark_ready(player)
-      tally = "{@game.roster.ready_count()} of {@game.roster.connected_count()}"
-      @announce(edit tx, "{name} is ready ({tally}).")
-    }
+    :ready => @mark_ready(edit tx, session)
     :answer(choice) => {
       @game.answer(player, choice)
       @tell(edit tx, session, "You answered {question.letter(choice)}.")
@@ -179,6 +175,18 @@ pub fn Room.run(edit self, edit tx: Tx, session: Session, command: Command) {
   }
 
   @move_on(edit tx)
+}
+
+fn Room.mark_ready(edit self, edit tx: Tx, session: Session) {
+  @game.mark_ready(session.player)
+  count = "{@game.roster.ready_count()} of {@game.roster.connected_count()}"
+
+  // In an interval, a line for each player would scroll away the result that others are reading.
+  if @game.phase is :interval {
+    @tell(edit tx, session, "You're ready ({count}).")
+  } else {
+    @announce(edit tx, "{@game.roster.name(session.player)} is ready ({count}).")
+  }
 }
 
 pub fn Room.deadline(self) -> MonotonicTime? { @game.deadline }
