@@ -1,0 +1,132 @@
+// Plays the largest quiz that the limits allow against the built server: 100 players, each with ten
+// questions that fill a line. Everyone looks alike for 900 questions, which is the slowest case for
+// scoring. Then one player slips on each question, which makes the deepest tree.
+//
+// It takes about a minute. Give it the server's path in PROGRAM, and a free port in PORT.
+import exec
+import net
+import settings
+import server/listener { Connection }
+
+const player_count = 100
+const question_count = 1_000
+const unanimous_count = 900
+const struck_number = 902
+
+type Client { socket: net.Conn, lines: Connection }
+
+fn Client.new(port: net.Port) -> Client {
+  socket = net.connect("127.0.0.1", port)
+  lines = listener.wrap_outgoing(socket.id(), 60s)
+  Client { socket, lines }
+}
+
+fn Client.say(edit self, line: Str) {
+  @lines.send("{line}\n")
+  @lines.flush()
+}
+
+fn Client.next_line(edit self) -> Text { @lines.read_line(1 << 16).utf8_lossy() }
+
+// Reads up to the next line that begins with `start`, and returns the rest of it.
+fn Client.skip_to(edit self, start: Str) -> ignorable Text {
+  loop {
+    line = @next_line()
+    if line.starts_with("Sorry") { panic("a command was refused") }
+    if line.strip_prefix(start) is some(rest) { return rest }
+  }
+}
+
+// The setting scores as they should be, kept by crossing pairs off.
+type Scorecard { points: List<Int> = List.filled(player_count, 0), paid: Set<(Int, Int)> = Set() }
+
+fn Scorecard.record(edit self, author: Int, loser: Int) {
+  if loser == author { return }
+  for other in 0..player_count {
+    if other == author or other == loser { continue }
+    if @paid.add((min(loser, other), max(loser, other))) { @points[author] += 1 }
+  }
+}
+
+fn join_all(port: net.Port) -> List<Client> {
+  var clients = List<Client>()
+  for player in 0..player_count {
+    var client = Client(port)
+    client.say("join p{player}")
+    for _ in 0..question_count / player_count {
+      client.say("ask Which? | *1 | 2 | 3 | 4 | 5 | ".pad_end(2_000, '6'))
+      client.skip_to("Got it.")
+    }
+
+    clients.push(client)
+  }
+
+  clients
+}
+
+// Returns the question's author.
+fn play_question(edit clients: [Client], number: Int, loser: Int?) -> Int {
+  for edit client in clients { client.say("ready") }
+  heading = clients[0].skip_to("Q{number}, set by p")
+  author = heading.cut(':').0.to_int() else panic("the question has no author")
+  for player in 0..player_count {
+    if player != author {
+      clients[player].say(if loser == player { "b" } else { "a" })
+    }
+  }
+
+  for edit client in clients { client.skip_to("Answer to Q{number},") }
+  author
+}
+
+fn strike(edit clients: [Client], author: Int) {
+  clients[0].say("dispute {struck_number} ".pad_end(2_000, '!'))
+  clients[0].skip_to("Vote on")
+  for player in 0..player_count {
+    if player != author { clients[player].say("strike") }
+  }
+
+  clients[0].skip_to("Q{struck_number} is struck")
+}
+
+fn check_ending(edit client: Client, expected: Scorecard) {
+  client.skip_to("The quiz is over.")
+  client.skip_to("Tree of shared knowledge:")
+  client.skip_to("Setting:")
+  for player in List.filled_by(player_count, at => at).sorted_by(at => -expected.points[at]) {
+    line = client.next_line()
+    [_, name, points] = line.words().list() else panic("that isn't a row of the standings")
+    if name != "p{player}" or points != "{expected.points[player]}" { panic("a score is wrong") }
+  }
+}
+
+fn play(port: net.Port) {
+  var clients = join_all(port), expected = Scorecard {}, authors = List<Int>()
+  for number in 1..=question_count {
+    loser = Size.of(number - unanimous_count - 1)
+    author = play_question(edit clients, number, loser)
+    authors.push(author)
+    if loser is some(player) and number != struck_number { expected.record(author, player) }
+    if number == unanimous_count {
+      clients[0].say("alike\nwho\ntree\nscores\nshow 1\nmine\nlook\nhelp")
+      clients[0].skip_to("  p99 looks like p0, p1,")
+      clients[0].skip_to("Commands:")
+    }
+  }
+
+  strike(edit clients, authors[struck_number - 1])
+  for edit client in clients { client.say("ready") }
+  for edit client in clients { check_ending(edit client, expected) }
+}
+
+fn main() {
+  program = Env.get("PROGRAM") else panic("PROGRAM isn't set")
+  port = settings.port("PORT") else panic("PORT isn't set")
+  command = exec.any_program(program, ["--listen", "127.0.0.1:{port}", "--questions", "10"])
+  :started(server) = exec.start(command, exec.Start { output: :pipe, error: :inherit })
+    else panic("the server didn't start")
+  if Exec.stream(server, :output)?.next() is none { panic("the server didn't start") }
+
+  play(port)
+  if exec.stop(server, :term, 10s) is not :exited(0) { panic("the server didn't stop cleanly") }
+}
