@@ -1,8 +1,10 @@
 # Notes
 
 ## Open questions
-- **What is a pair worth?** SPEC.md says "points for each pair". Here it's one point.
-- **Is silence a wrong answer?** Here it's neither right nor wrong, so that nobody earns points from a player whose connection dropped.
+- **What is a pair worth?** SPEC.md says "points for each pair". Here it's one point. A good question takes up to about half of the pairs that are left, so most points go in the first five or so, and the draw for order matters a lot. Paying more for a pair that has lasted longer would even that out.
+- **Is silence a wrong answer?** Here it's neither right nor wrong, so that nobody earns points from a player whose connection dropped. A player can therefore deny an author points by letting the clock run out.
+- **How is answering ranked?** Here it's by the number of right answers, so a player who brings fewer questions has more chances. The standings show both numbers.
+- **Where does an author go when the tree forks at their question?** Here they follow the player most like them, and are shown in brackets. So does anyone else who didn't answer it.
 
 ## Rules that must always hold
 1. I never answer my own question, and I count in no pair for it.
@@ -12,3 +14,18 @@
 5. A question is struck only if most of its voters want that, and nobody votes twice.
 6. I answer a question once, and nobody learns the right answer, or mine, while it's open.
 7. The tree shows each of us once, and never puts me in a leaf with someone I've been told apart from.
+
+## Other rules
+- Two players look alike until a standing question has one right and the other wrong. Two different wrong answers don't tell them apart.
+- The next author is drawn by lot from those who have had the fewest turns. An author's own questions come in the order that they wrote them, and are asked even if the author has left.
+- Players can join and write questions until the quiz is over. A struck question still uses up one of its author's allowance.
+- A question has two to six choices, all different, and none of its parts can contain `|`. A line has at most 2,000 bytes, and no control characters.
+- A name is one word of up to 20 letters, digits, `-` or `_`, and is unique whatever its case.
+- A question or a vote closes when everyone in the room has acted, or at the time limit. A player whose connection drops counts as in the room until then, and one who types `quit` doesn't.
+- Anyone, even its author, can dispute a closed question. It gets one vote, held before the next question.
+- Striking takes more than half of the voters: those who voted, and those in the room who stayed silent. A tie keeps the question.
+- When nothing is left to ask, there's a last call for disputes, of one time limit. After that the scores are final.
+- If fewer than two players are connected when a question or a vote is due, the quiz pauses until at least two are back and most of them are ready.
+- Equal scores share a place, and share the prize. A player with no answer to a standing question isn't in the tree.
+- `rejoin` replaces the player's earlier connection. A lost key can't be recovered.
+- A connection is closed if it sends anything else before it has joined, gives a wrong key, takes five minutes over a line or is silent that long before joining, or falls 1,000 messages behind.
