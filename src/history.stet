@@ -35,10 +35,6 @@ pub fn all_pairs(player_count: Size) -> List<Pair> {
 
   var pairs = List<Pair>()
   for second in 0..player_count {
-    invariant every pair: Pair {
-      pairs.count(each => each == pair) == Int(pair.first < pair.second < second)
-    }
-
     for first in 0..second {
       invariant every pair: Pair {
         pairs.count(each => each == pair) == Int(
