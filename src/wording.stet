@@ -28,10 +28,11 @@ pub const help: Text = """
   """
 
 pub fn welcome(game: Quiz, name: Str, key: Str) -> Text {
+  allowance = game.deck.allowance.with_noun("question", "questions")
   """
     Welcome, {name}. If you lose your connection, come back with this secret line:
       rejoin {key}
-    Bring up to {game.deck.allowance.with_noun("question", "questions")}, with a * on the right choice:
+    Bring up to {allowance}, with a * on the right choice:
       {sample_question}
     You earn a point for each pair of players that you're the first to tell apart,
     one right and the other wrong. Type help for the commands.
@@ -99,7 +100,8 @@ pub fn situation(game: Quiz, now: MonotonicTime) -> Text {
       "{motion(game, open.dispute)}\n{call}"
     }
     :interval => "We go on in {time_left(game, now)}, or when all type: ready"
-    :paused => "The quiz is paused until {quiz.players_to_go_on} or more are here, and most have typed: ready"
+    :paused => "The quiz is paused until {quiz.players_to_go_on} or more are here, and most "
+      + "have typed: ready"
     :last_call => "Nothing is left to ask. Last call for: dispute N REASON\n"
       + "We finish in {time_left(game, now)}, or when all type: ready"
     :finished => "The quiz is over.\n\n{reports.final_results(game.roster, game.history)}"
@@ -144,8 +146,9 @@ fn answers(roster: Roster, closed: Round) -> Text {
 }
 
 fn motion(game: Quiz, dispute: Dispute) -> Text {
+  challenger = game.roster.name(dispute.raised_by)
   """
-    Vote on Q{dispute.disputed.number}. {game.roster.name(dispute.raised_by)} says: {dispute.reason.value}
+    Vote on Q{dispute.disputed.number}. {challenger} says: {dispute.reason.value}
     {answers(game.roster, dispute.disputed.value)}
     """
 }
