@@ -46,11 +46,15 @@ pub fn Round.answer(edit self, player: PlayerId, choice: Choice) {
 }
 
 pub fn Round.is_right(self, player: PlayerId) -> Bool {
+  claim result == (@answer_of(player) is some(choice) and choice == @question.right_choice)
+
   @answer_of(player) == @question.right_choice
 }
 
 // A player who gave no answer is neither right nor wrong.
 pub fn Round.is_wrong(self, player: PlayerId) -> Bool {
+  claim result == (@answer_of(player) is some(choice) and choice != @question.right_choice)
+
   @has_answered(player) and not @is_right(player)
 }
 
