@@ -122,15 +122,21 @@ pub fn Quiz.cast(edit self, player: PlayerId, ballot: Ballot) {
 
 // ## Moving on
 
+spec fn most_want_it_struck(held: Vote, in_room: [PlayerId]) -> Bool {
+  voters = held.voters(in_room)
+  2 * voters.count(voter => held.ballot_of(voter) == :strike) > voters.size
+}
+
 // Moves to the next phase if this one is over. Call it until it returns none, after anything that a
 // player does and at the deadline.
 pub fn Quiz.advance(edit self, now: MonotonicTime) -> Event? {
   // **What changes the scores.** A question joins the history as it closes, with the answers that
-  // it had, and leaves only when a vote on that very question is carried.
+  // it had, and leaves only when most of the voters on that very question want it struck.
   claim match (old @phase, result) {
     (:asking(open), some(_)) => @history.rounds == old @history.rounds + [Frozen.of(open)]
-    (:voting(open), some(_)) if open.tally((old @roster).in_room()).is_carried() => @history.rounds
-      == (old @history.rounds).filter(played => played.number != open.dispute.disputed.number)
+    (:voting(open), some(_)) if most_want_it_struck(open, (old @roster).in_room()) =>
+      @history.rounds
+        == (old @history.rounds).filter(played => played.number != open.dispute.disputed.number)
     else => @history == old @history
   }
 

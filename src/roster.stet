@@ -42,6 +42,8 @@ pub fn Roster.add(edit self, name: Str) -> PlayerId {
 pub fn Roster.name(self, player: PlayerId) -> Str { @players[player].name }
 
 pub fn Roster.everyone(self) -> List<PlayerId> {
+  claim every player: PlayerId { result.count_of(player) == Int(player < @players.size) }
+
   List.filled_by(@players.size, player => PlayerId(player))
 }
 
@@ -52,6 +54,11 @@ pub fn Roster.set_presence(edit self, player: PlayerId, presence: Presence) {
 }
 
 pub fn Roster.in_room(self) -> List<PlayerId> {
+  claim every player: PlayerId {
+    result.count_of(player)
+      == Int(player < @players.size and @players[player].presence is :here | :dropped)
+  }
+
   @everyone().filter(player => @players[player].presence is not :away)
 }
 

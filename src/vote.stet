@@ -15,6 +15,8 @@ pub data Tally { strike: Size, keep: Size, silent: Size }
 
 pub fn Vote.new(take dispute: Dispute) -> Vote { Vote { dispute } }
 
+pub spec fn Vote.ballot_of(self, player: PlayerId) -> Ballot? { @ballots.get(player) }
+
 pub fn Vote.awaits(self, player: PlayerId) -> Bool {
   player != @dispute.disputed.author and not @ballots.has(player)
 }
@@ -35,8 +37,29 @@ pub fn Vote.cast(edit self, player: PlayerId, ballot: Ballot) {
   @ballots[player] = ballot
 }
 
-// A ballot counts even if its voter has since left the room.
+// Those who voted, even if they've since left the room, and those in it who stayed silent.
+pub spec fn Vote.voters(self, in_room: [PlayerId]) -> [PlayerId] {
+  claim every player: PlayerId {
+    result.count_of(player)
+      == if player == @dispute.disputed.author {
+        0
+      } else if @ballot_of(player) is none {
+        in_room.count_of(player)
+      } else {
+        1
+      }
+  }
+
+  author = @dispute.disputed.author
+  @ballots.keys() + in_room.filter(player => player != author and @ballot_of(player) is none)
+}
+
 pub fn Vote.tally(self, in_room: [PlayerId]) -> Tally {
+  // **The count.** Each voter is counted once, under the ballot that they cast.
+  claim result.strike == @voters(in_room).count(voter => @ballot_of(voter) == :strike)
+  claim result.keep == @voters(in_room).count(voter => @ballot_of(voter) == :keep)
+  claim result.strike + result.keep + result.silent == @voters(in_room).size
+
   Tally {
     strike: @ballots.count((_, ballot) => ballot is :strike),
     keep: @ballots.count((_, ballot) => ballot is :keep),
