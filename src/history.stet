@@ -13,6 +13,13 @@ pub fn History.strike(edit self, number: Int) { @rounds.retain(played => played.
 // ## Answering
 
 pub fn History.right_answers(self, player: PlayerId) -> Size {
+  // **Answering.** A player has a point for each question where they chose what its author starred.
+  claim result
+    == @rounds.count(played => played.value.answer_of(player) == played.question.right_choice)
+
+  // Nobody can score more than they had chances, as they could from their own questions.
+  claim result <= @rounds.count(played => played.author != player)
+
   @rounds.count(played => played.value.is_right(player))
 }
 
@@ -104,6 +111,11 @@ pub fn History.setting_points(self, player_count: Size) -> List<Int> {
 
   // **Each pair pays once.** There are just as many points as pairs that no longer look alike.
   claim result.sum() == all_pairs(player_count).count(pair => not @look_alike(pair))
+
+  // Nobody scores for setting without a question that stands.
+  claim every author, points in result {
+    points == 0 or any played in @rounds { played.author == author }
+  }
 
   var points = List.filled(player_count, 0)
   for pair in all_pairs(player_count) {

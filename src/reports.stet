@@ -2,6 +2,7 @@
 // so they can't give away anything about a question that's still open.
 import unicode
 import ./history { History }
+import ./ranking { Placing }
 import ./roster { PlayerId, Roster }
 import ./round { Pair, Round }
 import ./tree { Tree }
@@ -33,27 +34,27 @@ pub fn payout(roster: Roster, past: History, at: Size) -> Text {
 // ## Standings
 
 pub fn standings(roster: Roster, past: History) -> Text {
-  right_answers = roster.everyone().map(player => Int(past.right_answers(player)))
-  answering = ranking(roster, right_answers, player => "of {past.chances(player)}")
-  setting = ranking(roster, past.setting_points(roster.players.size), _ => "")
+  player_count = roster.players.size
+  answering = placing_table(
+    roster,
+    ranking.for_answering(past, player_count),
+    player => "of {past.chances(player)}",
+  )
+  setting = placing_table(roster, ranking.for_setting(past, player_count), _ => "")
   "Answering:\n{answering}\nSetting:\n{setting}"
 }
 
-// Players with the same score share a place.
-fn ranking(roster: Roster, scores: [Int], note: fn(PlayerId) -> Text) -> Text {
+fn placing_table(roster: Roster, placings: [Placing], note: fn(PlayerId) -> Text) -> Text {
   var rows = List<List<Text>>()
-  for player in roster.everyone().sorted_by(player => -scores[player]) {
-    place = 1 + scores.count(score => score > scores[player])
-    rows.push(["{place}.", roster.name(player), "{scores[player]}", note(player)])
+  for Placing { place, player, score } in placings {
+    rows.push(["{place}.", roster.name(player), "{score}", note(player)])
   }
 
   indented_table(rows, [:right, :left, :right])
 }
 
 fn prize(roster: Roster, past: History) -> Text {
-  points = past.setting_points(roster.players.size)
-  winners =
-    roster.everyone().filter(player => points[player] > 0 and points.max() == points[player])
+  winners = ranking.prize_winners(past, roster.players.size)
   match winners.size {
     0 => "Nobody divided the room, so the Setter's Prize goes unclaimed."
     1 => "The Setter's Prize goes to {names(roster, winners)}!"
