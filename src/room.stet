@@ -3,11 +3,10 @@
 import codec
 import shared_state { SharedState, Table, Tx, Visitor }
 import tasks
+import ./commands
 import ./protocol { Command, Greeting }
-import ./question
 import ./quiz { Quiz }
 import ./refusal { Refusal }
-import ./reports
 import ./roster { PlayerId }
 import ./wording
 
@@ -136,57 +135,16 @@ fn Room.unseat(edit self, edit tx: Tx, player: PlayerId, presence: roster.Presen
 
 pub fn Room.run(edit self, edit tx: Tx, session: Session, command: Command) {
   if not @is_current(session) { return }
-  player = session.player
-  name = copy @game.roster.name(player)
-  match command {
-    :ask(written) => {
-      room_left = @game.write(player, written)
-      @tell(edit tx, session, "Got it. You can bring {room_left} more.")
-    }
-    :drop(position) => {
-      @game.withdraw(player, position)
-      @tell(edit tx, session, "Dropped. {wording.hand(@game, player)}")
-    }
-    :ready => @mark_ready(edit tx, session)
-    :answer(choice) => {
-      @game.answer(player, choice)
-      @tell(edit tx, session, "You answered {question.letter(choice)}.")
-    }
-    :dispute(number, reason) => {
-      @game.dispute(player, number, reason)
-      @announce(edit tx, "{name} disputes Q{number}. We vote before the next question.")
-    }
-    :cast(ballot) => {
-      @game.cast(player, ballot)
-      @tell(edit tx, session, "You voted to {ballot.name}.")
-    }
-    :quit => {
+  match commands.carry_out(edit @game, session.player, command, Clock.monotonic()) {
+    :to_sender(message) => @tell(edit tx, session, message)
+    :to_everyone(message) => @announce(edit tx, message)
+    :farewell => {
       @dismiss(edit tx, session, "Goodbye.")
-      @unseat(edit tx, player, :away)
+      @unseat(edit tx, session.player, :away)
     }
-    :mine => @tell(edit tx, session, wording.hand(@game, player))
-    :look => @tell(edit tx, session, wording.situation(@game, Clock.monotonic()))
-    :who => @tell(edit tx, session, wording.who(@game))
-    :show(number) => @tell(edit tx, session, wording.result_at(@game, @game.position_of(number)))
-    :scores => @tell(edit tx, session, reports.standings(@game.roster, @game.history))
-    :alike => @tell(edit tx, session, reports.look_alikes(@game.roster, @game.history))
-    :tree => @tell(edit tx, session, reports.knowledge_tree(@game.roster, @game.history))
-    :help => @tell(edit tx, session, wording.help)
   }
 
   @move_on(edit tx)
-}
-
-fn Room.mark_ready(edit self, edit tx: Tx, session: Session) {
-  @game.mark_ready(session.player)
-  count = "{@game.roster.ready_count()} of {@game.roster.connected_count()}"
-
-  // In an interval, a line for each player would scroll away the result that others are reading.
-  if @game.phase is :interval {
-    @tell(edit tx, session, "You're ready ({count}).")
-  } else {
-    @announce(edit tx, "{@game.roster.name(session.player)} is ready ({count}).")
-  }
 }
 
 pub fn Room.deadline(self) -> MonotonicTime? { @game.deadline }

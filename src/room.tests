@@ -1,3 +1,4 @@
+import ./question
 import ./vote
 
 fn empty_room() -> Room {
