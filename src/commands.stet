@@ -9,6 +9,50 @@ import ./wording
 pub type Reply = to_sender(Text) | to_everyone(Text) | farewell
 
 pub fn carry_out(edit game: Quiz, sender: PlayerId, command: Command, now: MonotonicTime) -> Reply {
+  // **A command speaks only for its sender.** It leaves the history as it was, and what's being
+  // asked or voted on, and everyone else's questions and seats.
+  claim identical(game.history, old game.history)
+  claim quiz.is_same_business(old game.phase, game.phase)
+  claim every other: PlayerId {
+    if other != sender {
+      game.deck.unasked(other) == (old game).deck.unasked(other)
+        and game.roster.players.get(other) == (old game).roster.players.get(other)
+    }
+  }
+
+  // An answer or a ballot changes only when its own player gives it, and that isn't refused.
+  claim every player: PlayerId {
+    if succeeds and player == sender and command is :answer(choice) {
+      game.open_answer_of(player) == choice
+    } else {
+      game.open_answer_of(player) == (old game).open_answer_of(player)
+    }
+  }
+
+  claim every player: PlayerId {
+    if succeeds and player == sender and command is :cast(ballot) {
+      game.open_ballot_of(player) == ballot
+    } else {
+      game.open_ballot_of(player) == (old game).open_ballot_of(player)
+    }
+  }
+
+  // Anyone but the author has their first answer or ballot taken, and never a second.
+  claim if command is :answer(choice) {
+    succeeds
+      == (old game.phase is :asking(open)
+        and sender != open.author
+        and open.answer_of(sender) is none
+        and choice < open.question.choices.size)
+  }
+
+  claim if command is :cast(_) {
+    succeeds
+      == (old game.phase is :voting(open)
+        and sender != open.dispute.disputed.author
+        and open.ballot_of(sender) is none)
+  }
+
   match command {
     :ask(written) => {
       room_left = game.write(sender, written)

@@ -5,11 +5,19 @@ import cli
 import net
 import tasks
 import server/listener
+import ./commands
 import ./deck
 import ./quiz { Quiz }
 import ./room { Shared }
 import ./talk
 import ./timekeeper
+
+// There's no other way to act for a player, so the claims of these two functions cover them all.
+claim never uses Quiz.answer except [commands.carry_out]
+claim never uses Quiz.cast except [commands.carry_out]
+claim never uses Quiz.write except [commands.carry_out]
+claim never uses Quiz.withdraw except [commands.carry_out]
+claim never uses commands.carry_out except [room.Room.run]
 
 type Seconds = Int where 1 <= it <= 86_400
 

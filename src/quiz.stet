@@ -58,6 +58,34 @@ pub type Quiz {
   claim every played in @history.rounds { played.number <= @asked_count }
   claim if @phase is :asking(open) { is_newest(open, @history, @asked_count) }
 
+  // **Only moving on changes the scores.** That goes for any method that's added later, too.
+  claim every pub method except [advance] { identical(@history, old @history) }
+  claim every pub method except [advance] { is_same_business(old @phase, @phase) }
+  claim every pub method except [advance, answer, cast] { identical(@phase, old @phase) }
+
+  // The final scores are final.
+  claim every pub method {
+    if old @phase is :finished { @phase is :finished and identical(@history, old @history) }
+  }
+
+// It's the same phase, about the same question or dispute, whatever has been answered or cast.
+pub spec fn is_same_business(before: Phase, after: Phase) -> Bool {
+  match (before, after) {
+    (:asking(was), :asking(open)) =>
+      open.number == was.number and open.author == was.author and open.question == was.question
+    (:voting(was), :voting(open)) => open.dispute == was.dispute
+    else => identical(before, after)
+  }
+}
+
+pub spec fn Quiz.open_answer_of(self, player: PlayerId) -> Choice? {
+  if @phase is :asking(open) { open.answer_of(player) } else { none }
+}
+
+pub spec fn Quiz.open_ballot_of(self, player: PlayerId) -> Ballot? {
+  if @phase is :voting(open) { open.ballot_of(player) } else { none }
+}
+
 spec fn is_newest(open: Round, past: History, asked_count: Int) -> Bool {
   open.number <= asked_count and every played in past.rounds { played.number < open.number }
 }
@@ -127,6 +155,16 @@ spec fn most_want_it_struck(held: Vote, in_room: [PlayerId]) -> Bool {
   2 * voters.count(voter => held.ballot_of(voter) == :strike) > voters.size
 }
 
+spec fn have_all_acted(game: Quiz) -> Bool {
+  every player in game.roster.in_room() {
+    match game.phase {
+      :asking(open) => player == open.author or open.answer_of(player) is not none
+      :voting(open) => player == open.dispute.disputed.author or open.ballot_of(player) is not none
+      else => false
+    }
+  }
+}
+
 // Moves to the next phase if this one is over. Call it until it returns none, after anything that a
 // player does and at the deadline.
 pub fn Quiz.advance(edit self, now: MonotonicTime) -> Event? {
@@ -138,6 +176,22 @@ pub fn Quiz.advance(edit self, now: MonotonicTime) -> Event? {
       @history.rounds
         == (old @history.rounds).filter(played => played.number != open.dispute.disputed.number)
     else => @history == old @history
+  }
+
+  // Moving on never answers or votes for anyone: each question and each vote opens blank.
+  claim if result is none {
+    identical(self, old self)
+  } else {
+    every player: PlayerId {
+      @open_answer_of(player) is none and @open_ballot_of(player) is none
+    }
+  }
+
+  // **Nobody is cut short.** A question or a vote closes just when its time is up, or all who are
+  // in the room have acted, but for its author.
+  claim if old @phase is :asking(_) | :voting(_) {
+    (result is not none)
+      == ((old @deadline is some(deadline) and now >= deadline) or have_all_acted(old self))
   }
 
   is_time_up = @deadline is some(deadline) and now >= deadline

@@ -134,6 +134,11 @@ fn Room.unseat(edit self, edit tx: Tx, player: PlayerId, presence: roster.Presen
 // ## Playing
 
 pub fn Room.run(edit self, edit tx: Tx, session: Session, command: Command) {
+  // A connection speaks for its own player, and only until it quits or is replaced.
+  claim before commands.carry_out(_, sender, given, _) {
+    sender == session.player and given == command and (old @sessions).get(sender) == session
+  }
+
   if not @is_current(session) { return }
   match commands.carry_out(edit @game, session.player, command, Clock.monotonic()) {
     :to_sender(message) => @tell(edit tx, session, message)

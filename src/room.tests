@@ -84,3 +84,14 @@ test "whatever players have done, the quiz can finish with every question asked"
   while club.state.deadline() is not none { club.take_step(:wait) }
   expect club.state.game.phase is :finished and not club.state.game.has_business()
 }
+
+test "a line that was on its way when its connection was replaced, or quit, does nothing" {
+  var club = Club()
+  club.take_step(:all_ready)
+  seat = Seat(club.state.game.awaited()[0])
+  stale = copy club.state.sessions.at(seat)
+  club.take_step(each(Step.rejoin(seat), :one_says(seat, :quit)))
+
+  club.state.run(edit club.tx, stale, :answer(0))
+  expect club.state.game.phase is :asking(open) and open.number == 1 and not open.has_answered(seat)
+}
