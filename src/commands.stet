@@ -60,7 +60,7 @@ pub fn carry_out(edit game: Quiz, sender: PlayerId, command: Command, now: Monot
     }
     :drop(position) => {
       game.withdraw(sender, position)
-      :to_sender("Dropped. {wording.hand(game, sender)}")
+      :to_sender("Dropped. {wording.hand(game.deck.unasked(sender))}")
     }
     :ready => mark_ready(edit game, sender)
     :answer(choice) => {
@@ -77,7 +77,7 @@ pub fn carry_out(edit game: Quiz, sender: PlayerId, command: Command, now: Monot
       :to_sender("You voted to {ballot.name}.")
     }
     :quit => :farewell
-    :mine => :to_sender(wording.hand(game, sender))
+    :mine => :to_sender(wording.hand(game.deck.unasked(sender)))
     :look => :to_sender(wording.situation(game, now))
     :who => :to_sender(wording.who(game))
     :show(number) => :to_sender(wording.result_at(game, game.position_of(number)))

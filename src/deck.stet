@@ -24,7 +24,30 @@ pub fn Deck.unasked(self, author: PlayerId) -> List<Frozen<Question>> {
   hand.unasked
 }
 
+// The two differ at most in what their questions say.
+pub spec fn Deck.looks_like(self, other: Deck) -> Bool {
+  @allowance == other.allowance
+    and identical(@rng, other.rng)
+    and @hands.keys() == other.hands.keys()
+    and every author: PlayerId {
+      match (@hands.get(author), other.hands.get(author)) {
+        (some(hand), some(twin)) =>
+          hand.unasked.size == twin.unasked.size and hand.turns_taken == twin.turns_taken
+        (none, none) => true
+        else => false
+      }
+    }
+}
+
 pub fn Deck.size(self) -> Int { @hands.map((_, hand) => hand.unasked.size).sum() }
+
+pub proof fn size_is_public(pile: Deck, twin: Deck) {
+  require pile.looks_like(twin)
+  claim pile.size() == twin.size()
+
+  prove pile.hands.map((_, hand) => hand.unasked.size)
+    == twin.hands.map((_, hand) => hand.unasked.size)
+}
 
 // Returns how many more the author may add.
 pub fn Deck.add(edit self, author: PlayerId, take written: Question) -> ignorable Int {

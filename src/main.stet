@@ -9,6 +9,7 @@ import ./commands
 import ./deck
 import ./quiz { Quiz }
 import ./room { Shared }
+import ./secrecy
 import ./talk
 import ./timekeeper
 

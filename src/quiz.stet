@@ -90,6 +90,37 @@ spec fn is_newest(open: Round, past: History, asked_count: Int) -> Bool {
   open.number <= asked_count and every played in past.rounds { played.number < open.number }
 }
 
+// The two differ at most in their secrets: what the unasked questions say, the open question's
+// right choice, and which answer or ballot each player has given. That a player has given one is
+// public. So is all that's listed here, and secrecy.stet proves that players learn nothing else.
+pub spec fn Quiz.looks_like(self, other: Quiz) -> Bool {
+  identical(@roster, other.roster)
+    and identical(@history, other.history)
+    and identical(@waiting_disputes, other.waiting_disputes)
+    and identical(@ever_disputed, other.ever_disputed)
+    and @time_limit == other.time_limit
+    and @asked_count == other.asked_count
+    and @deadline == other.deadline
+    and @deck.looks_like(other.deck)
+    and phases_look_alike(@phase, other.phase)
+}
+
+spec fn phases_look_alike(one: Phase, other: Phase) -> Bool {
+  match (one, other) {
+    (:asking(open), :asking(twin)) => open.number == twin.number
+      and open.author == twin.author
+      and open.question.text == twin.question.text
+      and open.question.choices == twin.question.choices
+      and every player: PlayerId {
+        (open.answer_of(player) is none) == (twin.answer_of(player) is none)
+      }
+    (:voting(open), :voting(twin)) => open.dispute == twin.dispute and every player: PlayerId {
+      (open.ballot_of(player) is none) == (twin.ballot_of(player) is none)
+    }
+    else => identical(one, other)
+  }
+}
+
 pub fn Quiz.new(settings: Settings, seed: Int) -> Quiz {
   Quiz { time_limit: settings.time_limit, deck: Deck(settings.allowance, seed) }
 }
@@ -225,13 +256,15 @@ pub fn Quiz.advance(edit self, now: MonotonicTime) -> Event? {
 }
 
 // The players that the room is waiting for.
-pub fn Quiz.awaited(self) -> List<PlayerId> {
-  @roster.in_room().filter(player => match @phase {
+pub fn Quiz.awaited(self) -> List<PlayerId> { @roster.in_room().filter(player => @awaits(player)) }
+
+pub fn Quiz.awaits(self, player: PlayerId) -> Bool {
+  match @phase {
     :lobby | :countdown | :interval | :paused | :last_call => not @roster.players[player].is_ready
     :asking(open) => player != open.author and not open.has_answered(player)
     :voting(open) => open.awaits(player)
     :finished => false
-  })
+  }
 }
 
 fn Quiz.can_start(self) -> Bool {

@@ -1,5 +1,5 @@
 // What players are told as the quiz goes along.
-import ./question { letter }
+import ./question { letter, Question }
 import ./quiz { Event, Quiz }
 import ./reports { indented_table, names }
 import ./roster { PlayerId, Roster }
@@ -40,14 +40,17 @@ pub fn welcome(game: Quiz, name: Str, key: Str) -> Text {
 }
 
 pub fn who(game: Quiz) -> Text {
-  awaited = game.awaited()
+  unasked_counts = game.roster.everyone().map(player => game.deck.unasked(player).size)
+  player_table(game.roster, unasked_counts, game.awaited())
+}
+
+fn player_table(roster: Roster, unasked_counts: [Int], awaited: [PlayerId]) -> Text {
   var rows = List<List<Text>>()
-  for id, player in game.roster.players {
-    unasked = game.deck.unasked(id).size
+  for id, player in roster.players {
     rows.push([
       player.name,
       if player.presence is :here { "here" } else { "away" },
-      "{unasked} to ask",
+      "{unasked_counts[id]} to ask",
       if awaited.has(id) { "(waiting for them)" } else { "" },
     ])
   }
@@ -55,9 +58,9 @@ pub fn who(game: Quiz) -> Text {
   "Players:\n{indented_table(rows)}"
 }
 
-pub fn hand(game: Quiz, author: PlayerId) -> Text {
+pub fn hand(unasked: [Frozen<Question>]) -> Text {
   var lines = List<Text>()
-  for at, written in game.deck.unasked(author) {
+  for at, written in unasked {
     var choices = copy written.choices
     choices[written.right_choice].insert(0, "*")
     lines.push("  {at + 1}. {written.text} | {choices.join(" | ")}")
@@ -90,10 +93,8 @@ pub fn situation(game: Quiz, now: MonotonicTime) -> Text {
     :countdown =>
       "Most of the room is ready. We start in {time_left(game, now)}, or when all type: ready"
     :asking(open) => {
-      var lines: List<Text> = [heading(game.roster, open)]
-      for choice, text in open.question.choices { lines.push("    {letter(choice)}) {text}") }
-      lines.push(call_to_act(game, open.author, "a letter", now))
-      lines.join("\n")
+      call = call_to_act(game, open.author, "a letter", now)
+      "{heading(game.roster, open)}\n{lettered(open.question.choices)}\n{call}"
     }
     :voting(open) => {
       call = call_to_act(game, open.dispute.disputed.author, "strike or keep", now)
@@ -106,6 +107,12 @@ pub fn situation(game: Quiz, now: MonotonicTime) -> Text {
       + "We finish in {time_left(game, now)}, or when all type: ready"
     :finished => "The quiz is over.\n\n{reports.final_results(game.roster, game.history)}"
   }
+}
+
+fn lettered(choices: [Text]) -> Text {
+  var lines = List<Text>()
+  for choice, text in choices { lines.push("    {letter(choice)}) {text}") }
+  lines.join("\n")
 }
 
 fn call_to_act(game: Quiz, author: PlayerId, what: Str, now: MonotonicTime) -> Text {
