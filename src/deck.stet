@@ -9,6 +9,9 @@ pub type Allowance = Int where 1 <= it <= limits.max_questions_each
 
 data Hand { unasked: List<Frozen<Question>> = [], turns_taken: Size = 0 }
 
+// All that the room may know about a hand.
+data Outline { author: PlayerId, unasked_count: Int, turns_taken: Size }
+
 pub type Deck {
   pub readonly allowance: Allowance,
   rng: random.Rng,
@@ -39,14 +42,19 @@ pub spec fn Deck.looks_like(self, other: Deck) -> Bool {
     }
 }
 
-pub fn Deck.size(self) -> Int { @hands.map((_, hand) => hand.unasked.size).sum() }
+fn Deck.outlines(self) -> List<Outline> {
+  @hands.map((author, hand) => Outline {
+    author,
+    unasked_count: hand.unasked.size,
+    turns_taken: hand.turns_taken,
+  })
+}
 
-pub proof fn size_is_public(pile: Deck, twin: Deck) {
+pub fn Deck.size(self) -> Int { @outlines().sum(hand => hand.unasked_count) }
+
+pub proof fn outlines_are_public(pile: Deck, twin: Deck) {
   require pile.looks_like(twin)
-  claim pile.size() == twin.size()
-
-  prove pile.hands.map((_, hand) => hand.unasked.size)
-    == twin.hands.map((_, hand) => hand.unasked.size)
+  claim pile.outlines() == twin.outlines()
 }
 
 // Returns how many more the author may add.
@@ -66,16 +74,18 @@ pub fn Deck.withdraw(edit self, author: PlayerId, position: Int) {
 }
 
 // Early questions have the most pairs to win. So the next author is drawn by lot from those who
-// have had the fewest turns, and their questions come in the order that they wrote them.
-pub fn Deck.draw(edit self) -> (PlayerId, Question)? {
-  var waiting = List<(PlayerId, Size)>()
-  for author, hand in @hands {
-    if not hand.unasked.is_empty() { waiting.push((author, hand.turns_taken)) }
-  }
-
-  fewest = try waiting.map(((_, turns)) => turns).min()
-  (author, _) = @rng.choice(waiting.filter(((_, turns)) => turns == fewest))
+// have had the fewest turns.
+fn next_author(outlines: [Outline], edit rng: random.Rng) -> PlayerId? {
+  waiting = outlines.filter(hand => hand.unasked_count > 0)
+  fewest = try waiting.map(hand => hand.turns_taken).min()
+  drawn = rng.choice(waiting.filter(hand => hand.turns_taken == fewest))
     else panic("someone has had the fewest turns")
+  drawn.author
+}
+
+// An author's questions come in the order that they wrote them.
+pub fn Deck.draw(edit self) -> (PlayerId, Question)? {
+  author = try next_author(@outlines(), edit @rng)
   edit hand = @hands.get(author) else panic("a waiting author has a hand")
   hand.turns_taken += 1
   (author, hand.unasked.remove(0).value)

@@ -23,7 +23,7 @@ proof fn counts_are_public(game: Quiz, twin: Quiz) {
   claim game.roster.everyone().map(player => game.deck.unasked(player).size)
     == twin.roster.everyone().map(player => twin.deck.unasked(player).size)
 
-  deck.size_is_public(game.deck, twin.deck)
+  deck.outlines_are_public(game.deck, twin.deck)
   prove every player: PlayerId {
     (game.open_answer_of(player) is none) == (twin.open_answer_of(player) is none)
   }
@@ -77,4 +77,80 @@ pub fn announcements_keep_secrets(
   wording.event(game, event, now) == wording.event(twin, event, now)
     and wording.situation(game, now) == wording.situation(twin, now)
     and wording.welcome(game, name, key) == wording.welcome(twin, name, key)
+}
+
+// ## Secrets stay where they are
+// The proofs above would miss a secret that was copied into something public, to be shown later.
+
+// The same command, but for the question, the ballot or which of the choices that it gives.
+spec fn differ_in_secret(game: Quiz, one: Command, other: Command) -> Bool {
+  match (one, other, game.phase) {
+    (:ask(_), :ask(_), _) | (:cast(_), :cast(_), _) => true
+    (:answer(first), :answer(second), :asking(open)) =>
+      (first < open.question.choices.size) == (second < open.question.choices.size)
+    else => one == other
+  }
+}
+
+fn as_others_see_it(take outcome: Outcome) -> Outcome {
+  if outcome is :replied(:to_sender(_)) { :replied(:to_sender("")) } else { outcome }
+}
+
+// **Commands.** The rest of the room can't tell, then or later, which secret a player gave.
+pub fn commands_keep_secrets(
+  edit game: Quiz,
+  edit twin: Quiz,
+  sender: PlayerId,
+  command: Command,
+  twin_command: Command,
+  now: MonotonicTime,
+) -> ProofOnly<Bool> fails nothing {
+  proved require game.looks_like(twin) and differ_in_secret(game, command, twin_command)
+  claim result
+
+  prove (game.open_answer_of(sender) is none) == (twin.open_answer_of(sender) is none)
+  prove (game.open_ballot_of(sender) is none) == (twin.open_ballot_of(sender) is none)
+  seen = as_others_see_it(outcome_of(edit game, sender, command, now))
+  twin_seen = as_others_see_it(outcome_of(edit twin, sender, twin_command, now))
+  proof_only(seen == twin_seen and game.looks_like(twin))
+}
+
+// **Waiting.** No secret decides when a question or a vote closes, and none is let out before.
+pub fn waiting_keeps_secrets(
+  edit game: Quiz,
+  edit twin: Quiz,
+  now: MonotonicTime,
+) -> ProofOnly<Bool> {
+  proved require game.looks_like(twin) and game.phase is :asking(_) | :voting(_)
+  claim result
+
+  proof counts_are_public(game, twin)
+  stays_open = game.advance(now) is none
+  twin_stays_open = twin.advance(now) is none
+  proof_only(stays_open == twin_stays_open and (not stays_open or game.looks_like(twin)))
+}
+
+spec fn drew_other_words(game: Quiz, twin: Quiz) -> Bool {
+  (:asking(open), :asking(other)) = (game.phase, twin.phase) else return false
+  open.author == other.author
+    and (open.question.text != other.question.text
+      or open.question.choices != other.question.choices)
+}
+
+// **Opening.** No secret decides what comes next, and opening a question lets out only its words.
+pub fn opening_keeps_secrets(
+  edit game: Quiz,
+  edit twin: Quiz,
+  now: MonotonicTime,
+) -> ProofOnly<Bool> {
+  proved require game.looks_like(twin) and not (game.phase is :asking(_) | :voting(_))
+  claim result
+
+  proof deck.outlines_are_public(game.deck, twin.deck)
+  event = game.advance(now)
+  twin_event = twin.advance(now)
+  prove event == twin_event
+  prove identical(game.roster, twin.roster)
+  prove game.deck.looks_like(twin.deck)
+  proof_only(event == twin_event and (game.looks_like(twin) or drew_other_words(game, twin)))
 }
