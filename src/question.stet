@@ -20,6 +20,11 @@ pub fn choice_of(word: Str) -> Choice? {
 
 // Reads a line such as "Capital of Australia? | Sydney | *Canberra | Perth".
 pub fn parse(line: Str) -> Question {
+  // Only the right choice could be shown with a star in front, so none is.
+  claim if succeeds {
+    every choice in result.choices { not choice.starts_with("*") }
+  }
+
   parts = line.split('|').map(part => unicode.trim(part))
   if not 2 <= parts.size - 1 <= limits.max_choices { fail Refusal.bad_choice_count }
 
@@ -28,6 +33,7 @@ pub fn parse(line: Str) -> Question {
     if part.starts_with("*") { starred.push(at) }
     choice = unicode.trim(part.trim_prefix("*"))
     if choice.is_empty() { fail Refusal.blank_part }
+    if choice.starts_with("*") { fail Refusal.second_star }
 
     // With two choices that look the same, an author could divide the room by luck.
     if choices.any(other => unicode.nfc(other) == unicode.nfc(choice)) {

@@ -21,6 +21,10 @@ test "exactly one choice is right" {
   expect parse(each("Why? | a | b", "Why? | *a | *b")) fails :not_one_star
 }
 
+test "a second star, which only the right choice could keep, is refused" {
+  expect parse(each("Why? | **a** | b", "Why? | a | * *b", "Why? | a | **")) fails :second_star
+}
+
 test "no choice is given twice" {
   expect parse(each("Why? | *a | a", "Why? | *é | e\u{301}")) fails :repeated_choice
 }
