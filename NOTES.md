@@ -27,5 +27,6 @@
 - When nothing is left to ask, there's a last call for disputes, of one time limit. After that the scores are final.
 - If fewer than two players are connected when a question or a vote is due, the quiz pauses until at least two are back and most of them are ready.
 - Equal scores share a place, and share the prize. A player with no answer to a standing question isn't in the tree.
+- The player most like another is one in their group who still looks like them, then the one with the most agreements less differences, then the first to have joined.
 - `rejoin` replaces the player's earlier connection. A lost key can't be recovered.
 - A connection is closed if it sends anything else before it has joined, gives a wrong key, takes five minutes over a line or is silent that long before joining, or falls 1,000 messages behind.

@@ -1,4 +1,5 @@
-import ./samples { history_of }
+import ./pencil { Asked, Sheet, unpadded }
+import ./samples { generated_history, history_of, Row }
 
 fn club(size: Size = 5) -> Roster {
   var players = Roster()
@@ -63,4 +64,28 @@ test "the tree shows who went each way" {
           `-- wrong: di
       A (name) sat that question out, and follows the player most like them.
     """
+}
+
+fn sheet_of(rows: [Row]) -> Sheet {
+  var sheet = Sheet { names: club().players.map(player => player.name) }
+  for at, row in rows {
+    number = at + 1
+    var asked = Asked { number, author: row.author, text: "Question {number}?", right_choice: 0 }
+    for player, mark in row.marks {
+      if player != row.author and mark is not :silent { asked.picks[player] = Int(mark is :wrong) }
+    }
+
+    sheet.questions.push(asked)
+  }
+
+  sheet
+}
+
+test "every report is the one that a pencil gives" (rows: List<Row>) {
+  (past, sheet) = (generated_history(rows), sheet_of(rows))
+  expect unpadded(standings(club(), past)) == sheet.standings()
+  expect prize(club(), past) == sheet.prize()
+  expect look_alikes(club(), past) == sheet.look_alikes()
+  expect knowledge_tree(club(), past) == sheet.tree()
+  for at in 0..rows.size { expect payout(club(), past, at) == sheet.payout(at) }
 }
