@@ -1,6 +1,8 @@
 // These tests run the real main on a simulated network and clock.
 import tasks
 import server/scenarios { checkpoint, close, send_sigterm, wait, write_bytes }
+import ./evenings { Clients, Evening }
+import ./scorer { Scorer }
 
 with scenarios
 
@@ -276,5 +278,25 @@ test "players who dispute and vote at the same time get one vote and one verdict
 
     expect say("ann", "scores") == scores
     expect all_ready().contains("Q2, set by ann")
+  })
+}
+
+// ## Generated evenings
+
+test "every result, verdict, standing, tree and prize follows from what was typed" (
+  evening: Evening,
+) {
+  set_time_limit(120s)
+  scenarios.run(main, settings: evenings.settings, () => {
+    var clients = Clients(), watcher = Scorer()
+    for step in evening.steps() + evenings.closing_steps() {
+      if not clients.can_take(step) or (watcher.is_over and step.action is :wait) { continue }
+      reply = clients.take_step(step)
+      watcher.see_step(step, reply)
+      watcher.hear(if step.seat == 0 { reply } else { clients.listen(0) })
+      for seat in 1..5 { _ = clients.listen(seat) }
+    }
+
+    expect watcher.is_over
   })
 }

@@ -1,0 +1,190 @@
+// Generated quizzes, and the clients that play them on the real server. Steps that are drawn one by
+// one seldom get as far as a strike, so these come a turn at a time.
+import server/scenarios { close, write_bytes }
+
+// ann, bo and cy join at the start, and di and ed join late or never.
+pub const seat_names: List<Text> = ["ann", "bo", "cy", "di", "ed"]
+pub type Seat = Int where 0 <= it < 5
+
+// Each question has three choices, so the answer d is refused.
+pub const choices: List<Text> = ["red", "green", "blue"]
+pub type RightChoice = Int where 0 <= it < 3
+pub type Letter = a | b | c | d
+
+pub type Query = look | who | mine | scores | alike | tree | help
+
+pub type Action =
+  | arrive  // Joins or rejoins, which replaces any connection that they have.
+  | hang_up
+  | quit
+  | ask(topic: Int, RightChoice)
+  | drop_first
+  | ready
+  | answer(Letter)
+  | dispute(number: Int)
+  | vote(is_strike: Bool)
+  | show(number: Int)
+  | query(Query)
+  | wait  // until the next announcement
+
+pub data Step { seat: Seat, action: Action }
+
+// ## Generating steps
+
+type Aside =
+  | arrive
+  | hang_up
+  | quit
+  | drop_first
+  | ask(RightChoice)
+  | answer(Letter)
+  | show
+  | query(Query)
+
+type OneInEight = Int where 0 <= it < 8
+type TurnsAgo = Int where 0 <= it < 4
+
+// A turn is a question or a vote. Each player types a line for both, and one of them is refused.
+data Part { pick: OneInEight, ballot: OneInEight }
+
+data Turn {
+  parts: [Part; 5],
+  asides: [(Seat, Aside); 5],
+  arrival: Seat,
+  dispute: (Seat, TurnsAgo)?,
+}
+
+pub data Evening { first_questions: [RightChoice; 6], turns: [Turn; 8] }
+
+pub fn Evening.steps(self) -> List<Step> {
+  var steps = List<Step>()
+  for seat in 0..3 { steps.push(Step { seat, action: :arrive }) }
+  for at, right_choice in @first_questions {
+    steps.push(Step { seat: at % 3, action: :ask(steps.size, right_choice) })
+  }
+
+  steps += all_ready()
+  for at, turn in @turns { turn.add_to(edit steps, at + 1) }
+  steps
+}
+
+fn all_ready() -> List<Step> { List.filled_by(5, seat => Step { seat, action: :ready }) }
+
+fn Turn.add_to(self, edit steps: List<Step>, turn_number: Int) {
+  for seat, part in @parts {
+    (other, aside) = @asides[seat]
+    steps.push(Step { seat: other, action: aside.action(steps.size, turn_number) })
+    if seat == 2 { steps.push(Step { seat: @arrival, action: :arrive }) }
+    if part.pick != 5 {
+      steps.push(Step { seat, action: :answer(Letter.all[part.pick % 3]) })
+    }
+
+    if part.ballot != 5 {
+      steps.push(Step { seat, action: :vote(part.ballot % 4 != 3) })
+    }
+  }
+
+  if @dispute is some((seat, turns_ago)) {
+    steps.push(Step { seat, action: :dispute(turn_number - turns_ago) })
+  }
+
+  for query in [Query.scores, :alike, :tree] { steps.push(Step { seat: 0, action: :query(query) }) }
+  steps.push(Step { seat: 0, action: :wait })
+  steps += all_ready()
+}
+
+fn Aside.action(self, topic: Int, turn_number: Int) -> Action {
+  match self {
+    :arrive => :arrive
+    :hang_up => :hang_up
+    :quit => :quit
+    :drop_first => :drop_first
+    :ask(right_choice) => :ask(topic, right_choice)
+    :answer(letter) => :answer(letter)
+    :show => :show(turn_number - topic % 3)
+    :query(query) => :query(query)
+  }
+}
+
+// Brings everyone in, and lets the clock run out on whatever is left.
+pub fn closing_steps() -> List<Step> {
+  List.filled_by(5, seat => Step { seat, action: :arrive })
+    + all_ready()
+    + List.filled(50, Step { seat: 0, action: :wait })
+}
+
+// ## Playing them
+
+// With an hour for each question, time only runs out in a step that waits.
+pub const settings: [Str] = ["--listen", "127.0.0.1:8090", "--seconds", "3600"]
+
+pub type Clients {
+  connections: Map<Seat, Text> = Map(),
+  pub readonly keys: Map<Seat, Text> = Map(),
+  opened_count: Int = 0,
+}
+
+pub fn Clients.new() -> Clients { Clients {} }
+
+// ann never leaves, so that someone hears every announcement.
+pub fn Clients.can_take(self, step: Step) -> Bool {
+  if step.seat == 0 and step.action is :hang_up | :quit { return false }
+  step.action is :arrive or @connections.has(step.seat)
+}
+
+fn exchange(connection: Str, text: Str, patience: Duration = 1ms) -> Text {
+  write_bytes(connection, text, patience).bytes().utf8_lossy()
+}
+
+// Returns all that's sent to the step's own seat.
+pub fn Clients.take_step(edit self, step: Step) -> Text {
+  if step.action is :arrive { return @arrive(step.seat) }
+  connection = copy @connections[step.seat]
+  if step.action is :wait { return exchange(connection, "", 2h) }
+  heard = exchange(connection, "{line_for(step.action)}\n", 100ms)
+  if step.action is :hang_up | :quit {
+    close(connection)
+    @connections.swap_remove(step.seat)
+  }
+
+  heard
+}
+
+// Returns what the seat has been sent since it last read.
+pub fn Clients.listen(self, seat: Seat) -> Text {
+  exchange(@connections.get(seat) else return "", "")
+}
+
+fn Clients.arrive(edit self, seat: Seat) -> Text {
+  @opened_count += 1
+  connection = "client-{@opened_count}"
+  greeting = if @keys.get(seat) is some(key) { "rejoin {key}" } else { "join {seat_names[seat]}" }
+  heard = exchange(connection, "{greeting}\n", 100ms)
+  if heard.cut_text("\n  rejoin ").1 is some(rest) { @keys[seat] = rest.cut('\n').0 }
+
+  dismissal = @listen(seat)
+  if @connections.has(seat) { expect dismissal == "You've rejoined from somewhere else.\n" }
+
+  // A newcomer who's too late to join gets no key.
+  if @keys.has(seat) { @connections[seat] = connection }
+  dismissal + heard
+}
+
+fn line_for(action: Action) -> Text {
+  match action {
+    :arrive | :hang_up | :wait => ""
+    :ask(topic, right_choice) => {
+      var starred = copy choices
+      starred[right_choice].insert(0, "*")
+      "ask Topic {topic}? | {starred.join(" | ")}"
+    }
+    :quit => "quit"
+    :drop_first => "drop 1"
+    :ready => "ready"
+    :answer(letter) => letter.name
+    :dispute(number) => "dispute {number} unfair"
+    :vote(is_strike) => if is_strike { "strike" } else { "keep" }
+    :show(number) => "show {number}"
+    :query(query) => query.name
+  }
+}

@@ -1,0 +1,190 @@
+// A scorer who sees every line that's typed, and checks what the server prints. All that they take
+// from the server is when a question or a vote opens and closes, and who won the draw.
+import ./evenings { choices, Query, Seat, seat_names, Step }
+import ./pencil { Asked, Sheet, unpadded }
+
+// `in_room` keeps a player whose connection drops, and not one who quits.
+data Poll { disputed: Asked, in_room: Set<Int>, wants_strike: Map<Int, Bool> = Map() }
+
+pub type Scorer {
+  sheet: Sheet = Sheet {},
+  connected: Set<Int> = Set(),
+  unasked: List<Asked> = [],
+  past_authors: List<Int> = [],
+  open: Asked? = none,
+  disputed: List<Int> = [],
+  polls_held: Int = 0,
+  poll: Poll? = none,
+  pub readonly is_over: Bool = false,
+}
+
+pub fn Scorer.new() -> Scorer { Scorer {} }
+
+fn Scorer.position_of(self, number: Int) -> Size? {
+  @sheet.questions.find_where(asked => asked.number == number)
+}
+
+// ## What players type
+
+pub fn Scorer.see_step(edit self, step: Step, reply: Str) {
+  player = @player_in(step.seat)
+  is_accepted = not reply.starts_with("Sorry")
+  match step.action {
+    :arrive => if @is_over and player == @sheet.names.size {
+      expect reply.ends_with("Sorry, the quiz is over.\n")
+    } else {
+      @sheet.names.push_unique(seat_names[step.seat])
+      @connected.add(player)
+      if edit @poll is some(poll) { poll.in_room.add(player) }
+    }
+    :hang_up => @connected.swap_remove(player)
+    :quit => {
+      @connected.swap_remove(player)
+      if edit @poll is some(poll) { poll.in_room.swap_remove(player) }
+    }
+    :ask(topic, right_choice) => expect is_accepted == @ask(player, topic, right_choice)
+    :drop_first => expect is_accepted == (@take_unasked(player) is not none)
+    :answer(letter) => expect is_accepted == @answer(player, Int(letter))
+    :dispute(number) => expect is_accepted == @dispute(number)
+    :vote(is_strike) => expect is_accepted == @vote(player, is_strike)
+    :show(number) => match @position_of(number) {
+      some(at) => expect reply == "{@result_at(at)}\n"
+      none => expect not is_accepted
+    }
+    :query(query) => @check_report(query, reply)
+    :ready | :wait => {}
+  }
+}
+
+// For someone who hasn't joined, this is the number that they'd get.
+fn Scorer.player_in(self, seat: Seat) -> Int {
+  @sheet.names.find(seat_names[seat]) else @sheet.names.size
+}
+
+fn Scorer.ask(edit self, author: Int, topic: Int, right_choice: Int) -> Bool {
+  brought = @past_authors + @unasked.map(asked => asked.author)
+  if @is_over or brought.count(each => each == author) == 3 { return false }
+  @unasked.push(Asked { number: 0, author, text: "Topic {topic}?", right_choice })
+  true
+}
+
+fn Scorer.take_unasked(edit self, author: Int) -> Asked? {
+  @unasked.remove(try @unasked.find_where(asked => asked.author == author))
+}
+
+fn Scorer.answer(edit self, player: Int, pick: Int) -> Bool {
+  edit open = @open else return false
+  if player == open.author or open.picks.has(player) or pick >= choices.size { return false }
+  open.picks[player] = pick
+  true
+}
+
+fn Scorer.dispute(edit self, number: Int) -> Bool {
+  if @is_over or @position_of(number) is none or @disputed.has(number) { return false }
+  @disputed.push(number)
+  true
+}
+
+fn Scorer.vote(edit self, player: Int, is_strike: Bool) -> Bool {
+  edit poll = @poll else return false
+  if player == poll.disputed.author or poll.wants_strike.has(player) { return false }
+  poll.wants_strike[player] = is_strike
+  true
+}
+
+fn Scorer.check_report(self, query: Query, reply: Str) {
+  match query {
+    :scores => expect unpadded(reply) == @sheet.standings()
+    :alike => expect reply == "{@sheet.look_alikes()}\n"
+    :tree => expect reply == "{@sheet.tree()}\n"
+    :look | :who | :mine | :help => {}
+  }
+}
+
+fn Scorer.result_at(self, at: Int) -> Text {
+  asked = @sheet.questions[at]
+  var text = "Answer to Q{asked.number}, set by {@sheet.names[asked.author]}: {asked.text}\n"
+  for choice, word in choices {
+    var choosers = List<Text>()
+    for player, name in @sheet.names {
+      if asked.picks.get(player) == choice { choosers.push(name) }
+    }
+
+    text += if choice == asked.right_choice { "  * " } else { "    " }
+    text += "{Char("abc"[choice])}) {word}"
+    text += if choosers.is_empty() { "\n" } else { "  <- {choosers.join(", ")}\n" }
+  }
+
+  text + @sheet.payout(at)
+}
+
+// ## What the server announces
+
+pub fn Scorer.hear(edit self, heard: Str) {
+  for line in heard.lines() {
+    if @open is some(open) {
+      if line.starts_with("Answer to Q{open.number},") { @close_question(open, heard) }
+    } else if @poll is some(poll) {
+      if line.contains(" to strike, ") { @close_poll(poll, heard) }
+    } else if line.strip_prefix("Q{@past_authors.size + 1}, set by ") is some(rest) {
+      @open_question(rest)
+    } else if line.starts_with("Vote on ") {
+      @open_poll(line)
+    } else if line == "The quiz is over." {
+      @finish(heard)
+    }
+  }
+}
+
+fn Scorer.open_question(edit self, heading: Str) {
+  expect @polls_held == @disputed.size
+  name = heading.cut(':').0
+  author = @sheet.names.find(name) else panic("the author never joined")
+  for waiting in @unasked {
+    expect @past_authors.count(each => each == author)
+      <= @past_authors.count(each => each == waiting.author)
+  }
+
+  written = @take_unasked(author) else panic("the author had no question left")
+  expect heading == "{name}: {written.text}"
+  @past_authors.push(author)
+  @open = Asked { ..written, number: @past_authors.size }
+}
+
+fn Scorer.close_question(edit self, closed: Asked, heard: Str) {
+  @open = none
+  @sheet.questions.push(closed)
+  expect heard.contains("\n{@result_at(@sheet.questions.size - 1)}\n{@sheet.pairs_left()}\n")
+}
+
+fn Scorer.open_poll(edit self, line: Str) {
+  number = @disputed.get(@polls_held) else panic("nobody asked for this vote")
+  expect line.starts_with("Vote on Q{number}.")
+  at = @position_of(number) else panic("the question was struck with no vote")
+  @poll = Poll { disputed: @sheet.questions[at], in_room: @connected }
+  @polls_held += 1
+}
+
+fn Scorer.close_poll(edit self, closed: Poll, heard: Str) {
+  @poll = none
+  Asked { number, author, .. } = closed.disputed
+  strike = closed.wants_strike.count((_, is_strike) => is_strike)
+  keep = closed.wants_strike.size - strike
+  silent = closed.in_room.count(player => player != author and not closed.wants_strike.has(player))
+  count = "({strike} to strike, {keep} to keep, {silent} silent)"
+  if 2 * strike <= strike + keep + silent {
+    expect heard.contains("\nQ{number} stands {count}.\n")
+    return
+  }
+
+  @sheet.questions.retain(asked => asked.number != number)
+  verdict = "Q{number} is struck {count}, as if it had never been asked."
+  expect unpadded(heard).contains("\n{verdict}\n{@sheet.standings()}\n")
+}
+
+fn Scorer.finish(edit self, heard: Str) {
+  @is_over = true
+  expect @unasked.is_empty() and @polls_held == @disputed.size
+  expect heard.contains("The quiz is over.\n\n{@sheet.tree()}\n\n")
+  expect unpadded(heard).ends_with("\n\n{@sheet.standings()}\n\n{@sheet.prize()}")
+}
