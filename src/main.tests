@@ -1,7 +1,9 @@
 // These tests run the real main on a simulated network and clock.
+import sim
 import tasks
 import server/scenarios { checkpoint, close, send_sigterm, wait, write_bytes }
-import ./evenings { Clients, Evening }
+import ./disguise { disguised, Lots, prying_steps }
+import ./evenings { Clients, Evening, Seat, Step }
 import ./scorer { Scorer }
 
 with scenarios
@@ -299,4 +301,39 @@ test "every result, verdict, standing, tree and prize follows from what was type
 
     expect watcher.is_over
   })
+}
+
+// What ann and the viewer were sent after each step. The viewer's own key is blanked out.
+data Transcript { news: List<Text> = [], seen: List<Text> = [] }
+
+fn main_with_lots(salt: u8) -> u8 {
+  with Random = Lots { salt } { main() }
+}
+
+fn transcript_of(steps: [Step], viewer: Seat, salt: u8) -> Transcript {
+  var transcript = Transcript {}
+  scenarios.run(() => main_with_lots(salt), settings: evenings.settings, () => {
+    var clients = Clients()
+    for step in steps {
+      var heard = List.filled(5, Text())
+      if clients.can_take(step) { heard[step.seat] = clients.take_step(step) }
+      for seat in 0..5 { heard[seat] += clients.listen(seat) }
+      transcript.news.push(heard[0])
+      transcript.seen.push(heard[viewer].replace(clients.keys.get(viewer) else "KEY", "KEY"))
+    }
+  })
+
+  transcript
+}
+
+test "all that a player is sent is the same whatever the others' secrets" (
+  evening: Evening,
+  viewer: Seat,
+) {
+  set_time_limit(120s)
+  whole = evening.steps()
+  steps = whole[..1 + Sim.below(whole.size)] + prying_steps(viewer)
+  first = transcript_of(steps, viewer, 0x00)
+  second = transcript_of(disguised(steps, first.news, viewer), viewer, 0xff)
+  for at, seen in first.seen { expect seen == second.seen[at] }
 }
