@@ -38,7 +38,8 @@ type Aside =
   | drop_first
   | ask(RightChoice)
   | answer(Letter)
-  | show
+  | dispute(TurnsAgo)
+  | show(TurnsAgo)
   | query(Query)
 
 type OneInEight = Int where 0 <= it < 8
@@ -46,6 +47,15 @@ type TurnsAgo = Int where 0 <= it < 4
 
 // A turn is a question or a vote. Each player types a line for both, and one of them is refused.
 data Part { pick: OneInEight, ballot: OneInEight }
+
+// One in eight stays silent, and most vote to strike. A voter then tries to vote the other way.
+fn Part.actions(self) -> List<Action> {
+  var actions = List<Action>()
+  if @pick != 5 { actions.push(:answer(Letter.all[@pick % 3])) }
+  is_strike = @ballot % 4 != 3
+  if @ballot != 5 { actions += [:vote(is_strike), :vote(not is_strike)] }
+  actions
+}
 
 data Turn {
   parts: [Part; 5],
@@ -75,13 +85,7 @@ fn Turn.add_to(self, edit steps: List<Step>, turn_number: Int) {
     (other, aside) = @asides[seat]
     steps.push(Step { seat: other, action: aside.action(steps.size, turn_number) })
     if seat == 2 { steps.push(Step { seat: @arrival, action: :arrive }) }
-    if part.pick != 5 {
-      steps.push(Step { seat, action: :answer(Letter.all[part.pick % 3]) })
-    }
-
-    if part.ballot != 5 {
-      steps.push(Step { seat, action: :vote(part.ballot % 4 != 3) })
-    }
+    for action in part.actions() { steps.push(Step { seat, action }) }
   }
 
   if @dispute is some((seat, turns_ago)) {
@@ -101,7 +105,8 @@ fn Aside.action(self, topic: Int, turn_number: Int) -> Action {
     :drop_first => :drop_first
     :ask(right_choice) => :ask(topic, right_choice)
     :answer(letter) => :answer(letter)
-    :show => :show(turn_number - topic % 3)
+    :dispute(turns_ago) => :dispute(turn_number - turns_ago)
+    :show(turns_ago) => :show(turn_number - turns_ago)
     :query(query) => :query(query)
   }
 }
@@ -115,7 +120,8 @@ pub fn closing_steps() -> List<Step> {
 
 // ## Playing them
 
-// With an hour for each question, time only runs out in a step that waits.
+// A question gets an hour, and a turn's steps take less than an interval. So time only runs out in
+// a step that waits, and never races with a line.
 pub const settings: [Str] = ["--listen", "127.0.0.1:8090", "--seconds", "3600"]
 
 pub type Clients {
