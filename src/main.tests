@@ -310,6 +310,19 @@ fn main_with_lots(salt: u8) -> u8 {
   with Random = Lots { salt } { main() }
 }
 
+// Even two runs of the very same steps drift a few milliseconds apart, which can change how the
+// time left is rounded. secrecy.stet proves that no secret moves a deadline.
+fn without_seconds(heard: Str) -> Text {
+  heard.split(' ')
+    .map(word => {
+      (number, after) = word.cut('s')
+      if number.to_u64() is not none and after is some(rest) { "Ns{rest}" } else { copy word }
+    })
+    .join(" ")
+}
+
+expect without_seconds("2 pairs within 3598s.\nin 9s, or") == "2 pairs within Ns.\nin Ns, or"
+
 fn transcript_of(steps: [Step], viewer: Seat, salt: u8) -> Transcript {
   var transcript = Transcript {}
   scenarios.run(() => main_with_lots(salt), settings: evenings.settings, () => {
@@ -319,7 +332,8 @@ fn transcript_of(steps: [Step], viewer: Seat, salt: u8) -> Transcript {
       if clients.can_take(step) { heard[step.seat] = clients.take_step(step) }
       for seat in 0..5 { heard[seat] += clients.listen(seat) }
       transcript.news.push(heard[0])
-      transcript.seen.push(heard[viewer].replace(clients.keys.get(viewer) else "KEY", "KEY"))
+      own_key = clients.keys.get(viewer) else "KEY"
+      transcript.seen.push(without_seconds(heard[viewer].replace(own_key, "KEY")))
     }
   })
 
