@@ -22,11 +22,7 @@ fn rank(scores: [Int]) -> List<Placing> {
 
   var placings = List<Placing>()
   for player, score in scores {
-    invariant placings.size == player
     invariant placings.map(row => row.score) == scores[..player]
-    invariant every each: PlayerId {
-      placings.count(row => row.player == each) == Int(each < player)
-    }
 
     placings.push(Placing { place: 1 + scores.count(other => other > score), player, score })
   }

@@ -24,14 +24,6 @@ proof fn counts_are_public(game: Quiz, twin: Quiz) {
     == twin.roster.everyone().map(player => twin.deck.unasked(player).size)
 
   deck.outlines_are_public(game.deck, twin.deck)
-  prove every player: PlayerId {
-    (game.open_answer_of(player) is none) == (twin.open_answer_of(player) is none)
-  }
-
-  prove every player in game.roster.in_room() { game.awaits(player) == twin.awaits(player) } by {
-    prove (game.open_answer_of(player) is none) == (twin.open_answer_of(player) is none)
-    prove (game.open_ballot_of(player) is none) == (twin.open_ballot_of(player) is none)
-  }
 
   filter_same(game.roster.in_room(), player => game.awaits(player), player => twin.awaits(player))
 }
@@ -124,7 +116,6 @@ pub fn waiting_keeps_secrets(
   proved require game.looks_like(twin) and game.phase is :asking(_) | :voting(_)
   claim result
 
-  proof counts_are_public(game, twin)
   stays_open = game.advance(now) is none
   twin_stays_open = twin.advance(now) is none
   proof_only(stays_open == twin_stays_open and (not stays_open or game.looks_like(twin)))
