@@ -18,6 +18,8 @@ claim never uses Quiz.answer except [commands.carry_out]
 claim never uses Quiz.cast except [commands.carry_out]
 claim never uses Quiz.write except [commands.carry_out]
 claim never uses Quiz.withdraw except [commands.carry_out]
+claim never uses Quiz.dispute except [commands.carry_out]
+claim never uses Quiz.mark_ready except [commands.carry_out]
 claim never uses commands.carry_out except [room.Room.run]
 
 type Seconds = Int where 1 <= it <= 86_400

@@ -145,3 +145,24 @@ pub fn opening_keeps_secrets(
   prove game.deck.looks_like(twin.deck)
   proof_only(event == twin_event and (game.looks_like(twin) or drew_other_words(game, twin)))
 }
+
+// **Closing** a question lets out only its own answers, and closing a vote only its count.
+pub fn closing_keeps_secrets(
+  edit game: Quiz,
+  edit twin: Quiz,
+  now: MonotonicTime,
+) -> ProofOnly<Bool> {
+  proved require game.looks_like(twin)
+  proved require match (game.phase, twin.phase) {
+    (:asking(open), :asking(other)) => open == other
+    (:voting(open), :voting(other)) =>
+      open.tally(game.roster.in_room()) == other.tally(twin.roster.in_room())
+    else => false
+  }
+
+  claim result
+
+  event = game.advance(now)
+  twin_event = twin.advance(now)
+  proof_only(event == twin_event and game.looks_like(twin))
+}
