@@ -5,6 +5,7 @@
 - **Is silence a wrong answer?** Here it's neither right nor wrong, so that nobody earns points from a player whose connection dropped. A player can therefore deny an author points by letting the clock run out.
 - **How is answering ranked?** Here it's by the number of right answers, so a player who brings fewer questions has more chances. The standings show both numbers.
 - **Where does an author go when the tree forks at their question?** Here they follow the player most like them, and are shown in brackets. So does anyone else who didn't answer it.
+- **Should a choice be able to begin with `*`?** Here it can't, so `**Canberra` is refused. Only the right choice could be written that way, and the star that was left would give it away.
 
 ## Rules that must always hold
 1. I never answer my own question, and I count in no pair for it.
@@ -14,12 +15,14 @@
 5. A question is struck only if most of its voters want that, and nobody votes twice.
 6. I answer a question once, and nobody learns the right answer, or mine, while it's open.
 7. The tree shows each of us once, and never puts me in a leaf with someone I've been told apart from.
+8. Nobody else is shown my key or my unasked questions, and all that they learn of my ballot is the vote's count.
+9. Nobody else's command changes my answer, my ballot or my unasked questions.
 
 ## Other rules
 - Two players look alike until a standing question has one right and the other wrong. Two different wrong answers don't tell them apart.
 - The next author is drawn by lot from those who have had the fewest turns. An author's own questions come in the order that they wrote them, and are asked even if the author has left.
 - Players can join and write questions until the quiz is over. A struck question still uses up one of its author's allowance.
-- A question has two to six choices, all different, and none of its parts can contain `|`. No choice can be shown with a `*` in front, so `**Canberra` is refused. A line has at most 2,000 bytes, and no control characters.
+- A question has two to six choices, all different, and none of its parts can contain `|`. A line has at most 2,000 bytes, and no control characters.
 - A name is one word of up to 20 letters, digits, `-` or `_`, and is unique whatever its case.
 - A question or a vote closes when everyone in the room has acted, or at the time limit. A player whose connection drops counts as in the room until then, and one who types `quit` doesn't.
 - Anyone, even its author, can dispute a closed question. It gets one vote, held before the next question.
