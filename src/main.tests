@@ -199,6 +199,16 @@ test "the clock moves the quiz on, and a late answer doesn't land on the next qu
   })
 }
 
+test "a late answer doesn't land on a question that's brought just after the last one closed" {
+  with_server(() => {
+    start_quiz()
+    wait(131s)
+    expect hear("bo").contains("Answer to Q2")
+    _ = say("cy", "ask Symbol for tin? | *Sn | Ti")
+    expect say("bo", "b").ends_with("Sorry, no question is open.\n")
+  })
+}
+
 test "a network failure pauses the quiz until the room is back" {
   with_server(() => {
     rejoins = start_quiz()
@@ -280,6 +290,18 @@ test "players who dispute and vote at the same time get one vote and one verdict
 
     expect say("ann", "scores") == scores
     expect all_ready().contains("Q2, set by ann")
+  })
+}
+
+test "a late ballot doesn't land on a dispute that's raised just after the last vote closed" {
+  with_server(() => {
+    start_quiz()
+    wait(145s)
+    expect say("bo", "dispute 1 too easy").contains("Vote on Q1")
+    wait(61s)
+    expect hear("bo").contains("Q1 stands")
+    _ = say("cy", "dispute 2 too hard")
+    expect say("bo", "strike").ends_with("Sorry, no vote is open.\n")
   })
 }
 
