@@ -196,6 +196,15 @@ spec fn have_all_acted(game: Quiz) -> Bool {
   }
 }
 
+spec fn is_room_ready(room: Roster) -> Bool {
+  any player in room.players { player.presence is :here }
+    and every player in room.players { player.is_ready or player.presence is :away }
+}
+
+spec fn has_run_out(game: Quiz, now: MonotonicTime) -> Bool {
+  game.deadline is some(deadline) and now >= deadline
+}
+
 // Moves to the next phase if this one is over. Call it until it returns none, after anything that a
 // player does and at the deadline.
 pub fn Quiz.advance(edit self, now: MonotonicTime) -> Event? {
@@ -221,8 +230,19 @@ pub fn Quiz.advance(edit self, now: MonotonicTime) -> Event? {
   // **Nobody is cut short.** A question or a vote closes just when its time is up, or all who are
   // in the room have acted, but for its author.
   claim if old @phase is :asking(_) | :voting(_) {
-    (result is not none)
-      == ((old @deadline is some(deadline) and now >= deadline) or have_all_acted(old self))
+    (result is not none) == (has_run_out(old self, now) or have_all_acted(old self))
+  }
+
+  // **A late line lands on nothing.** After each result, nothing opens for ten seconds, or until
+  // all who are in the room are ready.
+  claim if old @phase is :asking(_) | :voting(_) and result is not none {
+    @phase is :interval
+      and @deadline == now + 10s
+      and every player in @roster.players { not player.is_ready }
+  }
+
+  claim if old @phase is :interval {
+    (result is not none) == (has_run_out(old self, now) or is_room_ready(old @roster))
   }
 
   is_time_up = @deadline is some(deadline) and now >= deadline
