@@ -27,6 +27,7 @@
 - A question or a vote closes when everyone in the room has acted, or at the time limit. A player whose connection drops counts as in the room until then, and one who types `quit` doesn't.
 - Anyone, even its author, can dispute a closed question. It gets one vote, held before the next question.
 - Striking takes more than half of the voters: those who voted, and those in the room who stayed silent. A tie keeps the question.
+- Every result and verdict, even the last, is followed by 10 seconds in which a late answer or ballot is refused. That ends sooner only if all are ready.
 - When nothing is left to ask, there's a last call for disputes, of one time limit. After that the scores are final.
 - If fewer than two players are connected when a question or a vote is due, the quiz pauses until at least two are back and most of them are ready.
 - Equal scores share a place, and share the prize. A player with no answer to a standing question isn't in the tree.

@@ -64,9 +64,13 @@ fn join_all(port: net.Port) -> List<Client> {
   clients
 }
 
+fn all_ready(edit clients: [Client]) {
+  for edit client in clients { client.say("ready") }
+}
+
 // Returns the question's author.
 fn play_question(edit clients: [Client], number: Int, loser: Int?) -> Int {
-  for edit client in clients { client.say("ready") }
+  all_ready(edit clients)
   heading = clients[0].skip_to("Q{number}, set by p")
   author = heading.cut(':').0.to_int() else panic("the question has no author")
   for player in 0..player_count {
@@ -81,6 +85,7 @@ fn play_question(edit clients: [Client], number: Int, loser: Int?) -> Int {
 
 fn strike(edit clients: [Client], author: Int) {
   clients[0].say("dispute {struck_number} ".pad_end(2_000, '!'))
+  all_ready(edit clients)
   clients[0].skip_to("Vote on")
   for player in 0..player_count {
     if player != author { clients[player].say("strike") }
@@ -115,7 +120,9 @@ fn play(port: net.Port) {
   }
 
   strike(edit clients, authors[struck_number - 1])
-  for edit client in clients { client.say("ready") }
+  all_ready(edit clients)
+  clients[0].skip_to("Nothing is left to ask.")
+  all_ready(edit clients)
   for edit client in clients { check_ending(edit client, expected) }
 }
 

@@ -137,6 +137,12 @@ fn start_quiz() -> ignorable List<Text> {
   rejoins
 }
 
+// Goes on from the last result, and returns the ending as ann hears it.
+fn finish_quiz() -> Text {
+  expect all_ready().contains("Last call")
+  all_ready()
+}
+
 // Has bo, cy and di each send a line at the same time, and returns what ann hears.
 fn others_say(lines: [Str]) -> ignorable Text {
   _ = tasks.map_index(lines.size, at => say(club[at + 1], lines[at]))
@@ -194,7 +200,7 @@ test "the clock moves the quiz on, and a late answer doesn't land on the next qu
     expect say("bo", "b") == "Sorry, no question is open.\n"
     wait(10s)
     expect hear("bo").starts_with("\nQ2, set by ann")
-    wait(120s)
+    wait(130s)
     expect hear("bo").contains("The quiz is over.")
   })
 }
@@ -234,7 +240,7 @@ test "a quiz ends with the tree, both standings and the prize" {
     expect say("bo", "show Q1").contains("ann earns 2 points")
     expect say("bo", "alike").contains("bo looks like ann\n")
 
-    ending = all_ready()
+    ending = finish_quiz()
     expect ending.contains("Answering:\n  1.  bo   2  of 2\n  2.  di   1  of 2\n")
     expect ending.contains("Setting:\n  1.  ann  3\n")
     expect ending.contains(say("bo", "tree")) and ending.contains(say("bo", "scores"))
@@ -263,7 +269,8 @@ test "a strike passes a question's pairs to the next that told them apart" {
     others_say(["b", "a", "b"])
     all_ready()
     others_say(["a", "b", "b"])
-    expect say("cy", "dispute 1 too easy").contains("Vote on Q1. cy says: too easy\n")
+    _ = say("cy", "dispute 1 too easy")
+    expect all_ready().contains("Vote on Q1. cy says: too easy\n")
     expect say("ann", "keep").contains("it's your own question")
     verdict = others_say(["strike", "strike", "keep"])
     expect verdict.contains("Q1 is struck (2 to strike, 1 to keep, 0 silent)")
@@ -271,7 +278,7 @@ test "a strike passes a question's pairs to the next that told them apart" {
     expect verdict.contains("Setting:\n  1.  ann  2\n")
     expect say("bo", "show 2").contains("ann earns 2 points for telling apart bo/cy, bo/di.")
     expect say("bo", "show 1").starts_with("Sorry")
-    ending = all_ready()
+    ending = finish_quiz()
     expect ending.contains("Q2: Largest moon?") and not ending.contains("Q1")
   })
 }

@@ -259,10 +259,9 @@ pub fn Quiz.advance(edit self, now: MonotonicTime) -> Event? {
       @deadline = none
       return :countdown_stopped
     }
-    :countdown => if is_wait_over { return @take_up_business(now) }
+    :countdown | :interval => if is_wait_over { return @take_up_business(now) }
     :asking(open) => if is_time_up or @awaited().is_empty() { return @close_question(open, now) }
     :voting(open) => if is_time_up or @awaited().is_empty() { return @close_vote(open, now) }
-    :interval => if is_wait_over or not @has_business() { return @take_up_business(now) }
     :paused => if @can_go_on() and @roster.are_most_ready() { return @take_up_business(now) }
     :last_call if @has_business() => return @take_up_business(now)
     :last_call => if is_wait_over {

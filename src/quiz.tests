@@ -39,6 +39,7 @@ test "silent players can't hold up any phase" {
   game.wait(10s)
   expect game.asked_count == 2
   game.wait(60s)
+  game.wait(10s)
   expect game.phase is :last_call
   game.wait(60s)
   expect game.phase is :finished and game.deadline is none
@@ -69,6 +70,8 @@ test "a question that's written as late as the last call is still asked" {
   var game = lobby_of(3, [0])
   game.get_ready([0, 1, 2])
   game.wait(60s)
+  game.wait(10s)
+  expect game.phase is :last_call
   late = game.join("late")
   game.write(late, question.parse("When? | *now | never"))
   game.wait(0s)
@@ -104,6 +107,7 @@ test "the final scores are final" {
   var game = lobby_of(3, [0])
   game.get_ready([0, 1, 2])
   game.wait(60s)
+  game.wait(10s)
   game.get_ready([0, 1, 2])
   expect game.dispute(1, 1, "too late") fails :quiz_over
   expect game.write(1, question.parse("More? | *yes | no")) fails :quiz_over

@@ -75,14 +75,9 @@ pub fn event(game: Quiz, happened: Event, now: MonotonicTime) -> Text {
     :countdown_began | :question_opened | :vote_opened | :paused | :last_call_began | :finished =>
       situation(game, now)
     :countdown_stopped => "The countdown has stopped. {situation(game, now)}"
-    :vote_closed(number, tally) => verdict(game, number, tally) + what_follows(game, now)
-    :question_closed => latest_result(game) + what_follows(game, now)
+    :vote_closed(number, tally) => "{verdict(game, number, tally)}\n{situation(game, now)}"
+    :question_closed => "{latest_result(game)}\n{situation(game, now)}"
   }
-}
-
-// With no business left there's no interval, and the last call is announced next.
-fn what_follows(game: Quiz, now: MonotonicTime) -> Text {
-  if game.has_business() { "\n{situation(game, now)}" } else { "" }
 }
 
 pub fn situation(game: Quiz, now: MonotonicTime) -> Text {

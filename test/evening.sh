@@ -8,6 +8,7 @@ trap 'kill "$pid" 2> /dev/null || true' EXIT
 ann=3 bo=4 cy=5
 
 say() { printf '%s\r\n' "$2" >&"$1"; }
+all_ready() { for player in $ann $bo $cy; do say $player ready; done; }
 
 # Reads player $1's connection up to a line that begins with $2.
 hear() {
@@ -33,7 +34,7 @@ for name in ann bo cy; do
 done
 say $ann 'ask Capital of Australia? | Sydney | *Canberra | Perth'
 hear $ann 'Got it. You can bring 0 more.'
-for player in $ann $bo $cy; do say $player ready; done
+all_ready
 
 hear $bo 'Q1, set by ann: Capital of Australia?'
 say $bo b
@@ -41,10 +42,12 @@ say $cy a
 hear $bo 'ann earns 1 point for telling apart bo/cy.'
 
 say $cy 'dispute 1 it ought to be Sydney'
+all_ready
 hear $bo 'Vote on Q1.'
 say $bo keep
 say $cy strike
 hear $bo 'Q1 stands (1 to strike, 1 to keep, 0 silent).'
+all_ready
 
 # Nobody types now, so the last call has to end by the clock.
 hear $bo '|-- right: bo'
