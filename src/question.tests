@@ -29,6 +29,12 @@ test "no choice is given twice" {
   expect parse(each("Why? | *a | a", "Why? | *é | e\u{301}")) fails :repeated_choice
 }
 
+test "a character that can't be seen gets nothing past the checks" {
+  expect parse(each("Why? | *a | a\u{200b}", "Why? | *a b | a\u{a0}b")) fails :repeated_choice
+  expect parse("Why? | *a | \u{200b}") fails :blank_part
+  expect parse("Why? | *\u{200b}*a | b") fails :second_star
+}
+
 test "a choice is found by its letter" (choice: Choice) {
   expect choice_of(letter(choice)) == choice
 }
