@@ -35,6 +35,33 @@ test "a character that can't be seen gets nothing past the checks" {
   expect parse("Why? | *\u{200b}*a | b") fails :second_star
 }
 
+fn characters_with(property: Str) -> List<Char> {
+  bounds = unicode.property_ranges(property) else panic("Unicode has no such property")
+  var characters = List<Char>()
+  for range in bounds.chunks(2) {
+    for code in range[0]..=range[1] {
+      characters.push(Char.of(u32(code)) else panic("that isn't a character"))
+    }
+  }
+
+  characters
+}
+
+fn outcome_of(line: Str) -> Text { "{parse(line) catch refusal { return refusal.name }}" }
+
+test "lines that look the same are read the same" {
+  line = each("Why? | *a b | c", "Why? | *é b | é b", "Why? | * *a | b", " | *a | b", "Why?|*a|")
+  expected = outcome_of(line)
+  for space in characters_with("White_Space") {
+    expect outcome_of(line.replace(" ", "{space}")) == expected
+  }
+
+  for unseen in characters_with("Default_Ignorable_Code_Point") {
+    padded = line.char_list().map(character => "{character}{unseen}").join("")
+    expect outcome_of("{unseen}{padded}") == expected
+  }
+}
+
 test "a choice is found by its letter" (choice: Choice) {
   expect choice_of(letter(choice)) == choice
 }
