@@ -23,6 +23,7 @@
 - The next author is drawn by lot from those who have had the fewest turns. An author's own questions come in the order that they wrote them, and are asked even if the author has left.
 - Players can join and write questions until the quiz is over. A struck question still uses up one of its author's allowance.
 - A question has two to six choices, all different, and none of its parts can contain `|`. A line has at most 2,000 bytes, and no control characters.
+- In a question, every kind of space is read as a plain one. Invisible characters are dropped, unless they could reshape an emoji, a symbol, or a letter of a script other than Latin, Greek and Cyrillic.
 - A name is one word of up to 20 letters, digits, `-` or `_`, and is unique whatever its case.
 - A question or a vote closes when everyone in the room has acted, or at the time limit. A player whose connection drops counts as in the room until then, and one who types `quit` doesn't.
 - Anyone, even its author, can dispute a closed question. It gets one vote, held before the next question.

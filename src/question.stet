@@ -18,6 +18,28 @@ pub fn choice_of(word: Str) -> Choice? {
   Choice.of(try letters.find(word[0]))
 }
 
+// Emoji, flags and scripts such as Persian use invisible characters to choose a shape.
+fn may_be_reshaped(base: Char) -> Bool {
+  base.utf8_size() > 1
+    and not base.is_space()
+    and not unicode.is_default_ignorable(base)
+    and unicode.script(base) is not :latin | :greek | :cyrillic
+}
+
+// Makes every space a plain one, and drops the invisible characters that have nothing to reshape.
+fn as_shown(line: Str) -> Text {
+  var shown = ""
+  for grapheme in unicode.graphemes(line) {
+    characters = grapheme.char_list()
+    for character in characters {
+      if unicode.is_default_ignorable(character) and not may_be_reshaped(characters[0]) { continue }
+      shown.push_char(if character.is_space() { ' ' } else { character })
+    }
+  }
+
+  shown
+}
+
 // Reads a line such as "Capital of Australia? | Sydney | *Canberra | Perth".
 pub fn parse(line: Str) -> Question {
   // Only the right choice could be shown with a star in front, so none is.
@@ -25,7 +47,8 @@ pub fn parse(line: Str) -> Question {
     every choice in result.choices { not choice.starts_with("*") }
   }
 
-  parts = line.split('|').map(part => unicode.trim(part))
+  shown = as_shown(line)
+  parts = shown.split('|').map(part => unicode.trim(part))
   if not 2 <= parts.size - 1 <= limits.max_choices { fail Refusal.bad_choice_count }
 
   var choices = List<Text>(), starred = List<Choice>()

@@ -62,6 +62,13 @@ test "lines that look the same are read the same" {
   }
 }
 
+test "choices that differ only by a character that reshapes them are kept as written" {
+  scotland = "🏴\u{e0067}\u{e0062}\u{e0073}\u{e0063}\u{e0074}\u{e007f}"
+  wales = "🏴\u{e0067}\u{e0062}\u{e0077}\u{e006c}\u{e0073}\u{e007f}"
+  (one, other) = each((scotland, wales), ("👩\u{200d}🚀", "👩🚀"), ("क्\u{200c}ष", "क्ष"))
+  expect parse("Which? | *{one} | {other}").choices == [one, other]
+}
+
 test "a choice is found by its letter" (choice: Choice) {
   expect choice_of(letter(choice)) == choice
 }
