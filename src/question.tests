@@ -25,6 +25,10 @@ test "a second star, which only the right choice could keep, is refused" {
   expect parse(each("Why? | **a** | b", "Why? | a | * *b", "Why? | a | **")) fails :second_star
 }
 
+test "a right choice with a star on each side is refused" {
+  expect parse("Capital of Australia? | Sydney | *Canberra* | Perth") fails _
+}
+
 test "no choice is given twice" {
   expect parse(each("Why? | *a | a", "Why? | *é | e\u{301}")) fails :repeated_choice
 }
