@@ -29,6 +29,31 @@ test "a right choice with a star on each side is refused" {
   expect parse("Capital of Australia? | Sydney | *Canberra* | Perth") fails _
 }
 
+table Marking | characters: Str {
+  nothing     | ""
+  star        | "*"
+  space       | " "
+  unseen      | "\u{200b}"
+}
+
+fn typed(markings: [Marking]) -> Text { markings.map(marking => marking.characters).join("") }
+
+test "however its author marks the right choice, the room is shown no mark" (
+  before: [Marking; 2],
+  after: [Marking; 3],
+  right_choice: Choice,
+) {
+  cities: List<Text> = ["Sydney", "Canberra", "Perth", "Hobart", "Darwin", "Adelaide"]
+  var marked = copy cities
+  marked[right_choice] = "*{typed(before)}{cities[right_choice]}{typed(after)}"
+  written = parse("Which? | {marked.join(" | ")}") catch _ {
+    expect before.has(:star) or after.has(:star)
+    return
+  }
+
+  expect written == Question { text: "Which?", choices: cities, right_choice }
+}
+
 test "no choice is given twice" {
   expect parse(each("Why? | *a | a", "Why? | *é | e\u{301}")) fails :repeated_choice
 }
