@@ -5,7 +5,7 @@
 - **Is silence a wrong answer?** Here it's neither right nor wrong, so that nobody earns points from a player whose connection dropped. A player can therefore deny an author points by letting the clock run out.
 - **How is answering ranked?** Here it's by the number of right answers, so a player who brings fewer questions has more chances. The standings show both numbers.
 - **Where does an author go when the tree forks at their question?** Here they follow the player most like them, and are shown in brackets. So does anyone else who didn't answer it.
-- **Should a choice be able to begin with `*`?** Here it can't, so `**Canberra` is refused. Only the right choice could be written that way, and the star that was left would give it away.
+- **Should a choice be able to begin or end with `*`?** Here none can begin with one, or be the only choice to end with one. So `**Canberra` and `*Canberra*` are refused, since the star that was left would give the answer away. The price is that a lone `A*` has to be reworded, as in `A* search`.
 
 ## Rules that must always hold
 1. I never answer my own question, and I count in no pair for it.

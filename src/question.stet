@@ -68,5 +68,8 @@ pub fn parse(line: Str) -> Question {
 
   if parts[0].is_empty() { fail Refusal.blank_part }
   [right_choice] = starred else fail Refusal.not_one_star
+
+  // This goes for a wrong choice too, or the room would know that such a choice is wrong.
+  if choices.count(choice => choice.ends_with("*")) == 1 { fail Refusal.closing_star }
   Question { text: parts[0], choices, right_choice }
 }

@@ -26,7 +26,13 @@ test "a second star, which only the right choice could keep, is refused" {
 }
 
 test "a right choice with a star on each side is refused" {
-  expect parse("Capital of Australia? | Sydney | *Canberra* | Perth") fails _
+  expect parse("Capital of Australia? | Sydney | *Canberra* | Perth") fails :closing_star
+}
+
+test "a star after a choice says nothing about whether it's right" {
+  expect parse(each("Search? | *A* | BFS", "Search? | A* | *BFS")) fails :closing_star
+  expect parse(each("Type? | *int* | char* | int", "Type? | int* | char* | *int")).choices
+    == ["int*", "char*", "int"]
 }
 
 table Marking | characters: Str {
