@@ -63,6 +63,10 @@ pub type Quiz {
   claim every pub method except [advance] { is_same_business(old @phase, @phase) }
   claim every pub method except [advance, answer, cast] { identical(@phase, old @phase) }
 
+  // Nothing that a player does moves the deadline.
+  claim every pub method except [advance] { @deadline == old @deadline }
+  claim every pub method { @time_limit == old @time_limit }
+
   // The final scores are final.
   claim every pub method {
     if old @phase is :finished { @phase is :finished and identical(@history, old @history) }
@@ -243,6 +247,30 @@ pub fn Quiz.advance(edit self, now: MonotonicTime) -> Event? {
 
   claim if old @phase is :interval {
     (result is not none) == (has_run_out(old self, now) or is_room_ready(old @roster))
+  }
+
+  // **The time limit** is given in full to each question and vote, and to the last call.
+  claim if result is not none and @phase is :countdown | :asking(_) | :voting(_) | :last_call {
+    @deadline == now + old @time_limit
+  }
+
+  // Nothing is put to fewer than two, and nobody who's connected stops being waited for.
+  claim if result is not none and @phase is :asking(_) | :voting(_) {
+    (old @roster).players.count(player => player.presence is :here) >= 2
+  }
+
+  claim @roster.players.size == old @roster.players.size
+  claim every id, player in @roster.players {
+    (player.presence is :here) == ((old @roster).players[id].presence is :here)
+  }
+
+  // **The end** comes just when a last call is over, with nothing left to ask or vote on.
+  claim (@phase is :finished) == match old @phase {
+    :finished => true
+    :last_call => (old @deck).size() <= 0
+      and (old @waiting_disputes).is_empty()
+      and (has_run_out(old self, now) or is_room_ready(old @roster))
+    else => false
   }
 
   is_time_up = @deadline is some(deadline) and now >= deadline
