@@ -20,6 +20,14 @@ pub fn carry_out(edit game: Quiz, sender: PlayerId, command: Command, now: Monot
     }
   }
 
+  // The sender's own questions gain just the one that they bring, or lose just the one they drop.
+  spec held = (old game).deck.unasked(sender)
+  claim game.deck.unasked(sender) == match command {
+    :ask(written) if succeeds => held + [Frozen.of(written)]
+    :drop(position) if succeeds => held[..position - 1] + held[position..]
+    else => held
+  }
+
   // An answer or a ballot changes only when its own player gives it, and that isn't refused.
   claim every player: PlayerId {
     if succeeds and player == sender and command is :answer(choice) {

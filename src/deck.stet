@@ -10,7 +10,7 @@ pub type Allowance = Int where 1 <= it <= limits.max_questions_each
 data Hand { unasked: List<Frozen<Question>> = [], turns_taken: Size = 0 }
 
 // All that the room may know about a hand.
-data Outline { author: PlayerId, unasked_count: Int, turns_taken: Size }
+data Outline { author: PlayerId, unasked_count: Size, turns_taken: Size }
 
 pub type Deck {
   pub readonly allowance: Allowance,
@@ -50,7 +50,12 @@ fn Deck.outlines(self) -> List<Outline> {
   })
 }
 
-pub fn Deck.size(self) -> Int { @outlines().sum(hand => hand.unasked_count) }
+pub fn Deck.size(self) -> Int {
+  claim result >= 0
+  claim (result == 0) == every author: PlayerId { @unasked(author).is_empty() }
+
+  @outlines().sum(hand => hand.unasked_count)
+}
 
 pub proof fn outlines_are_public(pile: Deck, twin: Deck) {
   require pile.looks_like(twin)
@@ -85,6 +90,8 @@ fn next_author(outlines: [Outline], edit rng: random.Rng) -> PlayerId? {
 
 // An author's questions come in the order that they wrote them.
 pub fn Deck.draw(edit self) -> (PlayerId, Question)? {
+  claim (result is none) == ((old self).size() == 0)
+
   author = try next_author(@outlines(), edit @rng)
   edit hand = @hands.get(author) else panic("a waiting author has a hand")
   hand.turns_taken += 1

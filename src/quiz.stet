@@ -62,6 +62,7 @@ pub type Quiz {
   claim every pub method except [advance] { identical(@history, old @history) }
   claim every pub method except [advance] { is_same_business(old @phase, @phase) }
   claim every pub method except [advance, answer, cast] { identical(@phase, old @phase) }
+  claim every pub method except [advance, write, withdraw] { identical(@deck, old @deck) }
 
   // Nothing that a player does moves the deadline.
   claim every pub method except [advance] { @deadline == old @deadline }
@@ -222,6 +223,17 @@ pub fn Quiz.advance(edit self, now: MonotonicTime) -> Event? {
     else => @history == old @history
   }
 
+  // **No question is lost.** One leaves its author's hand only to be asked, whole and in their
+  // name.
+  claim every player: PlayerId {
+    (old @deck).unasked(player)
+      == if result is not none and @phase is :asking(open) and open.author == player {
+        [Frozen.of(open.question)] + @deck.unasked(player)
+      } else {
+        @deck.unasked(player)
+      }
+  }
+
   // Moving on never answers or votes for anyone: each question and each vote opens blank.
   claim if result is none {
     identical(self, old self)
@@ -267,7 +279,7 @@ pub fn Quiz.advance(edit self, now: MonotonicTime) -> Event? {
   // **The end** comes just when a last call is over, with nothing left to ask or vote on.
   claim (@phase is :finished) == match old @phase {
     :finished => true
-    :last_call => (old @deck).size() <= 0
+    :last_call => (old @deck).size() == 0
       and (old @waiting_disputes).is_empty()
       and (has_run_out(old self, now) or is_room_ready(old @roster))
     else => false
