@@ -24,6 +24,7 @@ fn join(name: Str) -> ignorable Text {
   reply = say(name, "join {name}")
   expect reply.contains("Welcome, {name}.")
   line = reply.lines().first_where(line => line.starts_with("  rejoin ")) else panic("no key")
+  expect line.trim_prefix("  rejoin ").size == 32  // 128 bits, too many to guess
   line.trim()
 }
 
@@ -104,6 +105,29 @@ test "a player may be silent for hours, but not in the middle of a line" {
   })
 }
 
+test "a stranger may be silent for five minutes, and no longer" {
+  with_server(() => {
+    _ = hear("stranger")
+    expect not write_bytes("stranger", "", 295s).is_closed()
+    expect write_bytes("stranger", "", 10s).is_closed()
+  })
+}
+
+test "a player who falls too far behind is told so, disconnected, and can come back" {
+  with_server(() => {
+    (slow, busy) = (join("slow"), join("busy"))
+    _ = write_bytes("slow", "help\n".repeat(500), 0s)  // The replies fill the connection.
+    for visit in 0..510 {
+      _ = write_bytes("visit-{visit}", "{busy}\nquit\n", 10ms)
+      close("visit-{visit}")
+    }
+
+    backlog = write_bytes("slow", "", 5s)
+    expect backlog.bytes().ends_with("You fell too far behind.\n") and backlog.is_closed()
+    expect say("phone", slow).contains("Welcome back, slow.")
+  })
+}
+
 test "a shutdown doesn't wait for an idle player" {
   with_server(() => {
     join("ann")
@@ -157,6 +181,16 @@ test "only its author sees an unasked question" {
     expect say("bo", "ask Two? | x | *y") == "Got it. You can bring 1 more.\n"
     expect say("ann", "mine") == "bo joined.\nYou have no unasked questions.\n"
     expect say("bo", "drop 1") == "Dropped. Your unasked questions:\n  1. Two? | x | *y\n"
+  })
+}
+
+test "--questions sets how many each may bring" {
+  allowance = each(1, 10)
+  settings: List<Text> = ["--listen", "127.0.0.1:8090", "--questions", "{allowance}"]
+  scenarios.run(main, settings: settings, () => {
+    join("ann")
+    replies = say("ann", "ask Why? | *x | y\n".repeat(11))
+    expect replies.count("Got it.") == allowance and replies.count("Sorry") == 11 - allowance
   })
 }
 

@@ -18,6 +18,7 @@ test "a player who reads nothing is cut off, and the others aren't" {
   mail = state.take_mail(slow)
   expect mail.is_last and mail.messages.size == 1_001
   expect not state.take_mail(busy).is_last
+  expect state.outboxes.size() == 2  // The connections that ended left nothing behind.
 }
 
 type Seat = Int where 0 <= it < 4
