@@ -1,6 +1,10 @@
 # Notes
 
 ## Open questions
+- **How much of the room should it take to go on?** Here it's two connected players, so that a quiz of three survives one going home. But if three of five lose their connections just before a vote, one player can strike a question for good. The next question can then be put to one player, and earn nothing. The alternative is to pause until most of the players are back, with some way to give up on them.
+- **Should a room that has gone silent pause the quiz?** Here only closed connections do. If the Wi-Fi fails without closing them, the server may not notice for 15 minutes, and uses up questions meanwhile. The last call runs out even in an empty room. The alternative is to pause after a question that nobody answers.
+- **Is everyone who can reach the server trusted?** Here they are. Under extra names, an author can answer their own question, earn points from those answers, and vote. A stranger can take all 100 places for good. The alternative is an invitation key for each member, over TLS.
+- **Should a quiz survive a restart?** Here it doesn't, and its questions and scores are lost. The alternative is to save it to a folder.
 - **What is a pair worth?** SPEC.md says "points for each pair". Here it's one point. A good question takes up to about half of the pairs that are left, so most points go in the first five or so, and the draw for order matters a lot. Paying more for a pair that has lasted longer would even that out.
 - **Is silence a wrong answer?** Here it's neither right nor wrong, so that nobody earns points from a player whose connection dropped. A player can therefore deny an author points by letting the clock run out.
 - **How is answering ranked?** Here it's by the number of right answers, so a player who brings fewer questions has more chances. The standings show both numbers.
@@ -25,7 +29,8 @@
 - A question has two to six choices, all different, and none of its parts can contain `|`. A line has at most 2,000 bytes, and no control characters.
 - In a question, every kind of space is read as a plain one. Invisible characters are dropped, unless they could reshape an emoji, a symbol, or a letter of a script other than Latin, Greek and Cyrillic.
 - A name is one word of up to 20 letters, digits, `-` or `_`, and is unique whatever its case.
-- A question or a vote closes when everyone in the room has acted, or at the time limit. A player whose connection drops counts as in the room until then, and one who types `quit` doesn't.
+- A question or a vote closes when everyone in the room has acted, or at the time limit. A player whose connection drops while it's open counts as in the room until then. One who dropped before it opened, or who types `quit`, doesn't until they rejoin.
+- A player whose connection drops while the room is waiting for `ready` is waited for in the same way, until that wait's time limit.
 - Anyone, even its author, can dispute a closed question. It gets one vote, held before the next question.
 - Striking takes more than half of the voters: those who voted, and those in the room who stayed silent. A tie keeps the question.
 - Every result and verdict, even the last, is followed by 10 seconds in which a late answer or ballot is refused. That ends sooner only if all are ready.

@@ -46,17 +46,18 @@ NOTES.md has the finer rules.
 - **Scores.** A player's score for answering is the number of standing questions where they chose the starred answer. An author's score is exactly the number of pairs that their questions were the first to tell apart. Each pair pays once: all the points add up to the number of pairs that no longer look alike. (history.stet)
 - **Standings.** Each lists every player once with that score, highest first, and equal scores share a place. The prize goes to each author who has scored and whom nobody has beaten. (ranking.stet)
 - **Striking** a question leaves the very history that there would have been without it. Scores aren't stored, and are worked out from that history. (history.stet)
-- **Commands.** A command leaves the history, and the others' answers, ballots and unasked questions, as they were. While a question or a vote is open, anyone but its author has their first valid answer or ballot taken, and never a second. No other code can answer or vote for a player. (commands.stet, main.stet)
+- **Commands.** A command leaves the history, and the others' answers, ballots and unasked questions, as they were. The sender's own questions gain just the one that they bring, or lose just the one that they drop. While a question or a vote is open, anyone but its author has their first valid answer or ballot taken, and never a second. No other code can answer or vote for a player. (commands.stet, main.stet)
 - **Connections.** A command acts for its connection's player, and only while the room has that connection down as theirs. Keeping that record, as players join, rejoin and quit, is only tested. (room.stet)
-- **Moving on.** When the room checks, a question or a vote closes exactly if its time is up or everyone in the room has acted. A question enters the history as it closes, and leaves exactly when more than half of its voters, each counted once, vote to strike it. Once the quiz is over, the history never changes. That the room checks in time, who is in it, and which dispute comes up are only tested. (quiz.stet, vote.stet)
+- **Time.** Each question, vote and last call is given the whole time limit, which no command changes. When the room checks, a question or a vote closes exactly if its time is up or everyone in the room has acted. Nothing opens for the next 10 seconds unless all are ready, and no question or vote opens with fewer than two players connected. The quiz ends only when a last call runs out or all are ready, with nothing left to ask or vote on. (quiz.stet)
+- **Moving on** takes a question from its author only to ask it, unchanged and in their name. It enters the history as it closes, and leaves exactly when more than half of its voters, each counted once, vote to strike it. Once the quiz is over, the history never changes. That the room checks in time, who is in it, and which dispute comes up are only tested. (quiz.stet, vote.stet)
 - **The tree** has each player who answered a standing question once, and nobody else. No leaf holds two players who were told apart, and nobody is on the other side of a fork from their answer. That it forks at the earliest question, and whom a player who sat out follows, are only tested. (tree.stet)
-- **Secrets.** No reply to a command, refusal of one or announcement of the quiz's next step depends on the open question's right choice, on the others' answers or ballots while those are open, or on the others' unasked questions. Opening a question lets out only its words, closing it only its answers, and closing a vote only its count. Who has answered or voted, and how many questions each has left, are public. The proof stops at the text, and whether it's for the sender or for everyone. Delivering it, joining and leaving, and keeping keys secret are only tested. Nothing checks how long a reply takes. (secrecy.stet)
+- **Secrets.** No reply to a command, refusal of one or announcement of the quiz's next step depends on the open question's right choice, on the others' answers or ballots while those are open, or on the others' unasked questions. Opening a question lets out only its words, closing it only its answers, and closing a vote only its count. Who has answered or voted, and how many questions each has left, are public. A vote's count can still give ballots away, as it does when they all agree. The proof stops at the text, and whether it's for the sender or for everyone. Delivering it, joining and leaving, keeping keys secret, and that the author's star leaves no mark on the right choice's words are only tested. Nothing checks how long a reply takes. (secrecy.stet)
 
 The proofs are about calls that return. A panic isn't ruled out: indexes and sums that the compiler can't prove are checked at run time, and a change that panics is dropped.
 
 ## What's only tested
 
-Everything else, including reading lines, printing the scores and the tree, the draw, the clock, and players who act at the same time.
+Everything else, including reading lines, printing the scores and the tree, the draw, the allowance, waking at a deadline, and players who act at the same time.
 
 - Generated evenings are played on the real server, on a simulated network, with up to five players, strikes, late joiners, and dropped and replaced connections. Every result, verdict, standing, tree and prize that one of the players hears is compared with what a scorer works out by pencil from the lines that were typed. (evenings.tests, scorer.tests, pencil.tests)
 - Such evenings are also played twice, with the other players' keys and secrets changed. All that one player is sent has to be the same, but for their own key and the seconds left. (disguise.tests)

@@ -22,7 +22,7 @@ pub type Phase =
   | asking(Round)
   | voting(Vote)
   | interval   // Players read the last result.
-  | paused     // The room emptied, as it does when the network fails.
+  | paused     // Too few were connected when a question or a vote was due.
   | last_call  // Nothing is left to ask, but there's still time for a dispute.
   | finished
 

@@ -71,7 +71,7 @@ pub fn Tally.is_carried(self) -> Bool {
   // **Majority.** It takes more than half of all who could vote.
   claim result == (2 * @strike > @strike + @keep + @silent)
 
-  // One player can't strike a question while anyone else could object.
+  // One player can't strike a question if anyone else voted, or was in the room and silent.
   claim if result and @strike <= 1 { @strike == 1 and @keep == 0 and @silent == 0 }
 
   @strike > @keep + @silent
