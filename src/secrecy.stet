@@ -65,7 +65,6 @@ pub fn announcements_keep_secrets(
   proved require game.looks_like(twin)
   claim result
 
-  proof counts_are_public(game, twin)
   wording.event(game, event, now) == wording.event(twin, event, now)
     and wording.situation(game, now) == wording.situation(twin, now)
     and wording.welcome(game, name, key) == wording.welcome(twin, name, key)
