@@ -3,13 +3,6 @@
 ## Open questions
 - **How much of the room should it take to go on?** Here it's two connected players, so that a quiz of three survives one going home. But if three of five lose their connections just before a vote, one player can strike a question for good. The next question can then be put to one player, and earn nothing. The alternative is to pause until most of the players are back, with some way to give up on them.
 - **Should a room that has gone silent pause the quiz?** Here only closed connections do. If the Wi-Fi fails without closing them, the server may not notice for 15 minutes, and uses up questions meanwhile. The last call runs out even in an empty room. The alternative is to pause after a question that nobody answers.
-- **Is everyone who can reach the server trusted?** Here they are. Under extra names, an author can answer their own question, earn points from those answers, and vote. A stranger can take all 100 places for good. The alternative is an invitation key for each member, over TLS.
-- **Should a quiz survive a restart?** Here it doesn't, and its questions and scores are lost. The alternative is to save it to a folder.
-- **What is a pair worth?** SPEC.md says "points for each pair". Here it's one point. A good question takes up to about half of the pairs that are left, so most points go in the first five or so, and the draw for order matters a lot. Paying more for a pair that has lasted longer would even that out.
-- **Is silence a wrong answer?** Here it's neither right nor wrong, so that nobody earns points from a player whose connection dropped. A player can therefore deny an author points by letting the clock run out.
-- **How is answering ranked?** Here it's by the number of right answers, so a player who brings fewer questions has more chances. The standings show both numbers.
-- **Where does an author go when the tree forks at their question?** Here they follow the player most like them, and are shown in brackets. So does anyone else who didn't answer it.
-- **Should a choice be able to begin or end with `*`?** Here none can begin with one, or be the only choice to end with one. So `**Canberra` and `*Canberra*` are refused, since the star that was left would give the answer away. The price is that a lone `A*` has to be reworded, as in `A* search`.
 
 ## Rules that must always hold
 1. I never answer my own question, and I count in no pair for it.
@@ -18,15 +11,18 @@
 4. Striking a question leaves every score exactly as if it had never been asked.
 5. A question is struck only if most of its voters want that, and nobody votes twice.
 6. I answer a question once, and nobody learns the right answer, or mine, while it's open.
-7. The tree shows each of us once, and never puts me in a leaf with someone I've been told apart from.
+7. If I've answered a standing question, the tree shows me once, and otherwise not at all. It never puts me in a leaf with someone I've been told apart from.
 8. Nobody else is shown my key or my unasked questions, and all that they learn of my ballot is the vote's count.
 9. Nobody else's command changes my answer, my ballot or my unasked questions.
 
 ## Other rules
+- Everyone who can reach the server is trusted, and a restart begins a new quiz.
+- A pair is worth one point. Silence is neither right nor wrong. Answering is ranked by the number of right answers.
 - Two players look alike until a standing question has one right and the other wrong. Two different wrong answers don't tell them apart.
 - The next author is drawn by lot from those who have had the fewest turns. An author's own questions come in the order that they wrote them, and are asked even if the author has left.
 - Players can join and write questions until the quiz is over. A struck question still uses up one of its author's allowance.
 - A question has two to six choices, all different, and none of its parts can contain `|`. A line has at most 2,000 bytes, and no control characters.
+- No choice can begin with `*`, or be the only one to end with it. So `**Canberra`, `*Canberra*` and a lone `A*` are refused.
 - In a question, every kind of space is read as a plain one. Invisible characters are dropped, unless they could reshape an emoji, a symbol, or a letter of a script other than Latin, Greek and Cyrillic.
 - A name is one word of up to 20 letters, digits, `-` or `_`, and is unique whatever its case.
 - A question or a vote closes when everyone in the room has acted, or at the time limit. A player whose connection drops while it's open counts as in the room until then. One who dropped before it opened, or who types `quit`, doesn't until they rejoin.
@@ -36,7 +32,8 @@
 - Every result and verdict, even the last, is followed by 10 seconds in which a late answer or ballot is refused. That ends sooner only if all are ready.
 - When nothing is left to ask, there's a last call for disputes, of one time limit. After that the scores are final.
 - If fewer than two players are connected when a question or a vote is due, the quiz pauses until at least two are back and most of them are ready.
-- Equal scores share a place, and share the prize. A player with no answer to a standing question isn't in the tree.
+- Equal scores share a place, and share the prize.
+- Where the tree forks at a question, its author follows the player most like them, and is shown in brackets. So does anyone else who didn't answer it.
 - The player most like another is one in their group who still looks like them, then the one with the most agreements less differences, then the first to have joined.
 - `rejoin` replaces the player's earlier connection. A lost key can't be recovered.
 - A connection is closed if it sends anything else before it has joined, gives a wrong key, takes five minutes over a line or is silent that long before joining, or falls 1,000 messages behind.

@@ -38,7 +38,7 @@ In the tree, each group forks at the earliest question that divides it:
         `-- wrong: (cy), di
     A (name) sat that question out, and follows the player most like them.
 
-NOTES.md has the finer rules.
+Letters from different scripts are different even if they look alike, so Latin `A` and Cyrillic `А` make two names, or two choices. NOTES.md has the finer rules.
 
 ## What's proved
 

@@ -17,6 +17,11 @@ test "a name is taken however it's typed" {
   expect roster.add(each("Zoë", "ZOË", "zoe\u{308}")) fails :name_taken
 }
 
+test "look-alike letters from different scripts make different names" {
+  var roster = Roster()
+  for id, name in ["A", "\u{410}", "\u{391}"] { expect roster.add(name) == id }
+}
+
 test "there's room for 100 players" {
   var roster = Roster()
   for number in 0..100 { expect roster.add("p{number}") == number }
