@@ -346,6 +346,164 @@ test "a late ballot doesn't land on a dispute that's raised just after the last 
   })
 }
 
+// ## A room that's cut off
+
+const five: List<Text> = ["ann", "bo", "cy", "di", "ed"]
+
+// Has each of them send the line in turn. Returns what ann hears, and leaves nothing unread for
+// those who spoke.
+fn each_says(names: [Text], line: Str) -> ignorable Text {
+  var heard = ""
+  for name in names {
+    reply = say(name, line)
+    if name == "ann" { heard += reply }
+  }
+
+  heard += hear("ann")
+  _ = tasks.map(names, name => hear(name))
+  heard
+}
+
+fn hang_up(names: [Text]) {
+  for name in names { close(name) }
+}
+
+// Skips what the player hasn't read, and waits for what they're sent next.
+fn next_news(name: Str) -> Text {
+  _ = hear(name)
+  write_bytes(name, "", 1h).bytes().utf8_lossy()
+}
+
+// Opens the first of ann's questions, whose right choices are all `a`. Returns each player's line
+// for rejoining.
+fn start_with_five(question_count: Int = 3) -> ignorable Map<Text, Text> {
+  var rejoins = Map<Text, Text>()
+  for name in five { rejoins[name] = join(name) }
+  for number in 1..=question_count { _ = say("ann", "ask Riddle {number}? | *yes | no") }
+  expect each_says(five, "ready").contains("Q1, set by ann")
+  rejoins
+}
+
+// Returns the result.
+fn split_the_room() -> Text {
+  each_says(["bo", "cy"], "b")
+  each_says(["di", "ed"], "a")
+}
+
+fn play_first_question(question_count: Int = 3) -> ignorable Map<Text, Text> {
+  rejoins = start_with_five(question_count)
+  expect split_the_room().contains("ann earns 4 points")
+  rejoins
+}
+
+test "a vote waits until more than half of the room is back" {
+  with_server(() => {
+    rejoins = play_first_question()
+    _ = say("bo", "dispute 1 why")
+    hang_up(["cy", "di", "ed"])
+    expect next_news("ann") == """
+
+      The quiz is paused, because too few players were connected.
+      We go on once most of the players are here (at least 2), and most of those have typed: ready
+      Missing: cy, di, ed. The rest can go on without them in 300s.
+
+      """
+    expect each_says(["ann", "bo"], "ready") == "ann is ready (1 of 2).\nbo is ready (2 of 2).\n"
+    expect say("bo", "strike") == "Sorry, no vote is open.\n"
+
+    expect say("di", rejoins["di"]).contains("Vote on Q1.")
+    _ = say("bo", "strike")
+    expect say("di", "keep").contains("Q1 stands (1 to strike, 1 to keep, 0 silent).")
+  })
+}
+
+test "after five time limits, the rest go on without the missing players" {
+  with_server(() => {
+    play_first_question()
+    _ = say("bo", "dispute 1 why")
+    hang_up(["cy", "di", "ed"])
+    expect next_news("ann").contains("The quiz is paused")
+    paused_at = Clock.monotonic()
+    each_says(["ann", "bo"], "ready")
+    wait(paused_at + 299s - Clock.monotonic())
+    expect say("bo", "look").ends_with("The rest can go on without them in 1s.\n")
+    wait(paused_at + 300s - Clock.monotonic())
+    expect hear("bo").starts_with("\nVote on Q1.")
+
+    expect say("bo", "keep").contains("Q1 stands (0 to strike, 1 to keep, 0 silent).")
+    wait(10s)
+    expect hear("bo").starts_with("\nQ2, set by ann")
+  })
+}
+
+test "a long pause still waits for ready, and those who were given up on keep their places" {
+  with_server(() => {
+    rejoins = play_first_question()
+    _ = say("di", "ask One? | *x | y\nask Two? | x | *y")
+    hang_up(["cy", "di", "ed"])
+    expect next_news("ann").contains("The quiz is paused")
+    scores = say("ann", "scores")
+    expect next_news("ann") == ""
+    expect say("ann", "look").ends_with("cy, di, ed. The rest can go on without them now.\n")
+    expect each_says(["ann", "bo"], "ready").contains("Q2, set by di: One?")
+
+    expect say("di", rejoins["di"]).contains("Welcome back, di.")
+    expect say("di", "mine") == "Your unasked questions:\n  1. Two? | x | *y\n"
+    expect say("di", "scores") == scores
+  })
+}
+
+test "the quiz doesn't wait for players who quit" {
+  with_server(() => {
+    play_first_question()
+    for name in ["cy", "di", "ed"] { _ = say(name, "quit") }
+    expect next_news("ann").starts_with("\nQ2, set by ann")
+  })
+}
+
+test "the quiz doesn't wait for two of five" {
+  with_server(() => {
+    play_first_question()
+    hang_up(["di", "ed"])
+    expect next_news("ann").starts_with("\nQ2, set by ann")
+  })
+}
+
+test "exactly half of the room is too few" {
+  with_server(() => {
+    rejoins = play_first_question()
+    _ = say("ed", "quit")
+    hang_up(["cy", "di"])
+    pause = next_news("ann")
+    expect pause.starts_with("\nThe quiz is paused") and pause.contains("Missing: cy, di.")
+
+    welcome = say("cy", rejoins["cy"])
+    expect welcome.contains("The quiz is paused") and not welcome.contains("Missing")
+  })
+}
+
+test "a last call that most of the room missed is given again in full" {
+  with_server(() => {
+    rejoins = play_first_question(question_count: 1)
+    expect next_news("bo").contains("Last call")
+    hang_up(["ann", "cy", "di", "ed"])
+    expect next_news("bo") == """
+
+      The quiz is paused, because too few players were connected.
+      We go on once most of the players are here (at least 1), and most of those have typed: ready
+      Missing: ann, cy, di, ed. The rest can go on without them in 300s.
+
+      """
+    for name in ["cy", "di"] { _ = say(name, rejoins[name]) }
+    _ = say("bo", "ready")
+    expect say("cy", "ready").contains("Last call for: dispute N REASON\nWe finish in 60s")
+    wait(59s)
+    expect hear("cy") == ""
+    wait(1s)
+    expect hear("cy").ends_with("The Setter's Prize goes to ann!\n")
+  })
+}
+
 // ## Generated evenings
 
 test "every result, verdict, standing, tree and prize follows from what was typed" (
