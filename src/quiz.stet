@@ -210,6 +210,17 @@ spec fn has_run_out(game: Quiz, now: MonotonicTime) -> Bool {
   game.deadline is some(deadline) and now >= deadline
 }
 
+spec fn head_count(room: Roster) -> Int { room.players.count(player => player.presence is :here) }
+
+// At least as many are cut off as are connected.
+spec fn is_half_cut_off(room: Roster) -> Bool {
+  room.players.count(player => player.presence is not :here | :away) >= head_count(room)
+}
+
+spec fn has_more_to_put(game: Quiz) -> Bool {
+  game.deck.size() > 0 or not game.waiting_disputes.is_empty()
+}
+
 // Moves to the next phase if this one is over. Call it until it returns none, after anything that a
 // player does and at the deadline.
 pub fn Quiz.advance(edit self, now: MonotonicTime) -> Event? {
@@ -267,20 +278,69 @@ pub fn Quiz.advance(edit self, now: MonotonicTime) -> Event? {
   }
 
   // Nothing is put to fewer than two, and nobody who's connected stops being waited for.
-  claim if result is not none and @phase is :asking(_) | :voting(_) {
-    (old @roster).players.count(player => player.presence is :here) >= 2
-  }
+  claim if result is not none and @phase is :asking(_) | :voting(_) { head_count(old @roster) >= 2 }
 
   claim @roster.players.size == old @roster.players.size
   claim every id, player in @roster.players {
     (player.presence is :here) == ((old @roster).players[id].presence is :here)
   }
 
-  // **The end** comes just when a last call is over, with nothing left to ask or vote on.
+  // **Nobody is left behind.** Once the quiz has started, nothing opens and it doesn't end while
+  // half of the room is cut off, unless they've had five time limits to come back.
+  spec was_short = is_half_cut_off(old @roster)
+  claim if result is not none and @phase is :asking(_) | :voting(_) | :last_call | :finished {
+    match old @phase {
+      :lobby | :countdown => true
+      :paused => not was_short or has_run_out(old self, now)
+      else => not was_short
+    }
+  }
+
+  claim if result is not none and @phase is :paused {
+    @deadline == now + (old @time_limit) * 5
+      and every player in @roster.players { not player.is_ready }
+  }
+
+  // The room stops expecting a player just when it starts without them, or resumes while half of it
+  // is cut off.
+  claim every id, player in (old @roster).players {
+    (@roster.players[id].presence is :away) == match (player.presence, old @phase) {
+      (:here, _) => false
+      (:away, _) => true
+      (_, :lobby | :countdown) => @phase is not :lobby | :countdown
+      (_, :paused) => result is not none and was_short
+      else => false
+    }
+  }
+
+  // **A pause** begins just when too few are connected for what's due, and ends as soon as enough
+  // are, and most of those are ready.
+  claim if result is not none {
+    (@phase is :paused) == match old @phase {
+      :interval | :last_call =>
+        was_short or (has_more_to_put(old self) and head_count(old @roster) < 2)
+      else => false
+    }
+  }
+
+  claim if old @phase is :paused {
+    (result is not none)
+      == ((not was_short or has_run_out(old self, now))
+        and head_count(old @roster) >= (if has_more_to_put(old self) { 2 } else { 1 })
+        and 2 * (old @roster).players.count(player => player.presence is :here and player.is_ready)
+          > head_count(old @roster))
+  }
+
+  claim if old @phase is :paused and result is not none {
+    @phase is :asking(_) | :voting(_) | :last_call
+  }
+
+  // **The end** comes just when a last call is over, with nothing left to ask or vote on, and most
+  // of the room connected.
   claim (@phase is :finished) == match old @phase {
     :finished => true
-    :last_call => (old @deck).size() == 0
-      and (old @waiting_disputes).is_empty()
+    :last_call => not has_more_to_put(old self)
+      and not was_short
       and (has_run_out(old self, now) or is_room_ready(old @roster))
     else => false
   }
