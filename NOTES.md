@@ -1,7 +1,8 @@
 # Notes
 
 ## Open questions
-- **How much of the room should it take to go on?** Here it's two connected players, so that a quiz of three survives one going home. But if three of five lose their connections just before a vote, one player can strike a question for good. The next question can then be put to one player, and earn nothing. The alternative is to pause until most of the players are back, with some way to give up on them.
+- **Should the five time limits begin again when the room goes short during a pause?** Here they run from the start of the pause, as the ticket says. So if most of the room drops an hour into a pause, the rest can go on at once, though those players haven't had five time limits since they dropped.
+- **Can a short room end the last call by all typing `ready`?** The ticket speaks only of a last call that runs out. Here this pauses too, so that the missing players can still dispute.
 - **Should a room that has gone silent pause the quiz?** Here only closed connections do. If the Wi-Fi fails without closing them, the server may not notice for 15 minutes, and uses up questions meanwhile. The last call runs out even in an empty room. The alternative is to pause after a question that nobody answers.
 
 ## Rules that must always hold
@@ -14,6 +15,7 @@
 7. If I've answered a standing question, the tree shows me once, and otherwise not at all. It never puts me in a leaf with someone I've been told apart from.
 8. Nobody else is shown my key or my unasked questions, and all that they learn of my ballot is the vote's count.
 9. Nobody else's command changes my answer, my ballot or my unasked questions.
+10. No question or vote opens while half or more of us are cut off, unless we've had five time limits to come back.
 
 ## Other rules
 - Everyone who can reach the server is trusted, and a restart begins a new quiz.
@@ -26,12 +28,17 @@
 - In a question, every kind of space is read as a plain one. Invisible characters are dropped, unless they could reshape an emoji, a symbol, or a letter of a script other than Latin, Greek and Cyrillic.
 - A name is one word of up to 20 letters, digits, `-` or `_`, and is unique whatever its case.
 - A question or a vote closes when everyone in the room has acted, or at the time limit. A player whose connection drops while it's open counts as in the room until then. One who dropped before it opened, or who types `quit`, doesn't until they rejoin.
-- A player whose connection drops while the room is waiting for `ready` is waited for in the same way, until that wait's time limit.
+- A player whose connection drops while the room is waiting for `ready` is waited for in the same way, until that wait's time limit. A pause has its own rules, below.
 - Anyone, even its author, can dispute a closed question. It gets one vote, held before the next question.
 - Striking takes more than half of the voters: those who voted, and those in the room who stayed silent. A tie keeps the question.
 - Every result and verdict, even the last, is followed by 10 seconds in which a late answer or ballot is refused. That ends sooner only if all are ready.
-- When nothing is left to ask, there's a last call for disputes, of one time limit. After that the scores are final.
-- If fewer than two players are connected when a question or a vote is due, the quiz pauses until at least two are back and most of them are ready.
+- When nothing is left to ask, there's a last call for disputes, of one time limit. After that the scores are final, unless the room is short.
+- A player is *expected* if they were connected when the quiz started, or have been since. One who types `quit` isn't until they rejoin. The room is *short* unless more than half of the expected players are connected, so an empty room is short.
+- The quiz pauses if the room is short when a question, a vote or the last call is due, or when a last call ends. That last call is later given again in full. It also pauses if fewer than two are connected when a question or a vote is due.
+- Being short doesn't interrupt an open question or vote, or change how its voters are counted.
+- A pause ends as soon as the room isn't short, at least two are connected, and most of those have typed `ready` during it. One is enough if only the last call is left.
+- Once a pause has lasted five time limits, being short doesn't keep it from ending. If it ends with the room short, the missing players aren't expected until they rejoin. They keep their places, scores and questions.
+- The announcement of a pause, and `look`, say why it's paused and how to resume. While the room is short they name who's missing, and say when the rest can go on without them.
 - Equal scores share a place, and share the prize.
 - Where the tree forks at a question, its author follows the player most like them, and is shown in brackets. So does anyone else who didn't answer it.
 - The player most like another is one in their group who still looks like them, then the one with the most agreements less differences, then the first to have joined.

@@ -482,6 +482,30 @@ test "exactly half of the room is too few" {
   })
 }
 
+test "a quiz that everyone has quit waits for one of them to finish it" {
+  with_server(() => {
+    rejoins = play_first_question(question_count: 1)
+    for name in five { _ = say(name, "quit") }
+    wait(2m)
+    welcome = say("phone", rejoins["bo"])
+    expect welcome.contains("The quiz is paused") and not welcome.contains("Missing")
+    expect say("phone", "ready").contains("Last call")
+  })
+}
+
+test "players who come back and get ready at the same time resume the quiz once" {
+  with_server(() => {
+    rejoins = play_first_question()
+    hang_up(five[1..])
+    expect next_news("ann").contains("The quiz is paused")
+    simulate(only: [], () => {
+      _ = tasks.map(five[1..], name => say(name, "{rejoins[name]}\nready"))
+    })
+
+    expect hear("ann").count("Q2, set by ann") == 1
+  })
+}
+
 test "a last call that most of the room missed is given again in full" {
   with_server(() => {
     rejoins = play_first_question(question_count: 1)

@@ -9,7 +9,7 @@ import ./round { Round }
 import ./vote { Ballot, Dispute, Tally, Vote }
 
 pub const players_to_start = 3  // an author and a pair
-pub const players_to_go_on = 2
+const time_limits_to_come_back = 5
 
 // This gap also keeps an answer that's typed just too late from landing on the next question.
 pub const interval_length = 10s
@@ -22,7 +22,7 @@ pub type Phase =
   | asking(Round)
   | voting(Vote)
   | interval   // Players read the last result.
-  | paused     // Too few were connected when a question or a vote was due.
+  | paused     // Too few were connected. After its deadline, it can end with the room short.
   | last_call  // Nothing is left to ask, but there's still time for a dispute.
   | finished
 
@@ -203,7 +203,7 @@ spec fn have_all_acted(game: Quiz) -> Bool {
 
 spec fn is_room_ready(room: Roster) -> Bool {
   any player in room.players { player.presence is :here }
-    and every player in room.players { player.is_ready or player.presence is :away }
+    and every player in room.players { player.is_ready or player.presence is :missing | :away }
 }
 
 spec fn has_run_out(game: Quiz, now: MonotonicTime) -> Bool {
@@ -345,33 +345,46 @@ pub fn Quiz.advance(edit self, now: MonotonicTime) -> Event? {
     else => false
   }
 
-  is_time_up = @deadline is some(deadline) and now >= deadline
-  is_wait_over = is_time_up or @roster.are_all_ready()
+  if @is_next_due(now) { return @take_up_business(now) }
+
+  is_time_up = @is_past_deadline(now)
   match @phase {
     :lobby => if @can_start() {
-      if is_wait_over { return @take_up_business(now) }
       @phase = :countdown
       @deadline = now + @time_limit
       return :countdown_began
     }
-    :countdown if not @can_start() => {
+    :countdown => if not @can_start() {
       @phase = :lobby
       @deadline = none
       return :countdown_stopped
     }
-    :countdown | :interval => if is_wait_over { return @take_up_business(now) }
     :asking(open) => if is_time_up or @awaited().is_empty() { return @close_question(open, now) }
     :voting(open) => if is_time_up or @awaited().is_empty() { return @close_vote(open, now) }
-    :paused => if @can_go_on() and @roster.are_most_ready() { return @take_up_business(now) }
-    :last_call if @has_business() => return @take_up_business(now)
-    :last_call => if is_wait_over {
-      @begin(:finished, none)
-      return :finished
-    }
-    :finished => {}
+    :last_call => if @is_wait_over(now) { return @close_last_call(now) }
+    :interval | :paused | :finished => {}
   }
 
   none
+}
+
+// Whether it's time for the next question or vote, or else the last call.
+fn Quiz.is_next_due(self, now: MonotonicTime) -> Bool {
+  match @phase {
+    :lobby | :countdown => @can_start() and @is_wait_over(now)
+    :interval => @is_wait_over(now)
+    :paused => @can_resume(now)
+    :last_call => @has_business()
+    :asking(_) | :voting(_) | :finished => false
+  }
+}
+
+fn Quiz.is_wait_over(self, now: MonotonicTime) -> Bool {
+  @is_past_deadline(now) or @roster.are_all_ready()
+}
+
+pub fn Quiz.is_past_deadline(self, now: MonotonicTime) -> Bool {
+  @deadline is some(deadline) and now >= deadline
 }
 
 // The players that the room is waiting for.
@@ -390,7 +403,16 @@ fn Quiz.can_start(self) -> Bool {
   @roster.connected_count() >= players_to_start and @has_business() and @roster.are_most_ready()
 }
 
-fn Quiz.can_go_on(self) -> Bool { @roster.connected_count() >= players_to_go_on }
+// A question or a vote needs someone besides its author, and the last call doesn't.
+pub fn Quiz.players_to_go_on(self) -> Int {
+  if @has_business() { 2 } else { 1 }
+}
+
+fn Quiz.can_go_on(self) -> Bool { @roster.connected_count() >= @players_to_go_on() }
+
+fn Quiz.can_resume(self, now: MonotonicTime) -> Bool {
+  @can_go_on() and @roster.are_most_ready() and (not @roster.is_short() or @is_past_deadline(now))
+}
 
 pub fn Quiz.has_business(self) -> Bool { @deck.size() > 0 or not @waiting_disputes.is_empty() }
 
@@ -402,10 +424,16 @@ fn Quiz.begin(edit self, take phase: Phase, deadline: MonotonicTime?) {
   @roster.begin_phase()
 }
 
+fn Quiz.pause(edit self, now: MonotonicTime) -> Event {
+  @begin(:paused, now + @time_limit * time_limits_to_come_back)
+  :paused
+}
+
 fn Quiz.take_up_business(edit self, now: MonotonicTime) -> Event {
-  if @has_business() and not @can_go_on() {
-    @begin(:paused, none)
-    return :paused
+  if @phase is :lobby | :countdown or (@phase is :paused and @roster.is_short()) {
+    @roster.expect_only_connected()
+  } else if @roster.is_short() or not @can_go_on() {
+    return @pause(now)
   }
 
   deadline = now + @time_limit
@@ -439,4 +467,10 @@ fn Quiz.close_vote(edit self, closed: Vote, now: MonotonicTime) -> Event {
   @begin(:interval, now + interval_length)
   if tally.is_carried() { @history.strike(number) }
   :vote_closed(number, tally)
+}
+
+fn Quiz.close_last_call(edit self, now: MonotonicTime) -> Event {
+  if @roster.is_short() { return @pause(now) }
+  @begin(:finished, none)
+  :finished
 }

@@ -112,3 +112,74 @@ test "the final scores are final" {
   expect game.dispute(1, 1, "too late") fails :quiz_over
   expect game.write(1, question.parse("More? | *yes | no")) fails :quiz_over
 }
+
+// ## Pausing
+
+fn Quiz.set_all(edit self, players: [PlayerId], presence: roster.Presence) {
+  for player in players { @roster.set_presence(player, presence) }
+  @wait(0s)
+}
+
+// Player 1 answers the open question, and the others let its time run out.
+fn Quiz.play_out(edit self) {
+  @answer(1, 0)
+  @wait(60s)
+}
+
+test "a player who left before the start isn't expected, and one who has come since is" {
+  var game = lobby_of(6, [0, 0, 0])
+  game.set_all([3, 4, 5], :dropped)
+  game.get_ready([0, 1, 2])
+  game.wait(60s)  // The countdown waits for them.
+  game.play_out()
+  game.wait(10s)
+  expect game.phase is :asking(_)
+
+  late = game.join("late")
+  game.set_all([3, 4], :here)
+  game.set_all([3, 4, late], :dropped)
+  game.play_out()
+  game.wait(10s)
+  expect game.phase is :paused and game.roster.cut_off() == [3, 4, late]
+}
+
+test "a vote that's open when the room goes short counts the missing as silent" {
+  var game = lobby_of(5, [0])
+  game.get_ready([0, 1, 2, 3, 4])
+  game.play_out()
+  game.dispute(1, 1, "unclear")
+  game.wait(10s)
+  game.set_all([2, 3, 4], :dropped)
+  game.cast(1, :strike)
+  game.wait(59s)
+  expect game.advance(Clock.monotonic() + 1s)
+    == :vote_closed(1, Tally { strike: 1, keep: 0, silent: 3 })
+}
+
+test "the few who are left can't end a last call by all being ready" {
+  var game = lobby_of(5, [0])
+  game.get_ready([0, 1, 2, 3, 4])
+  game.set_all([3, 4], :dropped)
+  game.play_out()
+  game.wait(10s)
+  game.set_all([2], :away)
+  expect game.phase is :last_call
+  game.get_ready([0, 1])
+  expect game.phase is :paused
+}
+
+test "one player can resume for the last call, and not for a question" {
+  var game = lobby_of(3, [0, 0])
+  game.get_ready([0, 1, 2])
+  game.play_out()
+  game.set_all([1, 2], :dropped)
+  game.wait(10s)
+  game.get_ready([0])
+  game.wait(1h)
+  expect game.phase is :paused
+  game.withdraw(0, 1)
+  game.wait(0s)
+  expect game.phase is :last_call
+  game.wait(60s)
+  expect game.phase is :finished
+}

@@ -9,7 +9,8 @@ pub type PlayerId = Size
 pub type Presence =
   | here
   | dropped  // Their connection broke during this phase, so the room still waits for them.
-  | away
+  | missing  // It broke in an earlier phase, and they're expected back.
+  | away     // They quit, or the quiz went on without them, so they aren't expected.
 
 pub data Player { name: Text, presence: Presence = :here, is_ready: Bool = false }
 
@@ -59,7 +60,7 @@ pub fn Roster.in_room(self) -> List<PlayerId> {
       == Int(player < @players.size and @players[player].presence is :here | :dropped)
   }
 
-  @everyone().filter(player => @players[player].presence is not :away)
+  @everyone().filter(player => @players[player].presence is :here | :dropped)
 }
 
 pub fn Roster.connected_count(self) -> Size { @players.count(player => player.presence is :here) }
@@ -82,6 +83,24 @@ pub fn Roster.are_all_ready(self) -> Bool {
 pub fn Roster.begin_phase(edit self) {
   for edit player in @players {
     player.is_ready = false
-    if player.presence is :dropped { player.presence = :away }
+    if player.presence is :dropped { player.presence = :missing }
+  }
+}
+
+// ## Who is expected
+
+// The room is short unless more than half of the expected players are connected.
+pub fn Roster.is_short(self) -> Bool {
+  @connected_count() <= @players.count(player => player.presence is :dropped | :missing)
+}
+
+// Those who are expected, and aren't connected.
+pub fn Roster.cut_off(self) -> List<PlayerId> {
+  @everyone().filter(player => @players[player].presence is :dropped | :missing)
+}
+
+pub fn Roster.expect_only_connected(edit self) {
+  for edit player in @players {
+    if player.presence is not :here { player.presence = :away }
   }
 }

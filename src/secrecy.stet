@@ -142,6 +142,12 @@ pub fn opening_keeps_secrets(
   prove event == twin_event
   prove identical(game.roster, twin.roster)
   prove game.deck.looks_like(twin.deck)
+  prove game.asked_count == twin.asked_count and game.deadline == twin.deadline
+  prove match (game.phase, twin.phase) {
+    (:asking(open), :asking(other)) => open.number == other.number and open.author == other.author
+    else => identical(game.phase, twin.phase)
+  }
+
   proof_only(event == twin_event and (game.looks_like(twin) or drew_other_words(game, twin)))
 }
 

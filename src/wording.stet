@@ -96,12 +96,22 @@ pub fn situation(game: Quiz, now: MonotonicTime) -> Text {
       "{motion(game, open.dispute)}\n{call}"
     }
     :interval => "We go on in {time_left(game, now)}, or when all type: ready"
-    :paused => "The quiz is paused until {quiz.players_to_go_on} or more are here, and most "
-      + "have typed: ready"
+    :paused =>
+      "The quiz is paused, because too few players were connected.\n{how_to_resume(game, now)}"
     :last_call => "Nothing is left to ask. Last call for: dispute N REASON\n"
       + "We finish in {time_left(game, now)}, or when all type: ready"
     :finished => "The quiz is over.\n\n{reports.final_results(game.roster, game.history)}"
   }
+}
+
+fn how_to_resume(game: Quiz, now: MonotonicTime) -> Text {
+  terms = "We go on once most of the players are here (at least {game.players_to_go_on()}), and "
+    + "most of those have typed: ready"
+  if not game.roster.is_short() { return terms }
+
+  missing = names(game.roster, game.roster.cut_off())
+  when = if game.is_past_deadline(now) { "now" } else { "in {time_left(game, now)}" }
+  "{terms}\nMissing: {missing}. The rest can go on without them {when}."
 }
 
 fn lettered(choices: [Text]) -> Text {
