@@ -528,6 +528,104 @@ test "a last call that most of the room missed is given again in full" {
   })
 }
 
+// ## A room that's silent
+
+fn three_get_ready() -> Text { each_says(["ann", "bo", "cy"], "ready") }
+
+test "a question that nobody answers is held, and put again as often as need be" {
+  with_server(() => {
+    start_with_five()
+    pause = """
+      The quiz is paused, because nobody answered Q1. It will be asked again.
+      We go on once most of the players are here (at least 2), and most of those have typed: ready
+
+      """
+    for _ in 0..2 {
+      wait(58s)
+      expect hear("bo") == ""
+      wait(2s)
+      expect hear("bo") == "\n{pause}"
+      expect say("bo", "a") == "Sorry, no question is open.\n"
+      for line in ["show 1", "dispute 1 why"] { expect say("bo", line).starts_with("Sorry, give") }
+      expect say("bo", "scores").count("0  of 0") == 5
+      expect say("ann", "mine")
+        .ends_with("questions:\n  1. Riddle 2? | *yes | no\n  2. Riddle 3? | *yes | no\n")
+      expect say("ann", "drop 3").starts_with("Sorry, you have no unasked question")
+      wait(1h)
+      expect say("bo", "look") == pause
+      expect three_get_ready().ends_with("""
+
+        Q1, set by ann: Riddle 1?
+            a) yes
+            b) no
+        Everyone but ann: type a letter within 60s.
+
+        """)
+    }
+
+    expect split_the_room().contains("ann earns 4 points")
+  })
+}
+
+test "one answer is enough to close a question" {
+  with_server(() => {
+    start_with_five()
+    _ = say("bo", "a")
+    wait(60s)
+    expect hear("bo").starts_with("\nAnswer to Q1")
+    wait(10s)
+    expect hear("bo").starts_with("\nQ2, set by ann")
+  })
+}
+
+test "a vote in which nobody votes is held, and put again" {
+  with_server(() => {
+    play_first_question()
+    _ = say("bo", "dispute 1 why")
+    expect next_news("bo").starts_with("\nVote on Q1.")
+    scores = say("bo", "scores")
+    expect next_news("bo") == """
+
+      The quiz is paused, because nobody voted on Q1. That vote will open again.
+      We go on once most of the players are here (at least 2), and most of those have typed: ready
+
+      """
+    expect say("bo", "strike") == "Sorry, no vote is open.\n"
+    expect say("bo", "scores") == scores
+
+    motion = three_get_ready()
+    expect motion.contains("Vote on Q1. bo says: why\n") and motion.ends_with("within 60s.\n")
+    each_says(["bo", "cy", "di"], "strike")
+    verdict = each_says(["ed"], "keep")
+    expect verdict.contains("Q1 is struck (3 to strike, 1 to keep, 0 silent)")
+    expect verdict.count("0  of 0") == 5 and verdict.contains("Setting:\n  1.  ann  0\n")
+  })
+}
+
+test "a held question comes before a dispute that's raised in the pause" {
+  with_server(() => {
+    play_first_question()
+    expect next_news("bo").starts_with("\nQ2, set by ann")
+    expect next_news("bo").starts_with("\nThe quiz is paused, because nobody answered Q2.")
+    _ = say("bo", "dispute 1 why")
+    expect three_get_ready().contains("Q2, set by ann: Riddle 2?")
+    expect split_the_room().contains("Answer to Q2")
+    expect next_news("bo").starts_with("\nVote on Q1.")
+    expect each_says(five[1..], "keep").contains("Q1 stands")
+    expect next_news("bo").starts_with("\nQ3, set by ann: Riddle 3?")
+  })
+}
+
+test "a question is held at once if all who could answer it quit" {
+  with_server(() => {
+    rejoins = start_with_five(question_count: 1)
+    for name in five[1..] { _ = say(name, "quit") }
+    expect hear("ann").contains("The quiz is paused, because nobody answered Q1.")
+    expect say("ann", "ready") == "ann is ready (1 of 1).\n"
+    expect say("phone", "{rejoins["bo"]}\nready").contains("Q1, set by ann")
+  })
+}
+
 // ## Generated evenings
 
 test "every result, verdict, standing, tree and prize follows from what was typed" (
