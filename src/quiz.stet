@@ -58,6 +58,9 @@ pub type Quiz {
   claim every played in @history.rounds { played.number <= @asked_count }
   claim if @phase is :asking(open) { is_newest(open, @history, @asked_count) }
 
+  // **No question is wasted.** Each one that stands, and so can be shown, was answered by somebody.
+  claim every played in @history.rounds { not is_blank(played.value) }
+
   // **Only moving on changes the scores.** That goes for any method that's added later, too.
   claim every pub method except [advance] { identical(@history, old @history) }
   claim every pub method except [advance] { is_same_business(old @phase, @phase) }
@@ -89,6 +92,10 @@ pub spec fn Quiz.open_answer_of(self, player: PlayerId) -> Choice? {
 
 pub spec fn Quiz.open_ballot_of(self, player: PlayerId) -> Ballot? {
   if @phase is :voting(open) { open.ballot_of(player) } else { none }
+}
+
+spec fn is_blank(asked: Round) -> Bool {
+  every player: PlayerId { asked.answer_of(player) is none }
 }
 
 spec fn is_newest(open: Round, past: History, asked_count: Int) -> Bool {
@@ -201,6 +208,12 @@ spec fn have_all_acted(game: Quiz) -> Bool {
   }
 }
 
+spec fn has_nobody_acted(game: Quiz) -> Bool {
+  every player: PlayerId {
+    game.open_answer_of(player) is none and game.open_ballot_of(player) is none
+  }
+}
+
 spec fn is_room_ready(room: Roster) -> Bool {
   any player in room.players { player.presence is :here }
     and every player in room.players { player.is_ready or player.presence is :missing | :away }
@@ -246,12 +259,12 @@ pub fn Quiz.advance(edit self, now: MonotonicTime) -> Event? {
   }
 
   // Moving on never answers or votes for anyone: each question and each vote opens blank.
-  claim if result is none {
-    identical(self, old self)
-  } else {
-    every player: PlayerId {
-      @open_answer_of(player) is none and @open_ballot_of(player) is none
-    }
+  claim if result is none { identical(self, old self) } else { has_nobody_acted(self) }
+
+  // **Silence decides nothing.** Until somebody has answered or voted, no result or verdict is
+  // given, and no score changes.
+  claim if has_nobody_acted(old self) {
+    result is not some(:question_closed | :vote_closed(_, _)) and @history == old @history
   }
 
   // **Nobody is cut short.** A question or a vote closes just when its time is up, or all who are
