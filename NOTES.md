@@ -3,7 +3,6 @@
 ## Open questions
 - **Should the five time limits begin again when the room goes short during a pause?** Here they run from the start of the pause, as the ticket says. So if most of the room drops an hour into a pause, the rest can go on at once, though those players haven't had five time limits since they dropped.
 - **Can a short room end the last call by all typing `ready`?** The ticket speaks only of a last call that runs out. Here this pauses too, so that the missing players can still dispute.
-- **Should a room that has gone silent pause the quiz?** Here only closed connections do. If the Wi-Fi fails without closing them, the server may not notice for 15 minutes, and uses up questions meanwhile. The last call runs out even in an empty room. The alternative is to pause after a question that nobody answers.
 
 ## Rules that must always hold
 1. I never answer my own question, and I count in no pair for it.
@@ -16,6 +15,7 @@
 8. Nobody else is shown my key or my unasked questions, and all that they learn of my ballot is the vote's count.
 9. Nobody else's command changes my answer, my ballot or my unasked questions.
 10. No question or vote opens while half or more of us are cut off, unless we've had five time limits to come back.
+11. My question isn't used up or its answer shown, and my dispute isn't decided, until somebody has answered or voted.
 
 ## Other rules
 - Everyone who can reach the server is trusted, and a restart begins a new quiz.
@@ -36,6 +36,8 @@
 - A player is *expected* if they were connected when the quiz started, or have been since. One who types `quit` isn't until they rejoin. The room is *short* unless more than half of the expected players are connected, so an empty room is short.
 - The quiz pauses if the room is short when a question, a vote or the last call is due, or when a last call ends. That last call is later given again in full. It also pauses if fewer than two are connected when a question or a vote is due.
 - Being short doesn't interrupt an open question or vote, or change how its voters are counted.
+- A question or a vote that would close with no answer or ballot is held instead, and the quiz pauses. Answers and ballots are then refused, and a held question can't be shown, disputed or dropped.
+- On resuming, what's held is put again before anything else, with the same number and a full time limit, as often as need be. It costs its author no second turn.
 - A pause ends as soon as the room isn't short, at least two are connected, and most of those have typed `ready` during it. One is enough if only the last call is left.
 - Once a pause has lasted five time limits, being short doesn't keep it from ending. If it ends with the room short, the missing players aren't expected until they rejoin. They keep their places, scores and questions.
 - The announcement of a pause, and `look`, say why it's paused and how to resume. While the room is short they name who's missing, and say when the rest can go on without them.

@@ -42,9 +42,11 @@ Letters from different scripts are different even if they look alike, so Latin `
 
 ## When the network fails
 
-The quiz pauses if half or more of its players are cut off when a question, a vote or the last call is due, or when the last call ends. Players who typed `quit`, or left before the start, aren't counted. `look` says why it's paused, and who's missing.
+The quiz pauses if half or more of its players are cut off when a question, a vote or the last call is due, or when the last call ends. Players who typed `quit`, or left before the start, aren't counted. It also pauses if nobody answers a question, or nobody votes. That question or vote is held, with no result, and is put again first. `look` says why the quiz is paused, and names the missing players if there are too many.
 
 It resumes once more than half are connected, and most of those have typed `ready`. After five time limits, those who are there can go on without the rest, who keep their places and can still rejoin. A question or a vote always needs two players.
+
+The server can't tell a dead connection from a quiet player. So one answer or ballot is enough to close a question or a vote, and a silent last call still ends the quiz, unless half or more are known to be cut off. A dead connection also counts as a player who isn't ready, until they rejoin or it times out.
 
 ## What's proved
 
@@ -54,11 +56,12 @@ It resumes once more than half are connected, and most of those have typed `read
 - **Striking** a question leaves the very history that there would have been without it. Scores aren't stored, and are worked out from that history. (history.stet)
 - **Commands.** A command leaves the history, and the others' answers, ballots and unasked questions, as they were. The sender's own questions gain just the one that they bring, or lose just the one that they drop. While a question or a vote is open, anyone but its author has their first valid answer or ballot taken, and never a second. No other code can answer or vote for a player. (commands.stet, main.stet)
 - **Connections.** A command acts for its connection's player, and only while the room has that connection down as theirs. Keeping that record, as players join, rejoin and quit, is only tested. (room.stet)
-- **Time.** Each question, vote and last call is given the whole time limit, which no command changes. When the room checks, a question or a vote closes exactly if its time is up or everyone in the room has acted. Nothing opens for the next 10 seconds unless all are ready, and no question or vote opens with fewer than two players connected. The quiz ends only when a last call runs out or all are ready, with nothing left to ask or vote on, and more than half of the expected players connected. (quiz.stet)
+- **Time.** Each question, vote and last call is given the whole time limit, which no command changes. When the room checks, a question or a vote is closed or held exactly if its time is up or everyone in the room has acted. Nothing opens for 10 seconds after a result unless all are ready, and no question or vote opens with fewer than two players connected. The quiz ends only when a last call runs out or all are ready, with nothing left to ask or vote on, and more than half of the expected players connected. (quiz.stet)
 - **Pauses.** Once the quiz has started, nothing opens while half or more of the expected players are cut off, unless it's been paused for five time limits. When the room checks, the quiz pauses and resumes exactly as described above. It gives up on a player who's cut off only as it starts, or as it resumes with half or more missing. Noticing who has dropped, quit or come back, and the words of a pause, are only tested. (quiz.stet)
+- **Silence.** A question or a vote is held exactly if it would close with no answer or ballot. No result or verdict is announced, and no score changes. The very same one is the next to open, and costs no second turn. Every question that stands was answered by somebody. (quiz.stet)
 - **Moving on** takes a question from its author only to ask it, unchanged and in their name. It enters the history as it closes, and leaves exactly when more than half of its voters, each counted once, vote to strike it. Once the quiz is over, the history never changes. That the room checks in time, who is in it, and which dispute comes up are only tested. (quiz.stet, vote.stet)
 - **The tree** has each player who answered a standing question once, and nobody else. No leaf holds two players who were told apart, and nobody is on the other side of a fork from their answer. That it forks at the earliest question, and whom a player who sat out follows, are only tested. (tree.stet)
-- **Secrets.** No reply to a command, refusal of one or announcement of the quiz's next step depends on the open question's right choice, on the others' answers or ballots while those are open, or on the others' unasked questions. Opening a question lets out only its words, closing it only its answers, and closing a vote only its count. Who has answered or voted, and how many questions each has left, are public. A vote's count can still give ballots away, as it does when they all agree. The proof stops at the text, and whether it's for the sender or for everyone. Delivering it, joining and leaving, keeping keys secret, and that the author's star leaves no mark on the right choice's words are only tested. Nothing checks how long a reply takes. (secrecy.stet)
+- **Secrets.** No reply to a command, refusal of one or announcement of the quiz's next step depends on the right choice of an open or held question, on the others' answers or ballots while those are open, or on the others' unasked questions. Opening a question lets out only its words, holding it nothing, closing it only its answers, and closing a vote only its count. Who has answered or voted, and how many questions each has left, are public. A vote's count can still give ballots away, as it does when they all agree. The proof stops at the text, and whether it's for the sender or for everyone. Delivering it, joining and leaving, keeping keys secret, and that the author's star leaves no mark on the right choice's words are only tested. Nothing checks how long a reply takes. (secrecy.stet)
 
 The proofs are about calls that return. A panic isn't ruled out: indexes and sums that the compiler can't prove are checked at run time, and a change that panics is dropped.
 

@@ -111,11 +111,19 @@ fn Aside.action(self, topic: Int, turn_number: Int) -> Action {
   }
 }
 
-// Brings everyone in, and lets the clock run out on whatever is left.
+// Brings everyone in, and lets the clock run out on whatever is left. Two players act each time, so
+// that nothing is held even if one is its author.
 pub fn closing_steps() -> List<Step> {
-  List.filled_by(5, seat => Step { seat, action: :arrive })
-    + all_ready()
-    + List.filled(50, Step { seat: 0, action: :wait })
+  var steps = List.filled_by(5, seat => Step { seat, action: :arrive }) + all_ready()
+  for _ in 0..25 {
+    for seat in 0..2 {
+      steps += [Step { seat, action: :answer(:a) }, Step { seat, action: :vote(false) }]
+    }
+
+    steps += List.filled(2, Step { seat: 0, action: :wait })
+  }
+
+  steps
 }
 
 // ## Playing them

@@ -227,6 +227,7 @@ test "a player who's ready for the next question doesn't disturb those who are s
 test "the clock moves the quiz on, and a late answer doesn't land on the next question" {
   with_server(() => {
     start_quiz()
+    _ = say("di", "a")
     wait(58s)
     expect hear("bo") == ""
     wait(2s)
@@ -234,15 +235,24 @@ test "the clock moves the quiz on, and a late answer doesn't land on the next qu
     expect say("bo", "b") == "Sorry, no question is open.\n"
     wait(10s)
     expect hear("bo").starts_with("\nQ2, set by ann")
+    _ = say("di", "a")
     wait(130s)
     expect hear("bo").contains("The quiz is over.")
   })
 }
 
+// Only di answers, so both questions close by the clock.
+fn run_out_both_questions() {
+  _ = say("di", "a")
+  wait(70s)
+  _ = say("di", "a")
+  wait(61s)
+}
+
 test "a late answer doesn't land on a question that's brought just after the last one closed" {
   with_server(() => {
     start_quiz()
-    wait(131s)
+    run_out_both_questions()
     expect hear("bo").contains("Answer to Q2")
     _ = say("cy", "ask Symbol for tin? | *Sn | Ti")
     expect say("bo", "b").ends_with("Sorry, no question is open.\n")
@@ -337,8 +347,10 @@ test "players who dispute and vote at the same time get one vote and one verdict
 test "a late ballot doesn't land on a dispute that's raised just after the last vote closed" {
   with_server(() => {
     start_quiz()
-    wait(145s)
+    run_out_both_questions()
+    wait(14s)
     expect say("bo", "dispute 1 too easy").contains("Vote on Q1")
+    _ = say("di", "keep")
     wait(61s)
     expect hear("bo").contains("Q1 stands")
     _ = say("cy", "dispute 2 too hard")

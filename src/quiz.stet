@@ -16,14 +16,17 @@ pub const interval_length = 10s
 
 pub data Settings { allowance: Allowance, time_limit: Duration }
 
+// Why the quiz is paused. A question or a vote that's held here is put again when it resumes.
+pub type Pause = too_few | no_answers(Round) | no_ballots(Dispute)
+
 pub type Phase =
   | lobby      // Players join and write their questions.
   | countdown  // Most are ready, and the rest have one time limit to finish.
   | asking(Round)
   | voting(Vote)
-  | interval   // Players read the last result.
-  | paused     // Too few were connected. After its deadline, it can end with the room short.
-  | last_call  // Nothing is left to ask, but there's still time for a dispute.
+  | interval       // Players read the last result.
+  | paused(Pause)  // After its deadline, it can end with the room short.
+  | last_call      // Nothing is left to ask, but there's still time for a dispute.
   | finished
 
 // What has just happened, for the room to announce.
@@ -56,10 +59,13 @@ pub type Quiz {
     }
   }
   claim every played in @history.rounds { played.number <= @asked_count }
-  claim if @phase is :asking(open) { is_newest(open, @history, @asked_count) }
+  claim if @phase is :asking(open) | :paused(:no_answers(open)) {
+    is_newest(open, @history, @asked_count)
+  }
 
   // **No question is wasted.** Each one that stands, and so can be shown, was answered by somebody.
   claim every played in @history.rounds { not is_blank(played.value) }
+  claim if @phase is :paused(:no_answers(held)) { is_blank(held) }
 
   // **Only moving on changes the scores.** That goes for any method that's added later, too.
   claim every pub method except [advance] { identical(@history, old @history) }
@@ -102,9 +108,9 @@ spec fn is_newest(open: Round, past: History, asked_count: Int) -> Bool {
   open.number <= asked_count and every played in past.rounds { played.number < open.number }
 }
 
-// The two differ at most in their secrets: what the unasked questions say, the open question's
-// right choice, and which answer or ballot each player has given. That a player has given one is
-// public. So is all that's listed here, and secrecy.stet proves that players learn nothing else.
+// The two differ at most in their secrets: what the unasked questions say, the right choice of an
+// open or held question, and which answer or ballot each player has given. That a player has given
+// one is public. So is all that's listed here, and secrecy.stet proves that players learn no more.
 pub spec fn Quiz.looks_like(self, other: Quiz) -> Bool {
   identical(@roster, other.roster)
     and identical(@history, other.history)
@@ -119,13 +125,14 @@ pub spec fn Quiz.looks_like(self, other: Quiz) -> Bool {
 
 spec fn phases_look_alike(one: Phase, other: Phase) -> Bool {
   match (one, other) {
-    (:asking(open), :asking(twin)) => open.number == twin.number
-      and open.author == twin.author
-      and open.question.text == twin.question.text
-      and open.question.choices == twin.question.choices
-      and every player: PlayerId {
-        (open.answer_of(player) is none) == (twin.answer_of(player) is none)
-      }
+    (:asking(open), :asking(twin))
+      | (:paused(:no_answers(open)), :paused(:no_answers(twin))) => open.number == twin.number
+        and open.author == twin.author
+        and open.question.text == twin.question.text
+        and open.question.choices == twin.question.choices
+        and every player: PlayerId {
+          (open.answer_of(player) is none) == (twin.answer_of(player) is none)
+        }
     (:voting(open), :voting(twin)) => open.dispute == twin.dispute and every player: PlayerId {
       (open.ballot_of(player) is none) == (twin.ballot_of(player) is none)
     }
@@ -165,7 +172,7 @@ pub fn Quiz.withdraw(edit self, author: PlayerId, position: Int) {
 
 pub fn Quiz.mark_ready(edit self, player: PlayerId) {
   match @phase {
-    :lobby | :countdown | :interval | :paused | :last_call => @roster.mark_ready(player)
+    :lobby | :countdown | :interval | :paused(_) | :last_call => @roster.mark_ready(player)
     :asking(_) | :voting(_) => fail Refusal.not_waiting
     :finished => fail Refusal.quiz_over
   }
@@ -231,7 +238,21 @@ spec fn is_half_cut_off(room: Roster) -> Bool {
 }
 
 spec fn has_more_to_put(game: Quiz) -> Bool {
-  game.deck.size() > 0 or not game.waiting_disputes.is_empty()
+  game.deck.size() > 0
+    or not game.waiting_disputes.is_empty()
+    or (game.phase is :paused(why) and why is not :too_few)
+}
+
+// One quiz holds just what the other has open, and they have the same turns and disputes to come.
+spec fn is_held_in(paused: Quiz, going: Quiz) -> Bool {
+  identical(paused.deck, going.deck)
+    and identical(paused.waiting_disputes, going.waiting_disputes)
+    and paused.asked_count == going.asked_count
+    and match (paused.phase, going.phase) {
+      (:paused(:no_answers(held)), :asking(open)) => identical(held, open)
+      (:paused(:no_ballots(held)), :voting(open)) => identical(held, open.dispute)
+      else => false
+    }
 }
 
 // Moves to the next phase if this one is over. Call it until it returns none, after anything that a
@@ -240,7 +261,8 @@ pub fn Quiz.advance(edit self, now: MonotonicTime) -> Event? {
   // **What changes the scores.** A question joins the history as it closes, with the answers that
   // it had, and leaves only when most of the voters on that very question want it struck.
   claim match (old @phase, result) {
-    (:asking(open), some(_)) => @history.rounds == old @history.rounds + [Frozen.of(open)]
+    (:asking(open), some(_)) if not is_blank(open) =>
+      @history.rounds == old @history.rounds + [Frozen.of(open)]
     (:voting(open), some(_)) if most_want_it_struck(open, (old @roster).in_room()) =>
       @history.rounds
         == (old @history.rounds).filter(played => played.number != open.dispute.disputed.number)
@@ -251,11 +273,14 @@ pub fn Quiz.advance(edit self, now: MonotonicTime) -> Event? {
   // name.
   claim every player: PlayerId {
     (old @deck).unasked(player)
-      == if result is not none and @phase is :asking(open) and open.author == player {
-        [Frozen.of(open.question)] + @deck.unasked(player)
-      } else {
-        @deck.unasked(player)
-      }
+      == if result is not none
+          and old @phase is not :paused(:no_answers(_))
+          and @phase is :asking(open)
+          and open.author == player {
+            [Frozen.of(open.question)] + @deck.unasked(player)
+          } else {
+            @deck.unasked(player)
+          }
   }
 
   // Moving on never answers or votes for anyone: each question and each vote opens blank.
@@ -267,15 +292,24 @@ pub fn Quiz.advance(edit self, now: MonotonicTime) -> Event? {
     result is not some(:question_closed | :vote_closed(_, _)) and @history == old @history
   }
 
-  // **Nobody is cut short.** A question or a vote closes just when its time is up, or all who are
-  // in the room have acted, but for its author.
+  // The question or the vote is held instead, and it's the next to be put, at no cost to anyone.
+  claim if result is not none {
+    match old @phase {
+      :asking(_) | :voting(_) if has_nobody_acted(old self) => is_held_in(self, old self)
+      :paused(:no_answers(_) | :no_ballots(_)) => is_held_in(old self, self)
+      else => @phase is not :paused(:no_answers(_) | :no_ballots(_))
+    }
+  }
+
+  // **Nobody is cut short.** A question or a vote is closed or held just when its time is up, or
+  // all who are in the room have acted, but for its author.
   claim if old @phase is :asking(_) | :voting(_) {
     (result is not none) == (has_run_out(old self, now) or have_all_acted(old self))
   }
 
   // **A late line lands on nothing.** After each result, nothing opens for ten seconds, or until
   // all who are in the room are ready.
-  claim if old @phase is :asking(_) | :voting(_) and result is not none {
+  claim if not has_nobody_acted(old self) and result is not none {
     @phase is :interval
       and @deadline == now + 10s
       and every player in @roster.players { not player.is_ready }
@@ -304,12 +338,12 @@ pub fn Quiz.advance(edit self, now: MonotonicTime) -> Event? {
   claim if result is not none and @phase is :asking(_) | :voting(_) | :last_call | :finished {
     match old @phase {
       :lobby | :countdown => true
-      :paused => not was_short or has_run_out(old self, now)
+      :paused(_) => not was_short or has_run_out(old self, now)
       else => not was_short
     }
   }
 
-  claim if result is not none and @phase is :paused {
+  claim if result is not none and @phase is :paused(_) {
     @deadline == now + (old @time_limit) * 5
       and every player in @roster.players { not player.is_ready }
   }
@@ -321,22 +355,23 @@ pub fn Quiz.advance(edit self, now: MonotonicTime) -> Event? {
       (:here, _) => false
       (:away, _) => true
       (_, :lobby | :countdown) => @phase is not :lobby | :countdown
-      (_, :paused) => result is not none and was_short
+      (_, :paused(_)) => result is not none and was_short
       else => false
     }
   }
 
-  // **A pause** begins just when too few are connected for what's due, and ends as soon as enough
-  // are, and most of those are ready.
+  // **A pause** begins just when nobody has acted, or too few are connected for what's due. It ends
+  // as soon as enough are connected, and most of those are ready.
   claim if result is not none {
-    (@phase is :paused) == match old @phase {
+    (@phase is :paused(_)) == match old @phase {
+      :asking(_) | :voting(_) => has_nobody_acted(old self)
       :interval | :last_call =>
         was_short or (has_more_to_put(old self) and head_count(old @roster) < 2)
       else => false
     }
   }
 
-  claim if old @phase is :paused {
+  claim if old @phase is :paused(_) {
     (result is not none)
       == ((not was_short or has_run_out(old self, now))
         and head_count(old @roster) >= (if has_more_to_put(old self) { 2 } else { 1 })
@@ -344,7 +379,7 @@ pub fn Quiz.advance(edit self, now: MonotonicTime) -> Event? {
           > head_count(old @roster))
   }
 
-  claim if old @phase is :paused and result is not none {
+  claim if old @phase is :paused(_) and result is not none {
     @phase is :asking(_) | :voting(_) | :last_call
   }
 
@@ -375,7 +410,7 @@ pub fn Quiz.advance(edit self, now: MonotonicTime) -> Event? {
     :asking(open) => if is_time_up or @awaited().is_empty() { return @close_question(open, now) }
     :voting(open) => if is_time_up or @awaited().is_empty() { return @close_vote(open, now) }
     :last_call => if @is_wait_over(now) { return @close_last_call(now) }
-    :interval | :paused | :finished => {}
+    :interval | :paused(_) | :finished => {}
   }
 
   none
@@ -386,7 +421,7 @@ fn Quiz.is_next_due(self, now: MonotonicTime) -> Bool {
   match @phase {
     :lobby | :countdown => @can_start() and @is_wait_over(now)
     :interval => @is_wait_over(now)
-    :paused => @can_resume(now)
+    :paused(_) => @can_resume(now)
     :last_call => @has_business()
     :asking(_) | :voting(_) | :finished => false
   }
@@ -405,7 +440,8 @@ pub fn Quiz.awaited(self) -> List<PlayerId> { @roster.in_room().filter(player =>
 
 pub fn Quiz.awaits(self, player: PlayerId) -> Bool {
   match @phase {
-    :lobby | :countdown | :interval | :paused | :last_call => not @roster.players[player].is_ready
+    :lobby | :countdown | :interval | :paused(_) | :last_call =>
+      not @roster.players[player].is_ready
     :asking(open) => player != open.author and not open.has_answered(player)
     :voting(open) => open.awaits(player)
     :finished => false
@@ -427,29 +463,46 @@ fn Quiz.can_resume(self, now: MonotonicTime) -> Bool {
   @can_go_on() and @roster.are_most_ready() and (not @roster.is_short() or @is_past_deadline(now))
 }
 
-pub fn Quiz.has_business(self) -> Bool { @deck.size() > 0 or not @waiting_disputes.is_empty() }
+pub fn Quiz.has_business(self) -> Bool {
+  is_holding = @phase is :paused(:no_answers(_) | :no_ballots(_))
+  is_holding or @deck.size() > 0 or not @waiting_disputes.is_empty()
+}
 
 fn Quiz.begin(edit self, take phase: Phase, deadline: MonotonicTime?) {
-  proved require if phase is :asking(open) { is_newest(open, @history, @asked_count) }
+  proved require if phase is :asking(open) | :paused(:no_answers(open)) {
+    is_newest(open, @history, @asked_count)
+  }
+
+  proved require if phase is :paused(:no_answers(held)) { is_blank(held) }
 
   @phase = phase
   @deadline = deadline
   @roster.begin_phase()
 }
 
-fn Quiz.pause(edit self, now: MonotonicTime) -> Event {
-  @begin(:paused, now + @time_limit * time_limits_to_come_back)
+inline fn Quiz.pause(edit self, take why: Pause, now: MonotonicTime) -> Event {
+  @begin(:paused(why), now + @time_limit * time_limits_to_come_back)
   :paused
 }
 
 fn Quiz.take_up_business(edit self, now: MonotonicTime) -> Event {
-  if @phase is :lobby | :countdown or (@phase is :paused and @roster.is_short()) {
+  if @phase is :lobby | :countdown or (@phase is :paused(_) and @roster.is_short()) {
     @roster.expect_only_connected()
   } else if @roster.is_short() or not @can_go_on() {
-    return @pause(now)
+    return @pause(:too_few, now)
   }
 
   deadline = now + @time_limit
+  if @phase is :paused(:no_answers(held)) {
+    @begin(:asking(held), deadline)
+    return :question_opened
+  }
+
+  if @phase is :paused(:no_ballots(held)) {
+    @begin(:voting(Vote(held)), deadline)
+    return :vote_opened
+  }
+
   if not @waiting_disputes.is_empty() {
     open = Vote(@waiting_disputes.remove(0))
     @begin(:voting(open), deadline)
@@ -469,12 +522,14 @@ fn Quiz.take_up_business(edit self, now: MonotonicTime) -> Event {
 fn Quiz.close_question(edit self, closed: Round, now: MonotonicTime) -> Event {
   proved require is_newest(closed, @history, @asked_count)
 
+  if not closed.has_answers() { return @pause(:no_answers(closed), now) }
   @begin(:interval, now + interval_length)
   @history.record(Frozen.of(closed))
   :question_closed
 }
 
 fn Quiz.close_vote(edit self, closed: Vote, now: MonotonicTime) -> Event {
+  if not closed.has_ballots() { return @pause(:no_ballots(closed.dispute), now) }
   number = closed.dispute.disputed.number
   tally = closed.tally(@roster.in_room())
   @begin(:interval, now + interval_length)
@@ -483,7 +538,7 @@ fn Quiz.close_vote(edit self, closed: Vote, now: MonotonicTime) -> Event {
 }
 
 fn Quiz.close_last_call(edit self, now: MonotonicTime) -> Event {
-  if @roster.is_short() { return @pause(now) }
+  if @roster.is_short() { return @pause(:too_few, now) }
   @begin(:finished, none)
   :finished
 }

@@ -18,6 +18,12 @@ fn Quiz.get_ready(edit self, players: [PlayerId]) {
   @wait(0s)
 }
 
+// Player 1 answers the open question, and the others let its time run out.
+fn Quiz.play_out(edit self) {
+  @answer(1, 0)
+  @wait(60s)
+}
+
 test "a quiz needs three players, a question, and more than half of them ready" {
   var two = lobby_of(2, [0]), unwritten = lobby_of(3, []), half = lobby_of(4, [0])
   two.get_ready([0, 1])
@@ -26,7 +32,7 @@ test "a quiz needs three players, a question, and more than half of them ready" 
   expect two.phase is :lobby and unwritten.phase is :lobby and half.phase is :lobby
 }
 
-test "silent players can't hold up any phase" {
+test "silent players can't hold up any phase, so long as one answers" {
   var game = lobby_of(3, [0, 0])
   game.get_ready([0, 1])
   game.wait(59s)
@@ -34,11 +40,12 @@ test "silent players can't hold up any phase" {
   game.wait(1s)
   game.wait(59s)
   expect game.phase is :asking(_) and game.awaited() == [1, 2]
+  game.answer(2, 0)
   game.wait(1s)
   expect game.answer(1, 0) fails :no_open_question
   game.wait(10s)
   expect game.asked_count == 2
-  game.wait(60s)
+  game.play_out()
   game.wait(10s)
   expect game.phase is :last_call
   game.wait(60s)
@@ -69,7 +76,7 @@ test "a player who drops is waited for during that question, and not the next" {
 test "a question that's written as late as the last call is still asked" {
   var game = lobby_of(3, [0])
   game.get_ready([0, 1, 2])
-  game.wait(60s)
+  game.play_out()
   game.wait(10s)
   expect game.phase is :last_call
   late = game.join("late")
@@ -82,9 +89,10 @@ test "disputes wait for the open question, and then come before the next, in ord
   var game = lobby_of(3, [0, 0, 0])
   game.get_ready([0, 1, 2])
   expect game.dispute(1, each(-1, 0, 1, 2), "not closed") fails :not_standing
-  game.wait(60s)
+  game.play_out()
   game.wait(10s)
   game.dispute(1, 1, "unclear")
+  game.answer(1, 0)
   game.wait(59s)
   expect game.phase is :asking(_)
   game.wait(1s)
@@ -106,7 +114,7 @@ test "disputes wait for the open question, and then come before the next, in ord
 test "the final scores are final" {
   var game = lobby_of(3, [0])
   game.get_ready([0, 1, 2])
-  game.wait(60s)
+  game.play_out()
   game.wait(10s)
   game.get_ready([0, 1, 2])
   expect game.dispute(1, 1, "too late") fails :quiz_over
@@ -118,12 +126,6 @@ test "the final scores are final" {
 fn Quiz.set_all(edit self, players: [PlayerId], presence: roster.Presence) {
   for player in players { @roster.set_presence(player, presence) }
   @wait(0s)
-}
-
-// Player 1 answers the open question, and the others let its time run out.
-fn Quiz.play_out(edit self) {
-  @answer(1, 0)
-  @wait(60s)
 }
 
 test "a player who left before the start isn't expected, and one who has come since is" {
@@ -140,7 +142,7 @@ test "a player who left before the start isn't expected, and one who has come si
   game.set_all([3, 4, late], :dropped)
   game.play_out()
   game.wait(10s)
-  expect game.phase is :paused and game.roster.cut_off() == [3, 4, late]
+  expect game.phase is :paused(_) and game.roster.cut_off() == [3, 4, late]
 }
 
 test "a vote that's open when the room goes short counts the missing as silent" {
@@ -165,7 +167,7 @@ test "the few who are left can't end a last call by all being ready" {
   game.set_all([2], :away)
   expect game.phase is :last_call
   game.get_ready([0, 1])
-  expect game.phase is :paused
+  expect game.phase is :paused(_)
 }
 
 test "one player can resume for the last call, and not for a question" {
@@ -176,10 +178,21 @@ test "one player can resume for the last call, and not for a question" {
   game.wait(10s)
   game.get_ready([0])
   game.wait(1h)
-  expect game.phase is :paused
+  expect game.phase is :paused(_)
   game.withdraw(0, 1)
   game.wait(0s)
   expect game.phase is :last_call
   game.wait(60s)
   expect game.phase is :finished
+}
+
+test "a held question uses up just one of its author's allowance" {
+  var game = lobby_of(3, [0])
+  for _ in 0..4 {
+    game.get_ready([0, 1, 2])
+    expect game.phase is :asking(open) and open.number == 1
+    game.wait(60s)
+  }
+
+  expect game.write(0, question.parse("More? | *yes | no")) == 1
 }

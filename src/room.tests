@@ -82,7 +82,13 @@ test "whatever players have done, the quiz can finish with every question asked"
 
   for seat in 0..4 { club.take_step(:rejoin(seat)) }
   club.take_step(:all_ready)
-  while club.state.deadline() is not none { club.take_step(:wait) }
+  while club.state.deadline() is not none {
+    club.take_step(:all_answer([false; 4]))
+    club.take_step(:all_vote([:keep; 4]))
+    club.take_step(:wait)
+    expect club.state.game.phase is not :paused(_)
+  }
+
   expect club.state.game.phase is :finished and not club.state.game.has_business()
 }
 

@@ -24,6 +24,12 @@ pub fn Round.answer_of(self, player: PlayerId) -> Choice? {
 
 pub fn Round.has_answered(self, player: PlayerId) -> Bool { @answer_of(player) is not none }
 
+pub fn Round.has_answers(self) -> Bool {
+  claim result == any player: PlayerId { @answer_of(player) is not none }
+
+  @answers.any(answer => answer is not none)
+}
+
 pub fn Round.answer(edit self, player: PlayerId, choice: Choice) {
   // **One answer each.** Anyone but the author can answer once, which changes nobody else's answer.
   claim succeeds

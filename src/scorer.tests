@@ -12,8 +12,9 @@ pub type Scorer {
   unasked: List<Asked> = [],
   past_authors: List<Int> = [],
   open: Asked? = none,
+  held: Asked? = none,
   disputed: List<Int> = [],
-  polls_held: Int = 0,
+  polls_closed: Int = 0,
   poll: Poll? = none,
   pub readonly is_over: Bool = false,
 }
@@ -122,10 +123,15 @@ fn Scorer.result_at(self, at: Int) -> Text {
 
 pub fn Scorer.hear(edit self, heard: Str) {
   for line in heard.lines() {
-    if @open is some(open) {
+    if line.starts_with("The quiz is paused") {
+      @hold()
+    } else if @open is some(open) {
       if line.starts_with("Answer to Q{open.number},") { @close_question(open, heard) }
     } else if @poll is some(poll) {
       if line.contains(" to strike, ") { @close_poll(poll, heard) }
+    } else if @held is some(held) and line.starts_with("Q{held.number}, set by ") {
+      expect line.ends_with(" by {@sheet.names[held.author]}: {held.text}")
+      @open = @held.take()
     } else if line.strip_prefix("Q{@past_authors.size + 1}, set by ") is some(rest) {
       @open_question(rest)
     } else if line.starts_with("Vote on ") {
@@ -136,8 +142,17 @@ pub fn Scorer.hear(edit self, heard: Str) {
   }
 }
 
+fn Scorer.hold(edit self) {
+  if @open.take() is some(open) {
+    expect open.picks.is_empty()
+    @held = open
+  }
+
+  if @poll.take() is some(poll) { expect poll.wants_strike.is_empty() }
+}
+
 fn Scorer.open_question(edit self, heading: Str) {
-  expect @polls_held == @disputed.size
+  expect @held is none and @polls_closed == @disputed.size
   name = heading.cut(':').0
   author = @sheet.names.find(name) else panic("the author never joined")
   for waiting in @unasked {
@@ -152,21 +167,23 @@ fn Scorer.open_question(edit self, heading: Str) {
 }
 
 fn Scorer.close_question(edit self, closed: Asked, heard: Str) {
+  expect not closed.picks.is_empty()
   @open = none
   @sheet.questions.push(closed)
   expect heard.contains("\n{@result_at(@sheet.questions.size - 1)}\n{@sheet.pairs_left()}\n")
 }
 
 fn Scorer.open_poll(edit self, line: Str) {
-  number = @disputed.get(@polls_held) else panic("nobody asked for this vote")
-  expect line.starts_with("Vote on Q{number}.")
+  number = @disputed.get(@polls_closed) else panic("nobody asked for this vote")
+  expect @held is none and line.starts_with("Vote on Q{number}.")
   at = @position_of(number) else panic("the question was struck with no vote")
   @poll = Poll { disputed: @sheet.questions[at], in_room: @connected }
-  @polls_held += 1
 }
 
 fn Scorer.close_poll(edit self, closed: Poll, heard: Str) {
+  expect not closed.wants_strike.is_empty()
   @poll = none
+  @polls_closed += 1
   Asked { number, author, .. } = closed.disputed
   strike = closed.wants_strike.count((_, is_strike) => is_strike)
   keep = closed.wants_strike.size - strike
@@ -184,7 +201,7 @@ fn Scorer.close_poll(edit self, closed: Poll, heard: Str) {
 
 fn Scorer.finish(edit self, heard: Str) {
   @is_over = true
-  expect @unasked.is_empty() and @polls_held == @disputed.size
+  expect @held is none and @unasked.is_empty() and @polls_closed == @disputed.size
   expect heard.contains("The quiz is over.\n\n{@sheet.tree()}\n\n")
   expect unpadded(heard).ends_with("\n\n{@sheet.standings()}\n\n{@sheet.prize()}")
 }

@@ -106,7 +106,8 @@ pub fn commands_keep_secrets(
   proof_only(seen == twin_seen and game.looks_like(twin))
 }
 
-// **Waiting.** No secret decides when a question or a vote closes, and none is let out before.
+// **Waiting.** No secret decides when a question or a vote closes, and none is let out before, even
+// if it's held.
 pub fn waiting_keeps_secrets(
   edit game: Quiz,
   edit twin: Quiz,
@@ -117,7 +118,8 @@ pub fn waiting_keeps_secrets(
 
   stays_open = game.advance(now) is none
   twin_stays_open = twin.advance(now) is none
-  proof_only(stays_open == twin_stays_open and (not stays_open or game.looks_like(twin)))
+  have_closed = game.phase is :interval and twin.phase is :interval
+  proof_only(stays_open == twin_stays_open and (have_closed or game.looks_like(twin)))
 }
 
 spec fn drew_other_words(game: Quiz, twin: Quiz) -> Bool {
@@ -145,6 +147,7 @@ pub fn opening_keeps_secrets(
   prove game.asked_count == twin.asked_count and game.deadline == twin.deadline
   prove match (game.phase, twin.phase) {
     (:asking(open), :asking(other)) => open.number == other.number and open.author == other.author
+    (:paused(_), :paused(_)) => true
     else => identical(game.phase, twin.phase)
   }
 

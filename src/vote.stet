@@ -21,6 +21,12 @@ pub fn Vote.awaits(self, player: PlayerId) -> Bool {
   player != @dispute.disputed.author and not @ballots.has(player)
 }
 
+pub fn Vote.has_ballots(self) -> Bool {
+  claim result == any player: PlayerId { @ballot_of(player) is not none }
+
+  not @ballots.is_empty()
+}
+
 pub fn Vote.cast(edit self, player: PlayerId, ballot: Ballot) {
   // **One vote each.** Anyone but the author can vote once, which changes nobody else's vote.
   claim succeeds == (player != @dispute.disputed.author and not (old @ballots).has(player))

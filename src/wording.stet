@@ -1,6 +1,6 @@
 // What players are told as the quiz goes along.
 import ./question { letter, Question }
-import ./quiz { Event, Quiz }
+import ./quiz { Event, Pause, Quiz }
 import ./reports { indented_table, names }
 import ./roster { PlayerId, Roster }
 import ./round { Round }
@@ -96,11 +96,18 @@ pub fn situation(game: Quiz, now: MonotonicTime) -> Text {
       "{motion(game, open.dispute)}\n{call}"
     }
     :interval => "We go on in {time_left(game, now)}, or when all type: ready"
-    :paused =>
-      "The quiz is paused, because too few players were connected.\n{how_to_resume(game, now)}"
+    :paused(why) => "The quiz is paused, because {reason_for(why)}\n{how_to_resume(game, now)}"
     :last_call => "Nothing is left to ask. Last call for: dispute N REASON\n"
       + "We finish in {time_left(game, now)}, or when all type: ready"
     :finished => "The quiz is over.\n\n{reports.final_results(game.roster, game.history)}"
+  }
+}
+
+fn reason_for(pause: Pause) -> Text {
+  match pause {
+    :too_few => "too few players were connected."
+    :no_answers(held) => "nobody answered Q{held.number}. It will be asked again."
+    :no_ballots(held) => "nobody voted on Q{held.disputed.number}. That vote will open again."
   }
 }
 
