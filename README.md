@@ -69,6 +69,6 @@ The proofs are about calls that return. A panic isn't ruled out: indexes and sum
 
 Everything else, including reading lines, printing the scores and the tree, the draw, the allowance, waking at a deadline, and players who act at the same time.
 
-- Generated evenings are played on the real server, on a simulated network, with up to five players, strikes, late joiners, and dropped and replaced connections. Every result, verdict, standing, tree and prize that one of the players hears is compared with what a scorer works out by pencil from the lines that were typed. (evenings.tests, scorer.tests, pencil.tests)
+- Generated evenings are played on the real server, on a simulated network, with up to five players, strikes, late joiners, network failures, and dropped and replaced connections. Every result, verdict, pause, standing, tree and prize that one of the players hears is compared with what a scorer works out by pencil from the lines that were typed. (evenings.tests, scorer.tests, pencil.tests)
 - Such evenings are also played twice, with the other players' keys and secrets changed. All that one player is sent has to be the same, but for their own key and the seconds left. (disguise.tests)
 - test/evening.sh plays a quiz on the built server, and slow/largest.stet plays one of 100 players and 1,000 questions.

@@ -64,7 +64,10 @@ data Turn {
   dispute: (Seat, TurnsAgo)?,
 }
 
-pub data Evening { first_questions: [RightChoice; 6], turns: [Turn; 8] }
+// The network fails before one of the turns. Nobody types, and some of the connections close.
+data Outage { before_turn: OneInEight, stays_open: [Bool; 5], is_long: Bool }
+
+pub data Evening { first_questions: [RightChoice; 6], turns: [Turn; 8], outages: [Outage?; 2] }
 
 pub fn Evening.steps(self) -> List<Step> {
   var steps = List<Step>()
@@ -74,11 +77,30 @@ pub fn Evening.steps(self) -> List<Step> {
   }
 
   steps += all_ready()
-  for at, turn in @turns { turn.add_to(edit steps, at + 1) }
+  for at, turn in @turns {
+    for drawn in @outages {
+      if drawn is some(outage) and outage.before_turn == at { steps += outage.steps() }
+    }
+
+    turn.add_to(edit steps, at + 1)
+  }
+
   steps
 }
 
 fn all_ready() -> List<Step> { List.filled_by(5, seat => Step { seat, action: :ready }) }
+
+fn waits(count: Size) -> List<Step> { List.filled(count, Step { seat: 0, action: :wait }) }
+
+// The rest get ready, and a long outage gives them time to go on alone. Then the others come back.
+fn Outage.steps(self) -> List<Step> {
+  lost = List.filled_by(5, seat => Seat(seat)).filter(seat => not @stays_open[seat])
+  lost.map(seat => Step { seat, action: :hang_up })
+    + waits(1)
+    + all_ready()
+    + waits(if @is_long { 3 } else { 0 })
+    + lost.flat_map(seat => [Step { seat, action: :arrive }, Step { seat, action: :ready }])
+}
 
 fn Turn.add_to(self, edit steps: List<Step>, turn_number: Int) {
   for seat, part in @parts {
@@ -120,7 +142,7 @@ pub fn closing_steps() -> List<Step> {
       steps += [Step { seat, action: :answer(:a) }, Step { seat, action: :vote(false) }]
     }
 
-    steps += List.filled(2, Step { seat: 0, action: :wait })
+    steps += waits(2)
   }
 
   steps

@@ -1,14 +1,18 @@
 // A scorer who sees every line that's typed, and checks what the server prints. All that they take
-// from the server is when a question or a vote opens and closes, and who won the draw.
+// from the server is when a question, a vote or the last call is due or over, and who won the draw.
 import ./evenings { choices, Query, Seat, seat_names, Step }
 import ./pencil { Asked, Sheet, unpadded }
 
 // `in_room` keeps a player whose connection drops, and not one who quits.
 data Poll { disputed: Asked, in_room: Set<Int>, wants_strike: Map<Int, Bool> = Map() }
 
+data Pause { since: MonotonicTime, ready: Set<Int> = Set() }
+
 pub type Scorer {
   sheet: Sheet = Sheet {},
   connected: Set<Int> = Set(),
+  expected: Set<Int> = Set(),
+  pause: Pause? = none,
   unasked: List<Asked> = [],
   past_authors: List<Int> = [],
   open: Asked? = none,
@@ -36,11 +40,13 @@ pub fn Scorer.see_step(edit self, step: Step, reply: Str) {
     } else {
       @sheet.names.push_unique(seat_names[step.seat])
       @connected.add(player)
+      @expected.add(player)
       if edit @poll is some(poll) { poll.in_room.add(player) }
     }
     :hang_up => @connected.swap_remove(player)
     :quit => {
       @connected.swap_remove(player)
+      @expected.swap_remove(player)
       if edit @poll is some(poll) { poll.in_room.swap_remove(player) }
     }
     :ask(topic, right_choice) => expect is_accepted == @ask(player, topic, right_choice)
@@ -53,7 +59,8 @@ pub fn Scorer.see_step(edit self, step: Step, reply: Str) {
       none => expect not is_accepted
     }
     :query(query) => @check_report(query, reply)
-    :ready | :wait => {}
+    :ready => if edit @pause is some(pause) { pause.ready.add(player) }
+    :wait => {}
   }
 }
 
@@ -122,15 +129,22 @@ fn Scorer.result_at(self, at: Int) -> Text {
 // ## What the server announces
 
 pub fn Scorer.hear(edit self, heard: Str) {
-  for line in heard.lines() {
+  lines = heard.lines()
+  for at, line in lines {
+    // An announcement follows a blank line, unlike the same words in a reply to `look`.
+    is_news = at > 0 and lines[at - 1].is_empty()
     if line.starts_with("The quiz is paused") {
-      @hold()
+      if is_news { @begin_pause() }
+      @check_missing(lines.get(at + 2) else "")
+    } else if line.starts_with("Nothing is left to ask") and is_news {
+      @go_on()
     } else if @open is some(open) {
       if line.starts_with("Answer to Q{open.number},") { @close_question(open, heard) }
     } else if @poll is some(poll) {
       if line.contains(" to strike, ") { @close_poll(poll, heard) }
     } else if @held is some(held) and line.starts_with("Q{held.number}, set by ") {
       expect line.ends_with(" by {@sheet.names[held.author]}: {held.text}")
+      @go_on()
       @open = @held.take()
     } else if line.strip_prefix("Q{@past_authors.size + 1}, set by ") is some(rest) {
       @open_question(rest)
@@ -140,9 +154,46 @@ pub fn Scorer.hear(edit self, heard: Str) {
       @finish(heard)
     }
   }
+
+  if @pause is some(pause) { expect not @can_resume(pause) }
 }
 
-fn Scorer.hold(edit self) {
+fn Scorer.is_short(self) -> Bool { 2 * @connected.size <= @expected.size }
+
+fn Scorer.are_enough_connected(self) -> Bool {
+  is_all_done = @held is none and @unasked.is_empty() and @polls_closed == @disputed.size
+  @connected.size >= 2 or (@connected.size == 1 and is_all_done)
+}
+
+// The scorer hears of a pause a moment after it begins.
+fn Scorer.can_resume(self, pause: Pause) -> Bool {
+  has_lasted = Clock.monotonic() - pause.since >= 5h - 1s
+  (not @is_short() or has_lasted)
+    and @are_enough_connected()
+    and 2 * pause.ready.intersection(@connected).size > @connected.size
+}
+
+fn Scorer.check_missing(self, line: Str) {
+  missing =
+    @expected.difference(@connected).keys().sorted().map(player => copy @sheet.names[player])
+  expect line.starts_with("Missing: {missing.join(", ")}.") == @is_short()
+}
+
+// Called as a question, a vote or the last call opens.
+fn Scorer.go_on(edit self) {
+  if @pause.take() is some(pause) {
+    expect @can_resume(pause)
+    if @is_short() { @expected = @connected }
+  }
+
+  if @past_authors.is_empty() { @expected = @connected }
+  expect not @is_short() and @are_enough_connected()
+}
+
+fn Scorer.begin_pause(edit self) {
+  expect @pause is none
+  expect @open is not none or @poll is not none or @is_short() or not @are_enough_connected()
+  @pause = Pause { since: Clock.monotonic() }
   if @open.take() is some(open) {
     expect open.picks.is_empty()
     @held = open
@@ -152,6 +203,7 @@ fn Scorer.hold(edit self) {
 }
 
 fn Scorer.open_question(edit self, heading: Str) {
+  @go_on()
   expect @held is none and @polls_closed == @disputed.size
   name = heading.cut(':').0
   author = @sheet.names.find(name) else panic("the author never joined")
@@ -174,6 +226,7 @@ fn Scorer.close_question(edit self, closed: Asked, heard: Str) {
 }
 
 fn Scorer.open_poll(edit self, line: Str) {
+  @go_on()
   number = @disputed.get(@polls_closed) else panic("nobody asked for this vote")
   expect @held is none and line.starts_with("Vote on Q{number}.")
   at = @position_of(number) else panic("the question was struck with no vote")
@@ -200,6 +253,7 @@ fn Scorer.close_poll(edit self, closed: Poll, heard: Str) {
 }
 
 fn Scorer.finish(edit self, heard: Str) {
+  if not @is_over { expect @pause is none and not @is_short() }
   @is_over = true
   expect @held is none and @unasked.is_empty() and @polls_closed == @disputed.size
   expect heard.contains("The quiz is over.\n\n{@sheet.tree()}\n\n")
