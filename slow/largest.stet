@@ -1,6 +1,7 @@
 // Plays the largest quiz that the limits allow against the built server: 100 players, each with ten
 // questions that fill a line. Everyone looks alike for 900 questions, which is the slowest case for
-// scoring. Then one player slips on each question, which makes the deepest tree.
+// scoring. Then one player slips on each question, which makes the deepest tree. Half of the room
+// is cut off before the last call.
 //
 // It takes about a minute. Give it the server's path in PROGRAM, and a free port in PORT.
 import exec
@@ -13,7 +14,7 @@ const question_count = 1_000
 const unanimous_count = 900
 const struck_number = 902
 
-type Client { socket: net.Conn, lines: Connection }
+type Client { socket: net.Conn, lines: Connection, key: Text = "" }
 
 fn Client.new(port: net.Port) -> Client {
   socket = net.connect("127.0.0.1", port)
@@ -53,6 +54,7 @@ fn join_all(port: net.Port) -> List<Client> {
   for player in 0..player_count {
     var client = Client(port)
     client.say("join p{player}")
+    client.key = client.skip_to("  rejoin ")
     for _ in 0..question_count / player_count {
       client.say("ask Which? | *1 | 2 | 3 | 4 | 5 | ".pad_end(2_000, '6'))
       client.skip_to("Got it.")
@@ -94,6 +96,18 @@ fn strike(edit clients: [Client], author: Int) {
   clients[0].skip_to("Q{struck_number} is struck")
 }
 
+fn cut_off_half(edit clients: List<Client>, port: net.Port) {
+  keys = clients.split_off(player_count / 2).map(client => copy client.key)
+  missing = clients[0].skip_to("Missing: ")
+  if missing.count(", ") + 1 != keys.size { panic("the wrong players are missing") }
+  for key in keys {
+    var client = Client(port)
+    client.say("rejoin {key}")
+    client.skip_to("The quiz is paused")
+    clients.push(client)
+  }
+}
+
 fn check_ending(edit client: Client, expected: Scorecard) {
   client.skip_to("The quiz is over.")
   client.skip_to("Tree of shared knowledge:")
@@ -120,7 +134,8 @@ fn play(port: net.Port) {
   }
 
   strike(edit clients, authors[struck_number - 1])
-  all_ready(edit clients)
+  cut_off_half(edit clients, port)
+  for edit client in clients[..player_count / 2 + 1] { client.say("ready") }
   clients[0].skip_to("Nothing is left to ask.")
   all_ready(edit clients)
   for edit client in clients { check_ending(edit client, expected) }
