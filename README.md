@@ -42,7 +42,7 @@ Letters from different scripts are different even if they look alike, so Latin `
 
 ## When the network fails
 
-The quiz pauses if half or more of its players are cut off when a question, a vote or the last call is due, or when the last call ends. Players who typed `quit`, or left before the start, aren't counted. It also pauses if nobody answers a question, or nobody votes. That question or vote is held, with no result, and is put again first. `look` says why the quiz is paused, and names the missing players if there are too many.
+The quiz pauses if half or more of its players are cut off when a question, a vote or the last call is due, or when the last call ends. Players who typed `quit`, or left before the start, aren't counted. It also pauses if nobody answers a question, or nobody votes. That question or vote is held, with no result, and is put again first. `look` says why the quiz is paused, and names the missing players while half or more are cut off.
 
 It resumes once more than half are connected, and most of those have typed `ready`. After five time limits, those who are there can go on without the rest, who keep their places and can still rejoin. A question or a vote always needs two players.
 

@@ -383,6 +383,12 @@ pub fn Quiz.advance(edit self, now: MonotonicTime) -> Event? {
     @phase is :asking(_) | :voting(_) | :last_call
   }
 
+  // A last call lasts until its time is up, all are ready, or there's something more to put.
+  claim if old @phase is :last_call {
+    (result is not none)
+      == (has_run_out(old self, now) or is_room_ready(old @roster) or has_more_to_put(old self))
+  }
+
   // **The end** comes just when a last call is over, with nothing left to ask or vote on, and most
   // of the room connected.
   claim (@phase is :finished) == match old @phase {
@@ -480,6 +486,7 @@ fn Quiz.begin(edit self, take phase: Phase, deadline: MonotonicTime?) {
   @roster.begin_phase()
 }
 
+// It's inline so that each caller proves what `begin` requires of a held question.
 inline fn Quiz.pause(edit self, take why: Pause, now: MonotonicTime) -> Event {
   @begin(:paused(why), now + @time_limit * time_limits_to_come_back)
   :paused
