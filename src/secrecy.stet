@@ -142,6 +142,12 @@ pub fn opening_keeps_secrets(
   event = game.advance(now)
   twin_event = twin.advance(now)
   prove event == twin_event
+
+  // Without this step, the next takes a long search.
+  prove every id, player in game.roster.players { player == twin.roster.players[id] } by {
+    cases old game.phase
+  }
+
   prove identical(game.roster, twin.roster)
   prove game.deck.looks_like(twin.deck)
   prove game.asked_count == twin.asked_count and game.deadline == twin.deadline
