@@ -1,21 +1,21 @@
 # Notes
 
 ## Open questions
-- **Should the five time limits begin again when the room goes short during a pause?** Here they run from the start of the pause, as the ticket says. So if most of the room drops an hour into a pause, the rest can go on at once, though those players haven't had five time limits since they dropped.
-- **Can a short room end the last call by all typing `ready`?** The ticket speaks only of a last call that runs out. Here this pauses too, so that the missing players can still dispute.
+- **Should a result still name at most eight pairs?** The ticket says that it "names the pairs that it has a share in". Here it names the first eight and counts the rest, as it does without laps, since there can be 2,450.
 
 ## Rules that must always hold
 1. I never answer my own question, and I count in no pair for it.
-2. My question earns me a point for each pair that it's the first to tell apart, one right and the other wrong, and for nothing else.
-3. Each pair of players pays out at most once.
-4. Striking a question leaves every score exactly as if it had never been asked.
+2. My question earns me a point for each pair that it's the first to tell apart, one right and the other wrong, and for nothing else. With laps, it shares that point equally with the other standing questions of its lap that tell the pair apart.
+3. Each pair of players pays out at most once, and its exact shares never add up to more than one point.
+4. Striking a question leaves every score exactly as if it had never been asked. With laps, that's as if its lap had been played without it.
 5. A question is struck only if most of its voters want that, and nobody votes twice.
 6. I answer a question once, and nobody learns the right answer, or mine, while it's open.
 7. If I've answered a standing question, the tree shows me once, and otherwise not at all. It never puts me in a leaf with someone I've been told apart from.
 8. Nobody else is shown my key or my unasked questions, and all that they learn of my ballot is the vote's count.
 9. Nobody else's command changes my answer, my ballot or my unasked questions.
-10. No question or vote opens while half or more of us are cut off, unless we've had five time limits to come back.
+10. No question or vote opens while half or more of us are cut off, unless that has lasted five time limits without a break, while the quiz was paused.
 11. My question isn't used up or its answer shown, and my dispute isn't decided, until somebody has answered or voted.
+12. Given the same answers and strikes, the order of questions within a lap never changes anyone's score.
 
 ## Other rules
 - Everyone who can reach the server is trusted, and a restart begins a new quiz.
@@ -34,15 +34,27 @@
 - Every result and verdict, even the last, is followed by 10 seconds in which a late answer or ballot is refused. That ends sooner only if all are ready.
 - When nothing is left to ask, there's a last call for disputes, of one time limit. After that the scores are final, unless the room is short.
 - A player is *expected* if they were connected when the quiz started, or have been since. One who types `quit` isn't until they rejoin. The room is *short* unless more than half of the expected players are connected, so an empty room is short.
-- The quiz pauses if the room is short when a question, a vote or the last call is due, or when a last call ends. That last call is later given again in full. It also pauses if fewer than two are connected when a question or a vote is due.
+- The quiz pauses if the room is short when a question, a vote or the last call is due, or when a last call ends, by the clock or by `ready`. That last call is later given again in full. It also pauses if fewer than two are connected when a question or a vote is due.
 - Being short doesn't interrupt an open question or vote, or change how its voters are counted.
 - A question or a vote that would close with no answer or ballot is held instead, and the quiz pauses. Answers and ballots are then refused, and a held question can't be shown, disputed or dropped.
 - On resuming, what's held is put again before anything else, with the same number and a full time limit, as often as need be. It costs its author no second turn.
 - A pause ends as soon as the room isn't short, at least two are connected, and most of those have typed `ready` during it. One is enough if only the last call is left.
-- Once a pause has lasted five time limits, being short doesn't keep it from ending. If it ends with the room short, the missing players aren't expected until they rejoin. They keep their places, scores and questions.
+- Once the room has been short for five time limits without a break, all within one pause, being short doesn't keep that pause from ending. Nothing is announced as that clock starts or stops. If the pause ends with the room short, the missing players aren't expected until they rejoin. They keep their places, scores and questions.
 - The announcement of a pause, and `look`, say why it's paused and how to resume. While the room is short they name who's missing, and say when the rest can go on without them.
 - Equal scores share a place, and share the prize.
 - Where the tree forks at a question, its author follows the player most like them, and is shown in brackets. So does anyone else who didn't answer it.
 - The player most like another is one in their group who still looks like them, then the one with the most agreements less differences, then the first to have joined.
 - `rejoin` replaces the player's earlier connection. A lost key can't be recovered.
 - A connection is closed if it sends anything else before it has joined, gives a wrong key, takes five minutes over a line or is silent that long before joining, or falls 1,000 messages behind.
+
+### With `--lap N`, from 1 to 10
+- A lap is dealt when a new question is about to open and no dealt one is left, so after any waiting vote or pause. It has the first N unasked questions of every author, connected or not, or all if they have fewer.
+- The deal is announced before the lap's first question, with its size and its authors in order of joining.
+- The next author is drawn from those with a dealt question left. Their turns are counted over the whole quiz.
+- A dealt question can't be dropped, and `mine` marks it. One that's written after the deal waits for a later lap, even a late joiner's.
+- A held question stays in its lap. A lap is over when its last question closes, and that result is followed by the standings.
+- From the deal until then, `look` says which lap it is, and how many of its questions haven't closed. Its results say `points so far`, and the standings warn that its shares may still fall, even after a strike.
+- A question earns the exact sum of its shares, and an author the exact sum over their questions. Each sum is rounded once, to the nearest hundredth with halves going up, and shown with two decimals. So an author's score needn't be the sum of their questions' figures, and a tiny share can show as `0.00`.
+- Places and the prize go by the rounded scores.
+- A strike hands a question's shares to the others in its lap, or else frees those pairs for later laps. No question changes lap, and none is dealt in its place.
+- The welcome explains the sharing.
