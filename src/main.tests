@@ -638,6 +638,37 @@ test "a question is held at once if all who could answer it quit" {
   })
 }
 
+// Three of the five drop an hour into a pause, and the other two get ready. Returns each player's
+// line for rejoining, and when the three dropped.
+fn go_short_in_an_old_pause() -> (Map<Text, Text>, MonotonicTime) {
+  rejoins = start_with_five(question_count: 1)
+  expect next_news("ann").contains("The quiz is paused, because nobody answered Q1.")
+  wait(1h)
+  hang_up(["cy", "di", "ed"])
+  dropped_at = Clock.monotonic()
+  expect not each_says(["ann", "bo"], "ready").contains("Q1, set by")
+  expect say("ann", "look").ends_with("cy, di, ed. The rest can go on without them in 300s.\n")
+  (rejoins, dropped_at)
+}
+
+test "players who drop during an old pause get five time limits too" {
+  with_server(() => {
+    (_, dropped_at) = go_short_in_an_old_pause()
+    wait(dropped_at + 299s - Clock.monotonic())
+    expect hear("bo") == ""
+    wait(dropped_at + 300s - Clock.monotonic())
+    expect hear("bo").starts_with("\nQ1, set by ann")
+  })
+}
+
+test "the quiz doesn't sit out the five time limits once most of the room is back" {
+  with_server(() => {
+    (rejoins, _) = go_short_in_an_old_pause()
+    wait(100s)
+    expect say("cy", rejoins["cy"]).contains("\nQ1, set by ann")
+  })
+}
+
 // ## Generated evenings
 
 test "every result, verdict, standing, tree and prize follows from what was typed" (

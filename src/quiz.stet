@@ -25,7 +25,7 @@ pub type Phase =
   | asking(Round)
   | voting(Vote)
   | interval       // Players read the last result.
-  | paused(Pause)  // After its deadline, it can end with the room short.
+  | paused(Pause)  // It has a deadline while the room is short, after which it can end even so.
   | last_call      // Nothing is left to ask, but there's still time for a dispute.
   | finished
 
@@ -284,7 +284,13 @@ pub fn Quiz.advance(edit self, now: MonotonicTime) -> Event? {
   }
 
   // Moving on never answers or votes for anyone: each question and each vote opens blank.
-  claim if result is none { identical(self, old self) } else { has_nobody_acted(self) }
+  claim if result is not none { has_nobody_acted(self) }
+
+  // If nothing is announced, nothing has changed but the deadline of a pause.
+  claim if result is none {
+    identical(self, Quiz { ..old self, deadline: @deadline })
+      and (@phase is :paused(_) or @deadline == old @deadline)
+  }
 
   // **Silence decides nothing.** Until somebody has answered or voted, no result or verdict is
   // given, and no score changes.
@@ -343,9 +349,19 @@ pub fn Quiz.advance(edit self, now: MonotonicTime) -> Event? {
     }
   }
 
+  // Those five start when the room is found short during the pause, and any break cancels them.
+  claim if @phase is :paused(_) {
+    if not is_half_cut_off(@roster) {
+      @deadline is none
+    } else if old @phase is :paused(_) and old @deadline is some(running) {
+      @deadline == running
+    } else {
+      @deadline == now + (old @time_limit) * 5
+    }
+  }
+
   claim if result is not none and @phase is :paused(_) {
-    @deadline == now + (old @time_limit) * 5
-      and every player in @roster.players { not player.is_ready }
+    every player in @roster.players { not player.is_ready }
   }
 
   // The room stops expecting a player just when it starts without them, or resumes while half of it
@@ -416,7 +432,8 @@ pub fn Quiz.advance(edit self, now: MonotonicTime) -> Event? {
     :asking(open) => if is_time_up or @awaited().is_empty() { return @close_question(open, now) }
     :voting(open) => if is_time_up or @awaited().is_empty() { return @close_vote(open, now) }
     :last_call => if @is_wait_over(now) { return @close_last_call(now) }
-    :interval | :paused(_) | :finished => {}
+    :paused(_) => @deadline = @pause_deadline(now)
+    :interval | :finished => {}
   }
 
   none
@@ -488,8 +505,15 @@ fn Quiz.begin(edit self, take phase: Phase, deadline: MonotonicTime?) {
 
 // It's inline so that each caller proves what `begin` requires of a held question.
 inline fn Quiz.pause(edit self, take why: Pause, now: MonotonicTime) -> Event {
-  @begin(:paused(why), now + @time_limit * time_limits_to_come_back)
+  @begin(:paused(why), none)
+  @deadline = @pause_deadline(now)
   :paused
+}
+
+// When the rest can go on without the missing. The wait starts again each time the room goes short.
+fn Quiz.pause_deadline(self, now: MonotonicTime) -> MonotonicTime? {
+  if not @roster.is_short() { return none }
+  @deadline else (now + @time_limit * time_limits_to_come_back)
 }
 
 fn Quiz.take_up_business(edit self, now: MonotonicTime) -> Event {

@@ -196,3 +196,34 @@ test "a held question uses up just one of its author's allowance" {
 
   expect game.write(0, question.parse("More? | *yes | no")) == 1
 }
+
+test "the five time limits begin again after a break, and not when one more player drops" {
+  var game = lobby_of(6, [0])
+  game.get_ready([0, 1, 2, 3, 4, 5])
+  game.set_all([3, 4, 5], :dropped)
+  game.wait(60s)
+  game.wait(each(200s, 1h))
+  game.set_all([3], :here)
+  game.set_all([3], :dropped)
+  game.get_ready([0, 1])
+  game.wait(100s)
+  game.set_all([2], :dropped)
+  game.wait(199s)
+  expect game.phase is :paused(_)
+  game.wait(1s)
+  expect game.phase is :asking(_)
+}
+
+test "a player who quits can start the five time limits" {
+  var game = lobby_of(5, [0])
+  game.get_ready([0, 1, 2, 3, 4])
+  game.set_all([3, 4], :dropped)
+  game.wait(60s)
+  game.wait(1h)
+  game.set_all([2], :away)
+  game.get_ready([0, 1])
+  game.wait(299s)
+  expect game.phase is :paused(_)
+  game.wait(1s)
+  expect game.phase is :asking(_)
+}

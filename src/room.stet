@@ -156,9 +156,10 @@ pub fn Room.deadline(self) -> MonotonicTime? { @game.deadline }
 
 // Takes the quiz as far as it can go now, and announces each step.
 pub fn Room.move_on(edit self, edit tx: Tx) {
-  now = Clock.monotonic()
+  (now, was_due) = (Clock.monotonic(), @game.deadline)
   while @game.advance(now) is some(event) {
     @announce(edit tx, "\n{wording.event(@game, event, now)}")
-    tx.wake_all(deadline_moved)
   }
+
+  if @game.deadline != was_due { tx.wake_all(deadline_moved) }
 }

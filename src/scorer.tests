@@ -6,7 +6,7 @@ import ./pencil { Asked, Sheet, unpadded }
 // `in_room` keeps a player whose connection drops, and not one who quits.
 data Poll { disputed: Asked, in_room: Set<Int>, wants_strike: Map<Int, Bool> = Map() }
 
-data Pause { since: MonotonicTime, ready: Set<Int> = Set() }
+data Pause { short_since: MonotonicTime? = none, ready: Set<Int> = Set() }
 
 pub type Scorer {
   sheet: Sheet = Sheet {},
@@ -62,6 +62,8 @@ pub fn Scorer.see_step(edit self, step: Step, reply: Str) {
     :ready => if edit @pause is some(pause) { pause.ready.add(player) }
     :wait => {}
   }
+
+  @time_shortage()
 }
 
 // For someone who hasn't joined, this is the number that they'd get.
@@ -165,9 +167,16 @@ fn Scorer.are_enough_connected(self) -> Bool {
   @connected.size >= 2 or (@connected.size == 1 and is_all_done)
 }
 
-// The scorer hears of a pause a moment after it begins.
+fn Scorer.time_shortage(edit self) {
+  is_short = @is_short()
+  edit pause = @pause else return
+  if not is_short { pause.short_since = none }
+  if is_short and pause.short_since is none { pause.short_since = Clock.monotonic() }
+}
+
+// The scorer hears of a pause or a drop a moment after it happens.
 fn Scorer.can_resume(self, pause: Pause) -> Bool {
-  has_lasted = Clock.monotonic() - pause.since >= 5h - 1s
+  has_lasted = pause.short_since is some(since) and Clock.monotonic() - since >= 5h - 1s
   (not @is_short() or has_lasted)
     and @are_enough_connected()
     and 2 * pause.ready.intersection(@connected).size > @connected.size
@@ -193,7 +202,8 @@ fn Scorer.go_on(edit self) {
 fn Scorer.begin_pause(edit self) {
   expect @pause is none
   expect @open is not none or @poll is not none or @is_short() or not @are_enough_connected()
-  @pause = Pause { since: Clock.monotonic() }
+  @pause = Pause {}
+  @time_shortage()
   if @open.take() is some(open) {
     expect open.picks.is_empty()
     @held = open
