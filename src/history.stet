@@ -2,11 +2,21 @@
 // worked out from the history when it's wanted, so a struck question can leave nothing behind.
 import ./roster { PlayerId }
 import ./round { Pair, Round }
+import ./shares { Hundredths, nearest, parts_in_a_point, Shares }
 
 // The rounds that have closed and haven't been struck, in the order that they were asked.
-pub data History { rounds: List<Frozen<Round>> = [] }
+pub type History { pub readonly rounds: List<Frozen<Round>> = [] }
+  claim every later in 0..@rounds.size {
+    every earlier in 0..later { @rounds[earlier].lap <= @rounds[later].lap }
+  }
 
-pub fn History.record(edit self, take played: Frozen<Round>) { @rounds.push(played) }
+pub fn History.new() -> History { History {} }
+
+pub fn History.record(edit self, take played: Frozen<Round>) {
+  proved require every earlier in @rounds { earlier.lap <= played.lap }
+
+  @rounds.push(played)
+}
 
 pub fn History.strike(edit self, number: Int) { @rounds.retain(played => played.number != number) }
 
@@ -63,8 +73,7 @@ spec fn is_first_to_split(history: History, at: Int, pair: Pair) -> Bool {
     and every earlier in 0..at { not history.rounds[earlier].value.tells_apart(pair) }
 }
 
-// The position of the one round that this pair pays, if there is one.
-fn History.paid_round(self, pair: Pair) -> Size? {
+fn History.first_to_split(self, pair: Pair) -> Size? {
   claim every at: Size { (result == at) == is_first_to_split(self, at, pair) }
 
   @rounds.find_where(played => played.value.tells_apart(pair))
@@ -73,26 +82,102 @@ fn History.paid_round(self, pair: Pair) -> Size? {
 pub fn History.look_alike(self, pair: Pair) -> Bool {
   claim result == every played in @rounds { not played.value.tells_apart(pair) }
 
-  @paid_round(pair) is none
+  @first_to_split(pair) is none
 }
 
 pub fn History.alike_pairs(self, player_count: Size) -> List<Pair> {
   all_pairs(player_count).filter(pair => @look_alike(pair))
 }
 
-// For each round, the pairs that it was the first to tell apart.
-pub fn History.payouts(self, player_count: Size) -> List<List<Pair>> {
-  claim result.size == @rounds.size
-  claim every at, paid in result {
-    paid == all_pairs(player_count).filter(pair => is_first_to_split(self, at, pair))
+// The rule for laps: the round tells the pair apart, and no round of an earlier lap did.
+spec fn has_share(history: History, played: Round, pair: Pair) -> Bool {
+  played.tells_apart(pair) and every other in history.rounds {
+    other.lap >= played.lap or not other.value.tells_apart(pair)
+  }
+}
+
+// Claims count exact scores in parts, of which a point has this many.
+spec fn point(history: History) -> Int { parts_in_a_point(history.rounds.size) }
+
+// What the round gets of the pair's point, which is split equally.
+spec fn share(history: History, played: Round, pair: Pair) -> Int {
+  ways = history.rounds.count(other => has_share(history, other.value, pair))
+  if ways > 0 and has_share(history, played, pair) { point(history) / ways } else { 0 }
+}
+
+// The author of each round that has a share of this pair's point.
+fn History.sharers(self, pair: Pair) -> List<PlayerId> {
+  claim result
+    == @rounds.filter(played => has_share(self, played.value, pair)).map(played => played.author)
+
+  first = @first_to_split(pair) else return []
+  var authors = List<PlayerId>()
+  for played in @rounds[first..] {
+    if played.lap > @rounds[first].lap { break }
+    if played.value.tells_apart(pair) { authors.push(played.author) }
   }
 
-  var payouts = List.filled(@rounds.size, List<Pair>())
+  authors
+}
+
+// The pairs that a round has a share in, and what those come to.
+pub data Payout { pairs: List<Pair>, points: Hundredths }
+
+pub fn History.payout(self, at: Size, player_count: Size) -> Payout {
+  require at < @rounds.size
+
+  // **A question** earns the exact sum of its shares, rounded once.
+  spec asked = @rounds[at].value
+  claim result.pairs == all_pairs(player_count).filter(pair => has_share(self, asked, pair))
+  claim result.points
+    == nearest(all_pairs(player_count).sum(pair => share(self, asked, pair)), point(self))
+
+  played = @rounds[at].value
+  pairs = all_pairs(player_count).filter(pair => {
+    played.tells_apart(pair)
+      and @first_to_split(pair) is some(first)
+      and @rounds[first].lap == played.lap
+  })
+
+  var earned = Shares(@rounds.size)
+  for pair in pairs { earned.add(@sharers(pair).size) }
+  Payout { pairs, points: earned.rounded() }
+}
+
+spec fn authors_share(history: History, pair: Pair, author: Int) -> Int {
+  history.rounds.sum(played => if played.author == author {
+    share(history, played.value, pair)
+  } else {
+    0
+  })
+}
+
+// Each player's exact score for setting.
+fn History.setting_shares(self, player_count: Size) -> List<Shares> {
+  claim result.size == player_count
+  claim every author, earned in result {
+    earned.most_ways() == @rounds.size
+      and earned.parts() == all_pairs(player_count).sum(pair => authors_share(self, pair, author))
+  }
+
+  // **Each pair pays once.** The exact scores come to a point for each pair that's been told apart.
+  claim result.sum(earned => earned.parts())
+    == point(self) * all_pairs(player_count).count(pair => not @look_alike(pair))
+
+  var earned = List.filled(player_count, Shares(@rounds.size))
   for pair in all_pairs(player_count) {
-    if @paid_round(pair) is some(at) { payouts[at].push(pair) }
+    authors = @sharers(pair)
+    for author in authors { earned[author].add(authors.size) }
   }
 
-  payouts
+  earned
+}
+
+// That's how it is in a quiz without laps.
+pub spec fn History.has_no_shared_lap(self) -> Bool {
+  every later in 0..@rounds.size {
+    every earlier in 0..later { @rounds[earlier].lap != @rounds[later].lap }
+  }
 }
 
 spec fn pays_author(history: History, pair: Pair, author: Int) -> Bool {
@@ -102,27 +187,29 @@ spec fn pays_author(history: History, pair: Pair, author: Int) -> Bool {
 }
 
 // Each player's score for setting.
-pub fn History.setting_points(self, player_count: Size) -> List<Int> {
-  // **Scoring.** An author has a point for each pair that one of their questions told apart first.
+pub fn History.setting_points(self, player_count: Size) -> List<Hundredths> {
+  // **Scoring.** An author earns the exact sum of their questions' shares, rounded once.
   claim result.size == player_count
   claim every author, points in result {
-    points == all_pairs(player_count).count(pair => pays_author(self, pair, author))
+    points == nearest(
+      all_pairs(player_count).sum(pair => authors_share(self, pair, author)),
+      point(self),
+    )
   }
 
-  // **Each pair pays once.** There are just as many points as pairs that no longer look alike.
-  claim result.sum() == all_pairs(player_count).count(pair => not @look_alike(pair))
+  // Without laps, that's a point for each pair that one of their questions told apart first.
+  claim if @has_no_shared_lap() {
+    every author, points in result {
+      points == 100 * all_pairs(player_count).count(pair => pays_author(self, pair, author))
+    }
+  }
 
   // Nobody scores for setting without a question that stands.
   claim every author, points in result {
     points == 0 or any played in @rounds { played.author == author }
   }
 
-  var points = List.filled(player_count, 0)
-  for pair in all_pairs(player_count) {
-    if @paid_round(pair) is some(at) { points[@rounds[at].author] += 1 }
-  }
-
-  points
+  @setting_shares(player_count).map(earned => earned.rounded())
 }
 
 // ## Striking
@@ -136,6 +223,11 @@ pub fn striking_leaves_no_trace(
 ) -> Bool {
   require before.rounds.all(played => played.number != struck.number)
   require later.all(played => played.number != struck.number)
+  proved require every played in before.rounds { played.lap <= struck.lap }
+  proved require every at, played in later {
+    struck.lap <= played.lap and every earlier in later[..at] { earlier.lap <= played.lap }
+  }
+
   claim result
 
   var asked = copy before, never_asked = copy before

@@ -45,7 +45,7 @@ pub type Quiz {
   pub roster: Roster = Roster(),
   pub readonly time_limit: Duration,
   pub readonly deck: Deck,
-  pub readonly history: History = History {},
+  pub readonly history: History = History(),
   pub readonly asked_count: Int = 0,
   pub readonly phase: Phase = :lobby,
   pub readonly deadline: MonotonicTime? = none,
@@ -542,7 +542,7 @@ fn Quiz.take_up_business(edit self, now: MonotonicTime) -> Event {
 
   if @deck.draw() is some((author, drawn)) {
     @asked_count += 1
-    @begin(:asking(Round(@asked_count, author, drawn)), deadline)
+    @begin(:asking(Round(@asked_count, @asked_count, author, drawn)), deadline)
     return :question_opened
   }
 

@@ -20,7 +20,7 @@ pub fn indented_table(rows: [List<Text>], alignments: [unicode.Align] = []) -> T
 // What the round at this position in the history earns.
 pub fn payout(roster: Roster, past: History, at: Size) -> Text {
   author = roster.name(past.rounds[at].author)
-  pairs = past.payouts(roster.players.size)[at]
+  history.Payout { pairs, points } = past.payout(at, roster.players.size)
   if pairs.is_empty() {
     return "{author} earns nothing: no pair was told apart for the first time."
   }
@@ -28,26 +28,31 @@ pub fn payout(roster: Roster, past: History, at: Size) -> Text {
   var named = pairs.first_items(max_pairs_named)
     .map(pair => "{roster.name(pair.first)}/{roster.name(pair.second)}")
   if pairs.size > named.size { named.push("and {pairs.size - named.size} more") }
-  "{author} earns {pairs.size.with_noun("point", "points")} for telling apart {named.join(", ")}."
+  "{author} earns {(points / 100).with_noun("point", "points")} for telling apart {named.join(", ")}."
 }
 
 // ## Standings
 
 pub fn standings(roster: Roster, past: History) -> Text {
   player_count = roster.players.size
-  answering = placing_table(
-    roster,
-    ranking.for_answering(past, player_count),
-    player => "of {past.chances(player)}",
-  )
-  setting = placing_table(roster, ranking.for_setting(past, player_count), _ => "")
+  answering = placing_table(roster, ranking.for_answering(past, player_count), row => [
+    "{row.score}",
+    "of {past.chances(row.player)}",
+  ])
+  setting =
+    placing_table(roster, ranking.for_setting(past, player_count), row => ["{row.score / 100}"])
   "Answering:\n{answering}\nSetting:\n{setting}"
 }
 
-fn placing_table(roster: Roster, placings: [Placing], note: fn(PlayerId) -> Text) -> Text {
+fn placing_table(
+  roster: Roster,
+  placings: [Placing],
+  score_cells: fn(Placing) -> List<Text>,
+) -> Text {
   var rows = List<List<Text>>()
-  for Placing { place, player, score } in placings {
-    rows.push(["{place}.", roster.name(player), "{score}", note(player)])
+  for row in placings {
+    label: List<Text> = ["{row.place}.", roster.name(row.player)]
+    rows.push(label + score_cells(row))
   }
 
   indented_table(rows, [:right, :left, :right])

@@ -36,7 +36,7 @@ test "equal scores share a place" {
 test "the prize can be won, shared or unclaimed" {
   expect prize(club(), evening()) == "The Setter's Prize goes to ann!"
   expect prize(club(3), history_of(["A+-", "+A-"])) == "The Setter's Prize is shared by ann, bo!"
-  expect prize(club(), History {}).ends_with("unclaimed.")
+  expect prize(club(), History()).ends_with("unclaimed.")
 }
 
 test "an author can look like two players who differ" {

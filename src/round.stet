@@ -5,6 +5,7 @@ import ./roster { PlayerId }
 
 pub type Round {
   pub readonly number: Int,  // as players see it, from 1
+  pub readonly lap: Int,     // Without laps, each question is a lap of its own.
   pub readonly author: PlayerId,
   pub readonly question: Question,
   answers: List<Choice?> = [],  // by player, as far as the last who answered
@@ -14,8 +15,8 @@ pub type Round {
 
 pub data Pair { first: PlayerId, second: PlayerId }
 
-pub fn Round.new(number: Int, author: PlayerId, take question: Question) -> Round {
-  Round { number, author, question }
+pub fn Round.new(number: Int, lap: Int, author: PlayerId, take question: Question) -> Round {
+  Round { number, lap, author, question }
 }
 
 pub fn Round.answer_of(self, player: PlayerId) -> Choice? {
