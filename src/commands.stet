@@ -68,7 +68,7 @@ pub fn carry_out(edit game: Quiz, sender: PlayerId, command: Command, now: Monot
     }
     :drop(position) => {
       game.withdraw(sender, position)
-      :to_sender("Dropped. {wording.hand(game.deck.unasked(sender))}")
+      :to_sender("Dropped. {wording.hand(game, sender)}")
     }
     :ready => mark_ready(edit game, sender)
     :answer(choice) => {
@@ -85,8 +85,8 @@ pub fn carry_out(edit game: Quiz, sender: PlayerId, command: Command, now: Monot
       :to_sender("You voted to {ballot.name}.")
     }
     :quit => :farewell
-    :mine => :to_sender(wording.hand(game.deck.unasked(sender)))
-    :look => :to_sender(wording.situation(game, now))
+    :mine => :to_sender(wording.hand(game, sender))
+    :look => :to_sender(wording.look(game, now))
     :who => :to_sender(wording.who(game))
     :show(number) => :to_sender(wording.result_at(game, game.position_of(number)))
     :scores => :to_sender(reports.standings(game.roster, game.history))

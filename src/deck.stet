@@ -6,20 +6,26 @@ import ./refusal { Refusal }
 import ./roster { PlayerId }
 
 pub type Allowance = Int where 1 <= it <= limits.max_questions_each
+pub type LapSize = Int where 1 <= it <= limits.max_lap_size
 
-data Hand { unasked: List<Frozen<Question>> = [], turns_taken: Size = 0 }
+// The first `dealt_count` of the unasked questions are in this lap.
+data Hand { unasked: List<Frozen<Question>> = [], dealt_count: Size = 0, turns_taken: Size = 0 }
 
 // All that the room may know about a hand.
-data Outline { author: PlayerId, unasked_count: Size, turns_taken: Size }
+data Outline { author: PlayerId, unasked_count: Size, dealt_count: Size, turns_taken: Size }
 
 pub type Deck {
   pub readonly allowance: Allowance,
+  pub readonly lap_size: LapSize?,  // With none, nothing is dealt, and each draw is its own lap.
+  pub readonly lap: Int = 0,        // that of the latest draw
   rng: random.Rng,
   hands: Map<PlayerId, Hand> = Map(),
 }
+  claim every _, hand in @hands { hand.dealt_count <= hand.unasked.size }
+  claim every _, hand in @hands { hand.dealt_count == 0 or @lap_size is not none }
 
-pub fn Deck.new(allowance: Allowance, seed: Int) -> Deck {
-  Deck { allowance, rng: random.new(seed) }
+pub fn Deck.new(allowance: Allowance, seed: Int, lap_size: LapSize? = none) -> Deck {
+  Deck { allowance, lap_size, rng: random.new(seed) }
 }
 
 pub fn Deck.unasked(self, author: PlayerId) -> List<Frozen<Question>> {
@@ -27,15 +33,23 @@ pub fn Deck.unasked(self, author: PlayerId) -> List<Frozen<Question>> {
   hand.unasked
 }
 
+pub fn Deck.dealt_count(self, author: PlayerId) -> Size {
+  hand = @hands.get(author) else return 0
+  hand.dealt_count
+}
+
 // The two differ at most in what their questions say.
 pub spec fn Deck.looks_like(self, other: Deck) -> Bool {
   @allowance == other.allowance
+    and @lap_size == other.lap_size
+    and @lap == other.lap
     and identical(@rng, other.rng)
     and @hands.keys() == other.hands.keys()
     and every author: PlayerId {
       match (@hands.get(author), other.hands.get(author)) {
-        (some(hand), some(twin)) =>
-          hand.unasked.size == twin.unasked.size and hand.turns_taken == twin.turns_taken
+        (some(hand), some(twin)) => hand.unasked.size == twin.unasked.size
+          and hand.dealt_count == twin.dealt_count
+          and hand.turns_taken == twin.turns_taken
         (none, none) => true
         else => false
       }
@@ -46,6 +60,7 @@ fn Deck.outlines(self) -> List<Outline> {
   @hands.map((author, hand) => Outline {
     author,
     unasked_count: hand.unasked.size,
+    dealt_count: hand.dealt_count,
     turns_taken: hand.turns_taken,
   })
 }
@@ -55,6 +70,14 @@ pub fn Deck.size(self) -> Int {
   claim (result == 0) == every author: PlayerId { @unasked(author).is_empty() }
 
   @outlines().sum(hand => hand.unasked_count)
+}
+
+// How many dealt questions are left to draw.
+pub fn Deck.dealt_size(self) -> Int {
+  claim result >= 0
+  claim (result == 0) == every author: PlayerId { @dealt_count(author) == 0 }
+
+  @outlines().sum(hand => hand.dealt_count)
 }
 
 pub proof fn outlines_are_public(pile: Deck, twin: Deck) {
@@ -75,25 +98,37 @@ pub fn Deck.add(edit self, author: PlayerId, take written: Question) -> ignorabl
 pub fn Deck.withdraw(edit self, author: PlayerId, position: Int) {
   edit hand = @hands.get(author) else fail Refusal.not_in_hand
   if not 1 <= position <= hand.unasked.size { fail Refusal.not_in_hand }
+  if position <= hand.dealt_count { fail Refusal.already_dealt }
   _ = hand.unasked.remove(position - 1)
 }
 
 // Early questions have the most pairs to win. So the next author is drawn by lot from those who
 // have had the fewest turns.
-fn next_author(outlines: [Outline], edit rng: random.Rng) -> PlayerId? {
-  waiting = outlines.filter(hand => hand.unasked_count > 0)
+fn next_author(outlines: [Outline], has_laps: Bool, edit rng: random.Rng) -> PlayerId? {
+  waiting =
+    outlines.filter(hand => (if has_laps { hand.dealt_count } else { hand.unasked_count }) > 0)
   fewest = try waiting.map(hand => hand.turns_taken).min()
   drawn = rng.choice(waiting.filter(hand => hand.turns_taken == fewest))
     else panic("someone has had the fewest turns")
   drawn.author
 }
 
+fn Deck.begin_lap(edit self) {
+  @lap += 1
+  lap_size = @lap_size else return
+  for _, edit hand in @hands { hand.dealt_count = min(lap_size, hand.unasked.size) }
+}
+
 // An author's questions come in the order that they wrote them.
 pub fn Deck.draw(edit self) -> (PlayerId, Question)? {
   claim (result is none) == ((old self).size() == 0)
 
-  author = try next_author(@outlines(), edit @rng)
+  if @size() == 0 { return none }
+  if @dealt_size() == 0 { @begin_lap() }
+  has_laps = @lap_size is not none
+  author = next_author(@outlines(), has_laps, edit @rng) else panic("someone has a question left")
   edit hand = @hands.get(author) else panic("a waiting author has a hand")
   hand.turns_taken += 1
+  if has_laps { hand.dealt_count -= 1 }
   (author, hand.unasked.remove(0).value)
 }

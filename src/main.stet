@@ -1,4 +1,4 @@
-// setters-prize --listen HOST:PORT [--questions N] [--seconds N]
+// setters-prize --listen HOST:PORT [--questions N] [--seconds N] [--lap N]
 //
 // Runs one quiz, which players reach with a line-by-line client such as nc.
 import cli
@@ -28,12 +28,18 @@ data Options is cli.Cli {
   listen: net.Address,            // where players connect
   questions: deck.Allowance = 3,  // how many each player may bring
   seconds: Seconds = 60,          // how long the room waits for a slow player
+  lap: deck.LapSize? = none,      // play in laps, of up to this many questions from each author
 }
 
 // The exit code is 2 for a bad option, and 1 for any other failure.
 fn main() {
-  Options { listen: address, questions, seconds } = cli.read<Options>("setters-prize")
-  settings = quiz.Settings { allowance: questions, time_limit: Duration.from_seconds(seconds) }
+  Options { listen: address, questions, seconds, lap } = cli.read<Options>("setters-prize")
+  settings = quiz.Settings {
+    allowance: questions,
+    time_limit: Duration.from_seconds(seconds),
+    lap_size: lap,
+  }
+
   with Shared = room.new(Quiz(settings, Random.below(Int.max_value()))) {
     has_listened = listener.serve(
       address.host,

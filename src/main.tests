@@ -669,6 +669,80 @@ test "the quiz doesn't sit out the five time limits once most of the room is bac
   })
 }
 
+// ## Laps
+
+fn with_options(options: Str, scenario: fn()) {
+  settings = "--listen 127.0.0.1:8090 {options}".words().map(word => Text(word))
+  scenarios.run(main, settings: settings, scenario)
+}
+
+// The five join, and bring a question for each time that they're named. Every right choice is `a`.
+// Returns what ann hears as they get ready.
+fn start_with_questions_from(authors: [Str]) -> ignorable Text {
+  for name in five { join(name) }
+  for at, name in authors { _ = say(name, "ask Riddle {at + 1}? | *yes | no") }
+  each_says(five, "ready")
+}
+
+// Everyone answers the open question, which is refused for its author. Returns what ann hears.
+fn wrong_are(wrong: [Str], players: [Text] = five) -> ignorable Text {
+  heard = each_says(players.filter(name => wrong.has(name)), "b")
+  heard + each_says(players.filter(name => not wrong.has(name)), "a")
+}
+
+fn go_on(players: [Text] = five) -> ignorable Text { each_says(players, "ready") }
+
+test "--lap takes only 1 to 10" {
+  size = each("0", "11", "x", "-1")
+  scenarios.run(main, autostart: false, () => {
+    ended = scenarios.run_command("--listen 127.0.0.1:8090 --lap {size}")
+    expect ended.exit_code == 2 and ended.stderr.contains("--lap")
+  })
+}
+
+test "a lap can be larger than the allowance, and names its authors in order of joining" {
+  with_options("--questions 3 --lap 10", () => {
+    heard = start_with_questions_from(["bo", "ann", "ann", "ann"])
+    expect heard.contains("\nLap 1: 4 questions, from ann, bo.\n\nQ1, set by ")
+  })
+}
+
+test "a dealt question can't be dropped, and one that's written later waits for the next lap" {
+  with_options("--lap 2", () => {
+    expect start_with_questions_from(["ann"; 3]).contains("\nLap 1: 2 questions, from ann.\n")
+    expect say("bo", "look").starts_with("It's lap 1, with 2 questions not closed.\nQ1, set by ann")
+    dealt = "Your unasked questions:\n  1. Riddle 2? | *yes | no (in this lap)\n"
+    expect say("ann", "mine") == "{dealt}  2. Riddle 3? | *yes | no\n"
+    expect say("ann", "drop 1").starts_with("Sorry, that question has been dealt into this lap")
+    expect say("ann", "drop 2") == "Dropped. {dealt}"
+    _ = say("bo", "ask Late? | *yes | no")
+    expect say("bo", "mine") == "Your unasked questions:\n  1. Late? | *yes | no\n"
+
+    wrong_are(["cy"])
+    expect say("bo", "look").starts_with("It's lap 1, with 1 question not closed.\nWe go on in")
+    second = go_on()
+    expect second.contains("Q2, set by ann: Riddle 2?") and not second.contains("Lap")
+    wrong_are(["di"])
+    expect say("bo", "look").starts_with("We go on in")
+    expect go_on().contains("\nLap 2: 1 question, from bo.\n\nQ3, set by bo: Late?")
+  })
+}
+
+test "a vote and a pause come before the deal, which includes an author who has left" {
+  with_options("--lap 1", () => {
+    start_with_questions_from(["ann", "ann"])
+    wrong_are(["cy"])
+    _ = say("bo", "dispute 1 why")
+    expect not go_on().contains("Lap 2")
+    expect next_news("ann").starts_with("\nThe quiz is paused")
+    expect say("ann", "look").starts_with("The quiz is paused")
+    _ = say("ed", "ask Parting shot? | *yes | no\nquit")
+    expect not three_get_ready().contains("Lap 2")
+    each_says(["bo", "cy", "di"], "keep")
+    expect go_on(five[..4]).contains("\nLap 2: 2 questions, from ann, ed.\n\nQ2, set by ed")
+  })
+}
+
 // ## Generated evenings
 
 test "every result, verdict, standing, tree and prize follows from what was typed" (

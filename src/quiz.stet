@@ -1,6 +1,6 @@
 // The course of a quiz. There's no quizmaster, so a phase ends when everyone has acted, or when its
 // time runs out. Nothing here waits or reads a clock.
-import ./deck { Allowance, Deck }
+import ./deck { Allowance, Deck, LapSize }
 import ./history { History }
 import ./question { Choice, Question }
 import ./refusal { Refusal }
@@ -14,7 +14,7 @@ const time_limits_to_come_back = 5
 // This gap also keeps an answer that's typed just too late from landing on the next question.
 pub const interval_length = 10s
 
-pub data Settings { allowance: Allowance, time_limit: Duration }
+pub data Settings { allowance: Allowance, time_limit: Duration, lap_size: LapSize? = none }
 
 // Why the quiz is paused. A question or a vote that's held here is put again when it resumes.
 pub type Pause = too_few | no_answers(Round) | no_ballots(Dispute)
@@ -33,6 +33,7 @@ pub type Phase =
 pub type Event =
   | countdown_began
   | countdown_stopped
+  | lap_dealt  // and its first question opened
   | question_opened
   | question_closed
   | vote_opened
@@ -141,12 +142,18 @@ spec fn phases_look_alike(one: Phase, other: Phase) -> Bool {
 }
 
 pub fn Quiz.new(settings: Settings, seed: Int) -> Quiz {
-  Quiz { time_limit: settings.time_limit, deck: Deck(settings.allowance, seed) }
+  Quiz { time_limit: settings.time_limit, deck: Deck(settings.allowance, seed, settings.lap_size) }
 }
 
 // Finds a question in the history by the number that players know it by.
 pub fn Quiz.position_of(self, number: Int) -> Size {
   @history.rounds.find_where(played => played.number == number) else fail Refusal.not_standing
+}
+
+// How many of this lap's questions haven't closed. It's 0 between laps, and in a quiz without them.
+pub fn Quiz.left_in_lap(self) -> Int {
+  if @deck.lap_size is none { return 0 }
+  @deck.dealt_size() + Int(@phase is :asking(_) | :paused(:no_answers(_)))
 }
 
 // ## What players do
@@ -540,10 +547,11 @@ fn Quiz.take_up_business(edit self, now: MonotonicTime) -> Event {
     return :vote_opened
   }
 
+  is_deal_due = @deck.lap_size is not none and @deck.dealt_size() == 0
   if @deck.draw() is some((author, drawn)) {
     @asked_count += 1
-    @begin(:asking(Round(@asked_count, @asked_count, author, drawn)), deadline)
-    return :question_opened
+    @begin(:asking(Round(@asked_count, @deck.lap, author, drawn)), deadline)
+    return if is_deal_due { :lap_dealt } else { :question_opened }
   }
 
   @begin(:last_call, deadline)

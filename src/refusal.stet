@@ -20,6 +20,7 @@ pub table Refusal  | message: Text {
   unknown_command  | "I didn't follow that. Type help for the commands."
   allowance_used   | "you've brought all the questions that you may. To swap one, see: mine"
   not_in_hand      | "you have no unasked question with that number. See: mine"
+  already_dealt    | "that question has been dealt into this lap, so it can't be dropped."
   no_open_question | "no question is open."
   not_waiting      | "there's nothing to be ready for just now."
   already_ready    | "you've already said that you're ready."

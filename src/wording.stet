@@ -58,12 +58,17 @@ fn player_table(roster: Roster, unasked_counts: [Int], awaited: [PlayerId]) -> T
   "Players:\n{indented_table(rows)}"
 }
 
-pub fn hand(unasked: [Frozen<Question>]) -> Text {
+pub fn hand(game: Quiz, author: PlayerId) -> Text {
+  question_list(game.deck.unasked(author), game.deck.dealt_count(author))
+}
+
+fn question_list(unasked: [Frozen<Question>], dealt_count: Size) -> Text {
   var lines = List<Text>()
   for at, written in unasked {
     var choices = copy written.choices
     choices[written.right_choice].insert(0, "*")
-    lines.push("  {at + 1}. {written.text} | {choices.join(" | ")}")
+    mark = if at < dealt_count { " (in this lap)" } else { "" }
+    lines.push("  {at + 1}. {written.text} | {choices.join(" | ")}{mark}")
   }
 
   if lines.is_empty() { return "You have no unasked questions." }
@@ -75,9 +80,24 @@ pub fn event(game: Quiz, happened: Event, now: MonotonicTime) -> Text {
     :countdown_began | :question_opened | :vote_opened | :paused | :last_call_began | :finished =>
       situation(game, now)
     :countdown_stopped => "The countdown has stopped. {situation(game, now)}"
+    :lap_dealt => "{deal(game)}\n\n{situation(game, now)}"
     :vote_closed(number, tally) => "{verdict(game, number, tally)}\n{situation(game, now)}"
     :question_closed => "{latest_result(game)}\n{situation(game, now)}"
   }
+}
+
+fn deal(game: Quiz) -> Text {
+  :asking(first) = game.phase else panic("a lap's first question opens as it's dealt")
+  authors = game.roster.everyone()
+    .filter(player => player == first.author or game.deck.dealt_count(player) > 0)
+  size = game.left_in_lap().with_noun("question", "questions")
+  "Lap {game.deck.lap}: {size}, from {names(game.roster, authors)}."
+}
+
+pub fn look(game: Quiz, now: MonotonicTime) -> Text {
+  if game.left_in_lap() == 0 { return situation(game, now) }
+  left = game.left_in_lap().with_noun("question", "questions")
+  "It's lap {game.deck.lap}, with {left} not closed.\n{situation(game, now)}"
 }
 
 pub fn situation(game: Quiz, now: MonotonicTime) -> Text {
