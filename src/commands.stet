@@ -89,7 +89,7 @@ pub fn carry_out(edit game: Quiz, sender: PlayerId, command: Command, now: Monot
     :look => :to_sender(wording.look(game, now))
     :who => :to_sender(wording.who(game))
     :show(number) => :to_sender(wording.result_at(game, game.position_of(number)))
-    :scores => :to_sender(reports.standings(game.roster, game.history))
+    :scores => :to_sender(wording.standings(game))
     :alike => :to_sender(reports.look_alikes(game.roster, game.history))
     :tree => :to_sender(reports.knowledge_tree(game.roster, game.history))
     :help => :to_sender(wording.help)

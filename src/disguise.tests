@@ -42,11 +42,11 @@ pub fn prying_steps(viewer: Seat) -> List<Step> {
   actions.map(action => Step { seat: viewer, action })
 }
 
-// Gives every run the same draw for order, and each `salt` its own keys.
-pub shared type Lots { pub salt: u8, pub keys_made: u8 = 0 }
+// Gives each `seed` its own draw for order, and each `salt` its own keys.
+pub shared type Lots { pub salt: u8, pub seed: Int, pub keys_made: u8 = 0 }
 
 pub Lots is Random {
-  fn below(edit self, _n: Int) -> Int { 0 }
+  fn below(edit self, n: Int) -> Int { @seed % n }
 
   fn bytes(edit self, n: Int) -> List<u8> {
     @keys_made += 1

@@ -671,9 +671,12 @@ test "the quiz doesn't sit out the five time limits once most of the room is bac
 
 // ## Laps
 
+fn settings_with(options: Str) -> List<Text> {
+  "--listen 127.0.0.1:8090 {options}".words().map(word => Text(word))
+}
+
 fn with_options(options: Str, scenario: fn()) {
-  settings = "--listen 127.0.0.1:8090 {options}".words().map(word => Text(word))
-  scenarios.run(main, settings: settings, scenario)
+  scenarios.run(main, settings: settings_with(options), scenario)
 }
 
 // The five join, and bring a question for each time that they're named. Every right choice is `a`.
@@ -743,6 +746,152 @@ test "a vote and a pause come before the deal, which includes an author who has 
   })
 }
 
+test "the welcome explains the sharing, but only if there are laps" {
+  (options, has_laps) = each(("--lap 2", true), ("", false))
+  with_options(options, () => {
+    expect say("ann", "join ann").contains("share its point equally") == has_laps
+  })
+}
+
+// bo can't answer his own question, so only cy is wrong on that. Returns the second result.
+fn play_two_with_bo_and_cy_wrong() -> ignorable Text {
+  expect not wrong_are(["bo", "cy"]).contains("is over")
+  go_on()
+  wrong_are(["bo", "cy"])
+}
+
+fn with_draw(seed: Int, options: Str, scenario: fn()) {
+  scenarios.run(() => main_with_lots(0, seed), settings: settings_with(options), scenario)
+}
+
+// A seed for each outcome of the draw, and whether ann comes before bo.
+const draws: List<(Int, Bool)> = [(2, true), (0, false)]
+
+test "in a lap, it doesn't matter whose question is drawn first" {
+  (seed, is_anns_first) = each(draws)
+  with_draw(seed, "--lap 1", () => {
+    opening = start_with_questions_from(["ann", "bo"])
+    expect opening.contains("\nLap 1: 2 questions, from ann, bo.\n")
+    expect opening.contains("Q1, set by ann") == is_anns_first
+    result = play_two_with_bo_and_cy_wrong()
+    standings = say("ann", "scores")
+    expect result.contains(" alike.\nLap 1 is over.\n{standings}We go on in")
+    expect standings.ends_with("""
+      Setting:
+        1.  ann  3.00
+        2.  bo   2.00
+        3.  cy   0.00
+        3.  di   0.00
+        3.  ed   0.00
+
+      """)
+    expect go_on().contains("Last call")
+    expect go_on().ends_with("{standings}\nThe Setter's Prize goes to ann!\n")
+  })
+}
+
+test "without laps, it does" {
+  (seed, is_anns_first) = each(draws)
+  with_draw(seed, "", () => {
+    heard = start_with_questions_from(["ann", "bo"]) + play_two_with_bo_and_cy_wrong()
+    expect heard.contains("Q1, set by ann") == is_anns_first and not heard.contains("Lap")
+    expect say("ann", "scores").contains(
+      if is_anns_first { "1.  ann  4\n  2.  bo   1\n" } else { "1.  bo   3\n  2.  ann  2\n" }
+    )
+  })
+}
+
+test "a strike hands shares to the rest of the lap, and frees the other pairs for the next" {
+  (seed, is_anns_first) = each(draws)
+  with_draw(seed, "--lap 1", () => {
+    start_with_questions_from(["ann", "bo", "ann"])
+    play_two_with_bo_and_cy_wrong()
+    expect go_on().contains("\nLap 2: 1 question, from ann.\n")
+    third = wrong_are(["cy", "ed"])
+    expect third.contains("ann earns 2.00 points for telling apart bo/cy, di/ed.\n")
+    expect third.contains("Setting:\n  1.  ann  5.00\n")
+
+    _ = say("bo", "dispute {if is_anns_first { 1 } else { 2 }} why")
+    go_on()
+    expect each_says(five[1..], "strike").contains("Setting:\n  1.  ann  3.00\n  1.  bo   3.00\n")
+    expect say("bo", "show 3")
+      .ends_with("ann earns 3.00 points for telling apart bo/cy, bo/ed, di/ed.\n")
+    expect go_on().contains("Last call")
+    expect go_on().ends_with("The Setter's Prize is shared by ann, bo!\n")
+  })
+}
+
+test "shares fall as the lap goes on, and an author's sum is rounded once" {
+  with_options("--questions 8 --lap 8", () => {
+    start_with_questions_from(["ann"; 8])
+    for at, figure in ["1.00", "0.50", "0.33", "0.25", "0.20", "0.17", "0.14", "0.13"] {
+      each_says(["bo"], "b")
+      each_says(["cy"], "a")
+      so_far = if at < 7 { " so far" } else { "" }
+      payout = "ann earns {figure} points{so_far} for telling apart bo/cy.\n"
+      expect next_news("ann").contains(payout)
+      expect say("ann", "show 1").ends_with(payout)
+      scores = say("ann", "scores")
+      expect scores.contains("Setting:\n  1.  ann  1.00\n")
+      expect scores.ends_with("\nThis lap's shares may still fall.\n") == (at < 7)
+      go_on()
+    }
+  })
+}
+
+test "a latecomer answers in this lap, and sets in the next" {
+  with_options("--lap 2", () => {
+    start_with_questions_from(["ann", "ann"])
+    expect wrong_are(["bo", "cy"]).contains("ann earns 4.00 points so far for")
+    join("fay")
+    _ = say("fay", "ask Late? | *yes | no")
+    six = five + [Text("fay")]
+    expect go_on(six).contains("Q2, set by ann")
+    second = wrong_are(["bo"], six)
+    expect second.contains("ann earns 3.00 points for") and second.contains("1.  ann  6.00\n")
+    expect say("ann", "show 1").contains("ann earns 3.00 points for")
+
+    expect go_on(six).contains("\nLap 2: 1 question, from fay.\n")
+    expect wrong_are(["ann", "bo", "di"])
+      .contains("fay earns 3.00 points for telling apart ann/cy, ann/ed, di/ed.\n")
+  })
+}
+
+test "a held question stays in its lap" {
+  with_options("--lap 2", () => {
+    start_with_questions_from(["ann", "ann"])
+    wrong_are(["bo", "cy"])
+    go_on()
+    expect next_news("ann").starts_with("\nThe quiz is paused, because nobody answered Q2.")
+    expect say("ann", "show 1").contains("ann earns 4.00 points so far for")
+    expect say("ann", "look").starts_with("It's lap 1, with 1 question not closed.\nThe quiz is")
+    _ = say("bo", "ask Late? | *yes | no")
+    again = three_get_ready()
+    expect again.contains("Q2, set by ann") and not again.contains("Lap")
+
+    second = wrong_are(["bo", "cy"])
+    expect second.contains("ann earns 2.00 points for") and second.contains("\nLap 1 is over.\n")
+    expect second.contains("Setting:\n  1.  ann  4.00\n")
+    expect go_on().contains("\nLap 2: 1 question, from bo.\n")
+  })
+}
+
+test "a question that's brought or dropped as a lap is dealt is either in it or out of it" {
+  with_options("--lap 1", () => {
+    start_with_questions_from(["ann", "ann"])
+    wrong_are(["cy"])
+    _ = say("bo", "ask Dropped? | *yes | no")
+    each_says(["ann", "bo", "cy", "di"], "ready")
+    lines = [("bo", "drop 1"), ("cy", "ask Brought? | *yes | no"), ("ed", "ready")]
+    replies = simulate(only: [], () => tasks.map(lines, ((name, line)) => say(name, line)))
+
+    deal =
+      hear("ann").lines().first_where(line => line.starts_with("Lap 2: ")) else panic("no deal")
+    expect deal.contains("bo") == not replies[0].contains("Dropped. ")
+    expect deal.contains("cy") == not say("cy", "mine").contains("Brought? | *yes | no\n")
+  })
+}
+
 // ## Generated evenings
 
 test "every result, verdict, standing, tree and prize follows from what was typed" (
@@ -766,8 +915,8 @@ test "every result, verdict, standing, tree and prize follows from what was type
 // What ann and the viewer were sent after each step. The viewer's own key is blanked out.
 data Transcript { news: List<Text> = [], seen: List<Text> = [] }
 
-fn main_with_lots(salt: u8) -> u8 {
-  with Random = Lots { salt } { main() }
+fn main_with_lots(salt: u8, seed: Int = 0) -> u8 {
+  with Random = Lots { salt, seed } { main() }
 }
 
 // Even two runs of the very same steps drift a few milliseconds apart, which can change how the

@@ -5,9 +5,18 @@ import ./history { History }
 import ./ranking { Placing }
 import ./roster { PlayerId, Roster }
 import ./round { Pair, Round }
+import ./shares { Hundredths }
 import ./tree { Tree }
 
 const max_pairs_named = 8
+
+// Whether the quiz has laps, and which one isn't over yet.
+pub type Laps = off | between | during(lap: Int)
+
+// Without laps nothing is shared, so every score is a whole number.
+fn figure(points: Hundredths, laps: Laps) -> Text {
+  if laps is :off { "{points / 100}" } else { "{points / 100}.{(points % 100).zero_pad(2)}" }
+}
 
 pub fn names(roster: Roster, players: [PlayerId]) -> Text {
   players.map(player => copy roster.name(player)).join(", ")
@@ -18,7 +27,7 @@ pub fn indented_table(rows: [List<Text>], alignments: [unicode.Align] = []) -> T
 }
 
 // What the round at this position in the history earns.
-pub fn payout(roster: Roster, past: History, at: Size) -> Text {
+pub fn payout(roster: Roster, past: History, at: Size, laps: Laps) -> Text {
   author = roster.name(past.rounds[at].author)
   history.Payout { pairs, points } = past.payout(at, roster.players.size)
   if pairs.is_empty() {
@@ -28,20 +37,23 @@ pub fn payout(roster: Roster, past: History, at: Size) -> Text {
   var named = pairs.first_items(max_pairs_named)
     .map(pair => "{roster.name(pair.first)}/{roster.name(pair.second)}")
   if pairs.size > named.size { named.push("and {pairs.size - named.size} more") }
-  "{author} earns {(points / 100).with_noun("point", "points")} for telling apart {named.join(", ")}."
+  unit = if laps is :off and points == 100 { "point" } else { "points" }
+  so_far = if laps == :during(past.rounds[at].lap) { " so far" } else { "" }
+  "{author} earns {figure(points, laps)} {unit}{so_far} for telling apart {named.join(", ")}."
 }
 
 // ## Standings
 
-pub fn standings(roster: Roster, past: History) -> Text {
+pub fn standings(roster: Roster, past: History, laps: Laps) -> Text {
   player_count = roster.players.size
   answering = placing_table(roster, ranking.for_answering(past, player_count), row => [
     "{row.score}",
     "of {past.chances(row.player)}",
   ])
   setting =
-    placing_table(roster, ranking.for_setting(past, player_count), row => ["{row.score / 100}"])
-  "Answering:\n{answering}\nSetting:\n{setting}"
+    placing_table(roster, ranking.for_setting(past, player_count), row => [figure(row.score, laps)])
+  warning = if laps is :during(_) { "\nThis lap's shares may still fall." } else { "" }
+  "Answering:\n{answering}\nSetting:\n{setting}{warning}"
 }
 
 fn placing_table(
@@ -67,8 +79,8 @@ fn prize(roster: Roster, past: History) -> Text {
   }
 }
 
-pub fn final_results(roster: Roster, past: History) -> Text {
-  "{knowledge_tree(roster, past)}\n\n{standings(roster, past)}\n\n{prize(roster, past)}"
+pub fn final_results(roster: Roster, past: History, laps: Laps) -> Text {
+  "{knowledge_tree(roster, past)}\n\n{standings(roster, past, laps)}\n\n{prize(roster, past)}"
 }
 
 // ## Who looks alike

@@ -1,5 +1,5 @@
 import ./pencil { Asked, Sheet, unpadded }
-import ./samples { generated_history, history_of, Row }
+import ./samples { generated_history, history_in_laps, history_of, Row }
 
 fn club(size: Size = 5) -> Roster {
   var players = Roster()
@@ -10,14 +10,14 @@ fn club(size: Size = 5) -> Roster {
 fn evening() -> History { history_of(["A++--", "+A+-+", "+-A--"]) }
 
 test "a payout names its pairs, up to a point" {
-  expect payout(club(), evening(), 1) == "bo earns 2 points for telling apart ann/di, di/ed."
-  expect payout(club(), history_of(["A++++"]), 0).starts_with("ann earns nothing")
-  large = payout(club(7), history_of(["A+++---"]), 0)
+  expect payout(club(), evening(), 1, :off) == "bo earns 2 points for telling apart ann/di, di/ed."
+  expect payout(club(), history_of(["A++++"]), 0, :off).starts_with("ann earns nothing")
+  large = payout(club(7), history_of(["A+++---"]), 0, :off)
   expect large.starts_with("ann earns 9 points") and large.ends_with("cy/gus, and 1 more.")
 }
 
 test "equal scores share a place" {
-  expect standings(club(), evening()) == """
+  expect standings(club(), evening(), :off) == """
     Answering:
       1.  ann  2  of 2
       1.  cy   2  of 2
@@ -37,6 +37,28 @@ test "the prize can be won, shared or unclaimed" {
   expect prize(club(), evening()) == "The Setter's Prize goes to ann!"
   expect prize(club(3), history_of(["A+-", "+A-"])) == "The Setter's Prize is shared by ann, bo!"
   expect prize(club(), History()).ends_with("unclaimed.")
+}
+
+test "only a result from the lap that's being played says so far" {
+  past = history_in_laps(["A+-..", "A+.-. +A.-."])
+  expect payout(club(), past, 0, :during(2)) == "ann earns 1.00 points for telling apart bo/cy."
+  expect payout(club(), past, 1, :during(2))
+    == "ann earns 1.00 points so far for telling apart bo/di."
+  expect payout(club(), history_in_laps(["A+-", "A+-"]), 1, :during(2))
+    == "ann earns nothing: no pair was told apart for the first time."
+}
+
+test "a share that rounds to nothing still names its pair" {
+  expect payout(club(), history_in_laps(["A+- ".repeat(201)]), 0, :between)
+    == "ann earns 0.00 points for telling apart bo/cy."
+}
+
+test "places and the prize go by the rounded scores" {
+  // ann has 101/201 of a point, and bo 100/201.
+  past = history_in_laps(["A.+- ".repeat(101) + ".A+- ".repeat(100)])
+  expect standings(club(4), past, :between)
+    .ends_with("Setting:\n  1.  ann  0.50\n  1.  bo   0.50\n  3.  cy   0.00\n  3.  di   0.00")
+  expect prize(club(4), past) == "The Setter's Prize is shared by ann, bo!"
 }
 
 test "an author can look like two players who differ" {
@@ -83,9 +105,9 @@ fn sheet_of(rows: [Row]) -> Sheet {
 
 test "every report is the one that a pencil gives" (rows: List<Row>) {
   (past, sheet) = (generated_history(rows), sheet_of(rows))
-  expect unpadded(standings(club(), past)) == sheet.standings()
+  expect unpadded(standings(club(), past, :off)) == sheet.standings()
   expect prize(club(), past) == sheet.prize()
   expect look_alikes(club(), past) == sheet.look_alikes()
   expect knowledge_tree(club(), past) == sheet.tree()
-  for at in 0..rows.size { expect payout(club(), past, at) == sheet.payout(at) }
+  for at in 0..rows.size { expect payout(club(), past, at, :off) == sheet.payout(at) }
 }

@@ -1,7 +1,7 @@
 // What players are told as the quiz goes along.
 import ./question { letter, Question }
 import ./quiz { Event, Pause, Quiz }
-import ./reports { indented_table, names }
+import ./reports { indented_table, Laps, names }
 import ./roster { PlayerId, Roster }
 import ./round { Round }
 import ./vote { Dispute, Tally }
@@ -35,7 +35,17 @@ pub fn welcome(game: Quiz, name: Str, key: Str) -> Text {
     Bring up to {allowance}, with a * on the right choice:
       {sample_question}
     You earn a point for each pair of players that you're the first to tell apart,
-    one right and the other wrong. Type help for the commands.
+    one right and the other wrong. Type help for the commands.{sharing(game)}
+    """
+}
+
+fn sharing(game: Quiz) -> Text {
+  lap_size = game.deck.lap_size else return ""
+  """
+
+    We play in laps, of up to {lap_size.with_noun("question", "questions")} from each author.
+    A lap's questions count as asked at the same moment, so all of them that tell
+    a new pair apart share its point equally.
     """
 }
 
@@ -82,7 +92,7 @@ pub fn event(game: Quiz, happened: Event, now: MonotonicTime) -> Text {
     :countdown_stopped => "The countdown has stopped. {situation(game, now)}"
     :lap_dealt => "{deal(game)}\n\n{situation(game, now)}"
     :vote_closed(number, tally) => "{verdict(game, number, tally)}\n{situation(game, now)}"
-    :question_closed => "{latest_result(game)}\n{situation(game, now)}"
+    :question_closed => "{latest_result(game)}{end_of_lap(game)}\n{situation(game, now)}"
   }
 }
 
@@ -119,7 +129,8 @@ pub fn situation(game: Quiz, now: MonotonicTime) -> Text {
     :paused(why) => "The quiz is paused, because {reason_for(why)}\n{how_to_resume(game, now)}"
     :last_call => "Nothing is left to ask. Last call for: dispute N REASON\n"
       + "We finish in {time_left(game, now)}, or when all type: ready"
-    :finished => "The quiz is over.\n\n{reports.final_results(game.roster, game.history)}"
+    :finished =>
+      "The quiz is over.\n\n{reports.final_results(game.roster, game.history, laps(game))}"
   }
 }
 
@@ -166,10 +177,21 @@ fn latest_result(game: Quiz) -> Text {
   "{result_at(game, game.history.rounds.size - 1)}\n{reports.pairs_left(game.roster, game.history)}"
 }
 
+fn end_of_lap(game: Quiz) -> Text {
+  if laps(game) is :between { "\nLap {game.deck.lap} is over.\n{standings(game)}" } else { "" }
+}
+
+fn laps(game: Quiz) -> Laps {
+  if game.deck.lap_size is none { return :off }
+  if game.left_in_lap() == 0 { :between } else { :during(game.deck.lap) }
+}
+
+pub fn standings(game: Quiz) -> Text { reports.standings(game.roster, game.history, laps(game)) }
+
 // `at` is a position in the history.
 pub fn result_at(game: Quiz, at: Size) -> Text {
   closed = game.history.rounds[at].value
-  "{answers(game.roster, closed)}\n{reports.payout(game.roster, game.history, at)}"
+  "{answers(game.roster, closed)}\n{reports.payout(game.roster, game.history, at, laps(game))}"
 }
 
 fn answers(roster: Roster, closed: Round) -> Text {
@@ -197,6 +219,6 @@ fn verdict(game: Quiz, number: Int, tally: Tally) -> Text {
   if not tally.is_carried() { return "Q{number} stands ({count})." }
   """
     Q{number} is struck ({count}), as if it had never been asked.
-    {reports.standings(game.roster, game.history)}
+    {standings(game)}
     """
 }
