@@ -11,6 +11,9 @@ pub const choices: List<Text> = ["red", "green", "blue"]
 pub type RightChoice = Int where 0 <= it < 3
 pub type Letter = a | b | c | d
 
+// Each player may bring three questions.
+pub type LapSize = Int where 1 <= it <= 3
+
 pub type Query = look | who | mine | scores | alike | tree | help
 
 pub type Action =
@@ -152,7 +155,11 @@ pub fn closing_steps() -> List<Step> {
 
 // A question gets an hour, and a turn's steps take less than an interval. So time only runs out in
 // a step that waits, and never races with a line.
-pub const settings: [Str] = ["--listen", "127.0.0.1:8090", "--seconds", "3600"]
+pub fn settings(lap_size: LapSize?) -> List<Text> {
+  var words: List<Text> = ["--listen", "127.0.0.1:8090", "--seconds", "3600"]
+  if lap_size is some(size) { words += [Text("--lap"), "{size}"] }
+  words
+}
 
 pub type Clients {
   connections: Map<Seat, Text> = Map(),

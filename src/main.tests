@@ -3,7 +3,7 @@ import sim
 import tasks
 import server/scenarios { checkpoint, close, send_sigterm, wait, write_bytes }
 import ./disguise { disguised, Lots, prying_steps }
-import ./evenings { Clients, Evening, Seat, Step }
+import ./evenings { Clients, Evening, LapSize, Seat, Step }
 import ./scorer { Scorer }
 
 with scenarios
@@ -894,12 +894,9 @@ test "a question that's brought or dropped as a lap is dealt is either in it or 
 
 // ## Generated evenings
 
-test "every result, verdict, standing, tree and prize follows from what was typed" (
-  evening: Evening,
-) {
-  set_time_limit(120s)
-  scenarios.run(main, settings: evenings.settings, () => {
-    var clients = Clients(), watcher = Scorer()
+fn check_with_scorer(evening: Evening, lap_size: LapSize?) {
+  scenarios.run(main, settings: evenings.settings(lap_size), () => {
+    var clients = Clients(), watcher = Scorer(lap_size)
     for step in evening.steps() + evenings.closing_steps() {
       if not clients.can_take(step) or (watcher.is_over and step.action is :wait) { continue }
       reply = clients.take_step(step)
@@ -910,6 +907,18 @@ test "every result, verdict, standing, tree and prize follows from what was type
 
     expect watcher.is_over
   })
+}
+
+test "every result, verdict, standing, tree and prize follows from what was typed" (
+  evening: Evening,
+) {
+  set_time_limit(120s)
+  check_with_scorer(evening, none)
+}
+
+test "with laps, so does every deal and share" (evening: Evening, lap_size: LapSize) {
+  set_time_limit(120s)
+  check_with_scorer(evening, lap_size)
 }
 
 // What ann and the viewer were sent after each step. The viewer's own key is blanked out.
@@ -932,9 +941,9 @@ fn without_seconds(heard: Str) -> Text {
 
 expect without_seconds("2 pairs within 3598s.\nin 9s, or") == "2 pairs within Ns.\nin Ns, or"
 
-fn transcript_of(steps: [Step], viewer: Seat, salt: u8) -> Transcript {
+fn transcript_of(steps: [Step], viewer: Seat, salt: u8, lap_size: LapSize?) -> Transcript {
   var transcript = Transcript {}
-  scenarios.run(() => main_with_lots(salt), settings: evenings.settings, () => {
+  scenarios.run(() => main_with_lots(salt), settings: evenings.settings(lap_size), () => {
     var clients = Clients()
     for step in steps {
       var heard = List.filled(5, Text())
@@ -952,11 +961,12 @@ fn transcript_of(steps: [Step], viewer: Seat, salt: u8) -> Transcript {
 test "all that a player is sent is the same whatever the others' secrets" (
   evening: Evening,
   viewer: Seat,
+  lap_size: LapSize?,
 ) {
   set_time_limit(120s)
   whole = evening.steps()
   steps = whole[..1 + Sim.below(whole.size)] + prying_steps(viewer)
-  first = transcript_of(steps, viewer, 0x00)
-  second = transcript_of(disguised(steps, first.news, viewer), viewer, 0xff)
+  first = transcript_of(steps, viewer, 0x00, lap_size)
+  second = transcript_of(disguised(steps, first.news, viewer), viewer, 0xff, lap_size)
   for at, seen in first.seen { expect seen == second.seen[at] }
 }

@@ -8,10 +8,16 @@ pub data Asked {
   text: Text,
   right_choice: Int,
   picks: Map<Int, Int> = Map(),
+  lap: Int? = none,  // once it's been dealt
 }
 
 // Players are numbered in the order that they joined. A struck question is rubbed out.
-pub data Sheet { names: List<Text> = [], questions: List<Asked> = [] }
+pub data Sheet {
+  names: List<Text> = [],
+  questions: List<Asked> = [],
+  has_laps: Bool = false,
+  open_lap: Int? = none,
+}
 
 // Returns none if they didn't answer.
 fn Asked.knew(self, player: Int) -> Bool? { @picks.get(player).map(pick => pick == @right_choice) }
@@ -28,43 +34,73 @@ fn Sheet.are_alike(self, one: Int, other: Int) -> Bool {
   not @questions.any(asked => asked.splits(one, other))
 }
 
-// The pairs that the question at this position crosses off, each written as "ann/bo".
-fn Sheet.crossed_off_by(self, at: Int) -> List<Text> {
-  var pairs = List<Text>()
+// The positions of the questions that get some of this pair's point.
+fn Sheet.paid_for(self, one: Int, other: Int) -> List<Int> {
+  splitters =
+    List.filled_by(@questions.size, at => Int(at)).filter(at => @questions[at].splits(one, other))
+  if not @has_laps { return copy splitters.first_items(1) }
+  first_lap = splitters.filter_map(at => @questions[at].lap).min()
+  splitters.filter(at => @questions[at].lap == first_lap)
+}
+
+// `pair` is written as "ann/bo", and `ways` is how many questions share its point.
+data Share { pair: Text, ways: Int }
+
+fn Sheet.shares_of(self, at: Int) -> List<Share> {
+  var shares = List<Share>()
   for other in @players() {
     for one in 0..other {
-      if @questions.find_where(asked => asked.splits(one, other)) == at {
-        pairs.push("{@names[one]}/{@names[other]}")
+      paid = @paid_for(one, other)
+      if paid.has(at) {
+        shares.push(Share { pair: "{@names[one]}/{@names[other]}", ways: paid.size })
       }
     }
   }
 
-  pairs
+  shares
 }
 
 // ## Scores
 
+// In hundredths, by way of the lowest common denominator.
+fn total(shares: [Share]) -> Int {
+  var whole = 1
+  for share in shares { whole *= share.ways / whole.gcd(share.ways) }
+  exact = 100 * shares.sum(share => whole / share.ways)
+  exact / whole + Int(2 * (exact % whole) >= whole)
+}
+
+fn Sheet.written(self, hundredths: Int) -> Text {
+  digits = hundredths.zero_pad(3)
+  (units, decimals) = (digits[..digits.size - 2], digits[digits.size - 2..])
+  if @has_laps { "{units}.{decimals}" } else { units }
+}
+
 pub fn Sheet.payout(self, at: Int) -> Text {
-  author = @names[@questions[at].author]
-  match @crossed_off_by(at) {
-    [] => "{author} earns nothing: no pair was told apart for the first time."
-    [pair] => "{author} earns 1 point for telling apart {pair}."
-    pairs => "{author} earns {pairs.size} points for telling apart {pairs.join(", ")}."
+  asked = @questions[at]
+  (author, shares) = (@names[asked.author], @shares_of(at))
+  if shares.is_empty() {
+    return "{author} earns nothing: no pair was told apart for the first time."
   }
+
+  figure = @written(total(shares))
+  var points = if figure == "1" { "1 point" } else { "{figure} points" }
+  if @has_laps and asked.lap == @open_lap { points += " so far" }
+  "{author} earns {points} for telling apart {shares.map(share => share.pair).join(", ")}."
 }
 
 fn Sheet.setting_points(self) -> List<Int> {
-  var points = List.filled(@names.size, 0)
-  for at, asked in @questions { points[asked.author] += @crossed_off_by(at).size }
-  points
+  var shares = List.filled(@names.size, List<Share>())
+  for at, asked in @questions { shares[asked.author] += @shares_of(at) }
+  shares.map(earned => total(earned))
 }
 
-fn Sheet.ranked(self, scores: [Int], note: fn(Int) -> Text) -> Text {
+fn Sheet.ranked(self, scores: [Int], cell: fn(Int) -> Text) -> Text {
   var lines = List<Text>()
-  for score in reverse 0..(scores.max() else 0) + 1 {
+  for score in reverse Set.of(scores).keys().sorted() {
     place = lines.size + 1
     for player, name in @names {
-      if scores[player] == score { lines.push("{place}. {name} {score}{note(player)}") }
+      if scores[player] == score { lines.push("{place}. {name} {cell(player)}") }
     }
   }
 
@@ -74,8 +110,13 @@ fn Sheet.ranked(self, scores: [Int], note: fn(Int) -> Text) -> Text {
 // The columns aren't lined up, so compare this with what's printed by way of `unpadded`.
 pub fn Sheet.standings(self) -> Text {
   known = @players().map(player => Int(@questions.count(asked => asked.knew(player) == true)))
-  answering = @ranked(known, player => " of {@questions.count(asked => asked.author != player)}")
-  "Answering:\n{answering}\nSetting:\n{@ranked(@setting_points(), _ => "")}"
+  answering = @ranked(
+    known,
+    player => "{known[player]} of {@questions.count(asked => asked.author != player)}",
+  )
+  points = @setting_points()
+  text = "Answering:\n{answering}\nSetting:\n{@ranked(points, player => @written(points[player]))}"
+  if @open_lap is none { text } else { "{text}\nThis lap's shares may still fall." }
 }
 
 pub fn unpadded(text: Str) -> Text {
@@ -95,7 +136,7 @@ pub fn Sheet.prize(self) -> Text {
 // ## Who looks alike
 
 pub fn Sheet.pairs_left(self) -> Text {
-  match @names.size * (@names.size - 1) / 2 - @setting_points().sum() {
+  match @players().sum(other => @players()[..other].count(one => @are_alike(one, other))) {
     0 => "Every pair has been told apart."
     1 => "1 pair still looks alike."
     count => "{count} pairs still look alike."

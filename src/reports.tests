@@ -1,5 +1,5 @@
 import ./pencil { Asked, Sheet, unpadded }
-import ./samples { generated_history, history_in_laps, history_of, Row }
+import ./samples { generated_history, generated_laps, history_in_laps, history_of, Row }
 
 fn club(size: Size = 5) -> Roster {
   var players = Roster()
@@ -110,4 +110,22 @@ test "every report is the one that a pencil gives" (rows: List<Row>) {
   expect look_alikes(club(), past) == sheet.look_alikes()
   expect knowledge_tree(club(), past) == sheet.tree()
   for at in 0..rows.size { expect payout(club(), past, at, :off) == sheet.payout(at) }
+}
+
+test "with laps too, every report is the one that a pencil gives" (laps: List<List<Row>>) {
+  past = generated_laps(laps)
+  var sheet = sheet_of(laps.flat_map(rows => copy rows)), next = 0
+  for at, rows in laps {
+    for edit asked in sheet.questions[next..next + rows.size] { asked.lap = at + 1 }
+    next += rows.size
+  }
+
+  (sheet.has_laps, sheet.open_lap) = (true, laps.size)
+  expect unpadded(standings(club(), past, :during(laps.size))) == sheet.standings()
+  expect prize(club(), past) == sheet.prize()
+  expect look_alikes(club(), past) == sheet.look_alikes()
+  expect knowledge_tree(club(), past) == sheet.tree()
+  for at in 0..next {
+    expect payout(club(), past, at, :during(laps.size)) == sheet.payout(at)
+  }
 }

@@ -1,6 +1,6 @@
 // A scorer who sees every line that's typed, and checks what the server prints. All that they take
 // from the server is when a question, a vote or the last call is due or over, and who won the draw.
-import ./evenings { choices, Query, Seat, seat_names, Step }
+import ./evenings { choices, LapSize, Query, Seat, seat_names, Step }
 import ./pencil { Asked, Sheet, unpadded }
 
 // `in_room` keeps a player whose connection drops, and not one who quits.
@@ -9,7 +9,9 @@ data Poll { disputed: Asked, in_room: Set<Int>, wants_strike: Map<Int, Bool> = M
 data Pause { short_since: MonotonicTime? = none, ready: Set<Int> = Set() }
 
 pub type Scorer {
-  sheet: Sheet = Sheet {},
+  sheet: Sheet,
+  lap_size: LapSize?,
+  laps_dealt: Int = 0,
   connected: Set<Int> = Set(),
   expected: Set<Int> = Set(),
   pause: Pause? = none,
@@ -23,7 +25,9 @@ pub type Scorer {
   pub readonly is_over: Bool = false,
 }
 
-pub fn Scorer.new() -> Scorer { Scorer {} }
+pub fn Scorer.new(lap_size: LapSize?) -> Scorer {
+  Scorer { sheet: Sheet { has_laps: lap_size is not none }, lap_size }
+}
 
 fn Scorer.position_of(self, number: Int) -> Size? {
   @sheet.questions.find_where(asked => asked.number == number)
@@ -50,7 +54,7 @@ pub fn Scorer.see_step(edit self, step: Step, reply: Str) {
       if edit @poll is some(poll) { poll.in_room.swap_remove(player) }
     }
     :ask(topic, right_choice) => expect is_accepted == @ask(player, topic, right_choice)
-    :drop_first => expect is_accepted == (@take_unasked(player) is not none)
+    :drop_first => expect is_accepted == @drop_first(player)
     :answer(letter) => expect is_accepted == @answer(player, Int(letter))
     :dispute(number) => expect is_accepted == @dispute(number)
     :vote(is_strike) => expect is_accepted == @vote(player, is_strike)
@@ -58,7 +62,7 @@ pub fn Scorer.see_step(edit self, step: Step, reply: Str) {
       some(at) => expect reply == "{@result_at(at)}\n"
       none => expect not is_accepted
     }
-    :query(query) => @check_report(query, reply)
+    :query(query) => @check_report(player, query, reply)
     :ready => if edit @pause is some(pause) { pause.ready.add(player) }
     :wait => {}
   }
@@ -82,6 +86,13 @@ fn Scorer.take_unasked(edit self, author: Int) -> Asked? {
   @unasked.remove(try @unasked.find_where(asked => asked.author == author))
 }
 
+fn Scorer.drop_first(edit self, author: Int) -> Bool {
+  if @dealt().any(asked => asked.author == author) { return false }
+  @take_unasked(author) is not none
+}
+
+fn Scorer.dealt(self) -> List<Asked> { @unasked.filter(asked => asked.lap is not none) }
+
 fn Scorer.answer(edit self, player: Int, pick: Int) -> Bool {
   edit open = @open else return false
   if player == open.author or open.picks.has(player) or pick >= choices.size { return false }
@@ -102,12 +113,21 @@ fn Scorer.vote(edit self, player: Int, is_strike: Bool) -> Bool {
   true
 }
 
-fn Scorer.check_report(self, query: Query, reply: Str) {
+fn Scorer.check_report(self, player: Int, query: Query, reply: Str) {
   match query {
     :scores => expect unpadded(reply) == @sheet.standings()
     :alike => expect reply == "{@sheet.look_alikes()}\n"
     :tree => expect reply == "{@sheet.tree()}\n"
-    :look | :who | :mine | :help => {}
+    :look => match @sheet.open_lap {
+      some(lap) => {
+        left = @dealt().size + Int(@open is not none) + Int(@held is not none)
+        expect reply.starts_with("It's lap {lap}, with {left} question")
+      }
+      none => expect not reply.contains("It's lap")
+    }
+    :mine => expect reply.lines()[1..].map(line => line.ends_with(" (in this lap)"))
+      == @unasked.filter(asked => asked.author == player).map(asked => asked.lap is not none)
+    :who | :help => {}
   }
 }
 
@@ -140,6 +160,8 @@ pub fn Scorer.hear(edit self, heard: Str) {
       @check_missing(lines.get(at + 2) else "")
     } else if line.starts_with("Nothing is left to ask") and is_news {
       @go_on()
+    } else if line.starts_with("Lap ") and is_news {
+      @deal(line)
     } else if @open is some(open) {
       if line.starts_with("Answer to Q{open.number},") { @close_question(open, heard) }
     } else if @poll is some(poll) {
@@ -212,18 +234,41 @@ fn Scorer.begin_pause(edit self) {
   if @poll.take() is some(poll) { expect poll.wants_strike.is_empty() }
 }
 
+fn Scorer.deal(edit self, line: Str) {
+  lap_size = @lap_size else panic("this quiz has no laps")
+  expect @sheet.open_lap is none and @open is none and @poll is none
+  expect @held is none and @polls_closed == @disputed.size
+  @laps_dealt += 1
+  @sheet.open_lap = @laps_dealt
+  var authors = List<Text>()
+  for player, name in @sheet.names {
+    var count = 0
+    for edit asked in @unasked {
+      if asked.author != player or count == lap_size { continue }
+      asked.lap = @laps_dealt
+      count += 1
+    }
+
+    if count > 0 { authors.push(name) }
+  }
+
+  size = if @dealt().size == 1 { "1 question" } else { "{@dealt().size} questions" }
+  expect line == "Lap {@laps_dealt}: {size}, from {authors.join(", ")}."
+}
+
 fn Scorer.open_question(edit self, heading: Str) {
   @go_on()
   expect @held is none and @polls_closed == @disputed.size
   name = heading.cut(':').0
   author = @sheet.names.find(name) else panic("the author never joined")
-  for waiting in @unasked {
+  for waiting in if @sheet.has_laps { @dealt() } else { copy @unasked } {
     expect @past_authors.count(each => each == author)
       <= @past_authors.count(each => each == waiting.author)
   }
 
   written = @take_unasked(author) else panic("the author had no question left")
   expect heading == "{name}: {written.text}"
+  expect (written.lap is not none) == @sheet.has_laps
   @past_authors.push(author)
   @open = Asked { ..written, number: @past_authors.size }
 }
@@ -232,7 +277,12 @@ fn Scorer.close_question(edit self, closed: Asked, heard: Str) {
   expect not closed.picks.is_empty()
   @open = none
   @sheet.questions.push(closed)
+  is_lap_over = @sheet.has_laps and @dealt().is_empty()
+  if is_lap_over { @sheet.open_lap = none }
   expect heard.contains("\n{@result_at(@sheet.questions.size - 1)}\n{@sheet.pairs_left()}\n")
+
+  ending = if is_lap_over { "Lap {@laps_dealt} is over.\n{@sheet.standings()}\n" } else { "" }
+  expect unpadded(heard).contains("\n{@sheet.pairs_left()}\n{ending}We go on in")
 }
 
 fn Scorer.open_poll(edit self, line: Str) {
