@@ -3,9 +3,13 @@
 // scoring. Then one player slips on each question, which makes the deepest tree. Half of the room
 // is cut off before the last call.
 //
-// It takes about a minute. Give it the server's path in PROGRAM, and a free port in PORT.
+// It then plays one of the same size in a single lap, where the room is split on every question,
+// and points are shared in hundreds of different ways. No reply there may take a second.
+//
+// It takes about two minutes. Give it the server's path in PROGRAM, and a free port in PORT.
 import exec
 import net
+import random
 import settings
 import server/listener { Connection }
 
@@ -71,13 +75,13 @@ fn all_ready(edit clients: [Client]) {
 }
 
 // Returns the question's author.
-fn play_question(edit clients: [Client], number: Int, loser: Int?) -> Int {
+fn play_question(edit clients: [Client], number: Int, losers: Set<Int>) -> Int {
   all_ready(edit clients)
   heading = clients[0].skip_to("Q{number}, set by p")
   author = heading.cut(':').0.to_int() else panic("the question has no author")
   for player in 0..player_count {
     if player != author {
-      clients[player].say(if loser == player { "b" } else { "a" })
+      clients[player].say(if losers.has(player) { "b" } else { "a" })
     }
   }
 
@@ -123,7 +127,8 @@ fn play(port: net.Port) {
   var clients = join_all(port), expected = Scorecard {}, authors = List<Int>()
   for number in 1..=question_count {
     loser = Size.of(number - unanimous_count - 1)
-    author = play_question(edit clients, number, loser)
+    losers = if loser is some(player) { Set.of([Int(player)]) } else { Set<Int>() }
+    author = play_question(edit clients, number, losers)
     authors.push(author)
     if loser is some(player) and number != struck_number { expected.record(author, player) }
     if number == unanimous_count {
@@ -141,14 +146,98 @@ fn play(port: net.Port) {
   for edit client in clients { check_ending(edit client, expected) }
 }
 
-fn main() {
+// ## In one lap
+
+data Played { author: Int, losers: Set<Int> }
+
+// Each author's score before it's rounded, as near as floats can tell.
+fn shared_points(lap: [Played]) -> List<F64> {
+  var points = List.filled(player_count, 0.0)
+  for other in 0..player_count {
+    for one in 0..other {
+      splitters = lap.filter_map(asked => {
+        is_split = asked.losers.has(one) != asked.losers.has(other)
+        if is_split and asked.author != one and asked.author != other { asked.author } else { none }
+      })
+
+      for author in splitters { points[author] += 1.0 / F64(splitters.size) }
+    }
+  }
+
+  points
+}
+
+fn check_shares(edit client: Client, expected: [F64]) {
+  client.skip_to("Setting:")
+  for _ in 0..player_count {
+    [_, name, figure] = client.next_line().words().list() else panic("that isn't a row")
+    player = name.trim_prefix("p").to_int() else panic("that isn't a player")
+    points = figure.to_float() else panic("that isn't a score")
+    if (points - expected[player]).abs() > 0.005_000_001 { panic("a score is wrong") }
+  }
+}
+
+fn in_time(what: Str, exchange: fn() fails listener.EndReason) {
+  started = Clock.monotonic()
+  exchange()
+  taken = Clock.monotonic() - started
+  if taken >= 1s { panic("a reply took a second") }
+  if not what.is_empty() { Console.print("{what}: {taken.ms()} ms") }
+}
+
+fn play_one_lap(port: net.Port) {
+  var clients = join_all(port), lap = List<Played>(), rng = random.new(1)
+  for number in 1..=question_count {
+    losers = Set.of(
+      List.filled_by(player_count, at => Int(at)).filter(player => rng.below(player_count) < player)
+    )
+    in_time(if number == question_count { "the last question" } else { "" }, () => {
+      lap.push(Played { author: play_question(edit clients, number, losers), losers })
+    })
+  }
+
+  clients[0].skip_to("Lap 1 is over.")
+  check_shares(edit clients[0], shared_points(lap))
+  for (command, start) in [
+    ("scores", "Setting:"),
+    ("show 1", "Answer to"),
+    ("tree", "Tree of"),
+    ("alike", "Every pair"),
+  ] {
+    in_time(command, () => {
+      clients[0].say(command)
+      clients[0].skip_to(start)
+    })
+  }
+
+  struck = lap.remove(struck_number - 1)
+  in_time("a strike", () => strike(edit clients, struck.author))
+  all_ready(edit clients)
+  clients[0].skip_to("Nothing is left to ask.")
+  in_time("the ending", () => {
+    all_ready(edit clients)
+    clients[0].skip_to("The quiz is over.")
+  })
+
+  check_shares(edit clients[0], shared_points(lap))
+}
+
+fn with_server<E>(options: Str, evening: fn(net.Port) fails E) {
   program = Env.get("PROGRAM") else panic("PROGRAM isn't set")
   port = settings.port("PORT") else panic("PORT isn't set")
-  command = exec.any_program(program, ["--listen", "127.0.0.1:{port}", "--questions", "10"])
-  :started(server) = exec.start(command, exec.Start { output: :pipe, error: :inherit })
-    else panic("the server didn't start")
+  words = "--listen 127.0.0.1:{port} {options}".words().map(word => Text(word))
+  :started(server) = exec.start(exec.any_program(program, words), exec.Start {
+    output: :pipe,
+    error: :inherit,
+  }) else panic("the server didn't start")
+
   if Exec.stream(server, :output)?.next() is none { panic("the server didn't start") }
 
-  play(port)
+  evening(port)
   if exec.stop(server, :term, 10s) is not :exited(0) { panic("the server didn't stop cleanly") }
+}
+
+fn main() {
+  with_server("--questions 10", play)
+  with_server("--questions 10 --lap 10", play_one_lap)
 }
