@@ -28,6 +28,10 @@ pub fn carry_out(edit game: Quiz, sender: PlayerId, command: Command, now: Monot
     else => held
   }
 
+  // **What's dealt stays dealt.** No command adds a question to the lap, or takes one out of it.
+  claim game.deck.lap == old game.deck.lap
+  claim every player: PlayerId { game.deck.dealt(player) == (old game).deck.dealt(player) }
+
   // An answer or a ballot changes only when its own player gives it, and that isn't refused.
   claim every player: PlayerId {
     if succeeds and player == sender and command is :answer(choice) {

@@ -38,6 +38,12 @@ pub fn Deck.dealt_count(self, author: PlayerId) -> Size {
   hand.dealt_count
 }
 
+pub spec fn Deck.dealt(self, author: PlayerId) -> [Frozen<Question>] {
+  @unasked(author)[..@dealt_count(author)]
+}
+
+spec fn Deck.turns_taken(self, author: PlayerId) -> Int { @hands.get(author)?.turns_taken else 0 }
+
 // The two differ at most in what their questions say.
 pub spec fn Deck.looks_like(self, other: Deck) -> Bool {
   @allowance == other.allowance
@@ -104,9 +110,11 @@ pub fn Deck.withdraw(edit self, author: PlayerId, position: Int) {
 
 // Early questions have the most pairs to win. So the next author is drawn by lot from those who
 // have had the fewest turns.
-fn next_author(outlines: [Outline], has_laps: Bool, edit rng: random.Rng) -> PlayerId? {
+fn next_author(outlines: [Outline], edit rng: random.Rng) -> PlayerId? {
+  // If no dealt question is left, the coming deal will include everyone who has an unasked one.
+  is_mid_lap = outlines.any(hand => hand.dealt_count > 0)
   waiting =
-    outlines.filter(hand => (if has_laps { hand.dealt_count } else { hand.unasked_count }) > 0)
+    outlines.filter(hand => if is_mid_lap { hand.dealt_count > 0 } else { hand.unasked_count > 0 })
   fewest = try waiting.map(hand => hand.turns_taken).min()
   drawn = rng.choice(waiting.filter(hand => hand.turns_taken == fewest))
     else panic("someone has had the fewest turns")
@@ -114,6 +122,14 @@ fn next_author(outlines: [Outline], has_laps: Bool, edit rng: random.Rng) -> Pla
 }
 
 fn Deck.begin_lap(edit self) {
+  claim @hands.keys() == (old @hands).keys()
+  claim every author: PlayerId {
+    @hands.get(author) == match ((old @hands).get(author), @lap_size) {
+      (some(hand), some(size)) => Hand { ..hand, dealt_count: min(size, hand.unasked.size) }
+      (hand, _) => hand
+    }
+  }
+
   @lap += 1
   lap_size = @lap_size else return
   for _, edit hand in @hands { hand.dealt_count = min(lap_size, hand.unasked.size) }
@@ -122,13 +138,43 @@ fn Deck.begin_lap(edit self) {
 // An author's questions come in the order that they wrote them.
 pub fn Deck.draw(edit self) -> (PlayerId, Question)? {
   claim (result is none) == ((old self).size() == 0)
+  claim @hands.keys() == (old @hands).keys()
+  claim @lap == old @lap + Int(result is not none and (old self).dealt_size() == 0)
+  claim every player: PlayerId {
+    @turns_taken(player)
+      == (old self).turns_taken(player) + Int(result is some((drawn, _)) and drawn == player)
+  }
 
-  if @size() == 0 { return none }
+  author = try next_author(@outlines(), edit @rng)
   if @dealt_size() == 0 { @begin_lap() }
-  has_laps = @lap_size is not none
-  author = next_author(@outlines(), has_laps, edit @rng) else panic("someone has a question left")
   edit hand = @hands.get(author) else panic("a waiting author has a hand")
   hand.turns_taken += 1
-  if has_laps { hand.dealt_count -= 1 }
+  if @lap_size is not none { hand.dealt_count -= 1 }
   (author, hand.unasked.remove(0).value)
+}
+
+// For claims, which can't call `draw`. Returns who would be drawn, and the deck that would be left.
+pub fn Deck.after_draw(self) -> (PlayerId?, Deck) {
+  var pile = copy self
+  author = pile.draw().map(((drawn, _)) => drawn)
+  (author, pile)
+}
+
+pub proof fn draws_are_public(pile: Deck, twin: Deck) {
+  require pile.looks_like(twin)
+  claim if pile.after_draw() returns one and twin.after_draw() returns other {
+    one.0 == other.0 and one.1.looks_like(other.1)
+  }
+
+  outlines_are_public(pile, twin)
+  prove pile.dealt_size() == twin.dealt_size()
+  if pile.after_draw() returns one and twin.after_draw() returns other {
+    prove one.0 == other.0
+    prove every author: PlayerId { one.1.turns_taken(author) == other.1.turns_taken(author) }
+    prove one.1.lap == other.1.lap
+    prove one.1.hands.keys() == other.1.hands.keys()
+    prove every author: PlayerId { one.1.hands.has(author) == other.1.hands.has(author) }
+    prove every author: PlayerId { one.1.dealt_count(author) == other.1.dealt_count(author) }
+    prove every author: PlayerId { one.1.unasked(author).size == other.1.unasked(author).size }
+  }
 }

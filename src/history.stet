@@ -1,5 +1,7 @@
 // The questions that stand, and the scores that follow from them. No score is stored: each is
 // worked out from the history when it's wanted, so a struck question can leave nothing behind.
+part history_lemmas
+
 import ./roster { PlayerId }
 import ./round { Pair, Round }
 import ./shares { Hundredths, nearest, parts_in_a_point, Shares }
@@ -101,8 +103,20 @@ spec fn point(history: History) -> Int { parts_in_a_point(history.rounds.size) }
 
 // What the round gets of the pair's point, which is split equally.
 spec fn share(history: History, played: Round, pair: Pair) -> Int {
-  ways = history.rounds.count(other => has_share(history, other.value, pair))
-  if ways > 0 and has_share(history, played, pair) { point(history) / ways } else { 0 }
+  if has_share(history, played, pair) { one_share(history, pair) } else { 0 }
+}
+
+spec fn one_share(history: History, pair: Pair) -> Int {
+  ways = history.rounds.count(played => has_share(history, played.value, pair))
+  if ways > 0 { point(history) / ways } else { 0 }
+}
+
+spec fn authors_share(history: History, pair: Pair, author: Int) -> Int {
+  history.rounds.sum(played => if played.author == author {
+    share(history, played.value, pair)
+  } else {
+    0
+  })
 }
 
 // The author of each round that has a share of this pair's point.
@@ -112,8 +126,20 @@ fn History.sharers(self, pair: Pair) -> List<PlayerId> {
 
   first = @first_to_split(pair) else return []
   var authors = List<PlayerId>()
-  for played in @rounds[first..] {
-    if played.lap > @rounds[first].lap { break }
+  for at in first..@rounds.size {
+    invariant authors == @rounds[..at]
+      .filter(played => has_share(self, played.value, pair))
+      .map(played => played.author)
+
+    played = @rounds[at]
+    if played.lap > @rounds[first].lap {
+      prove every later in @rounds[at..] { not has_share(self, later.value, pair) }
+      prove @rounds[at..].filter(later => has_share(self, later.value, pair)) == []
+      prove @rounds == @rounds[..at] + @rounds[at..]
+      break
+    }
+
+    prove has_share(self, played.value, pair) == played.value.tells_apart(pair)
     if played.value.tells_apart(pair) { authors.push(played.author) }
   }
 
@@ -140,16 +166,20 @@ pub fn History.payout(self, at: Size, player_count: Size) -> Payout {
   })
 
   var earned = Shares(@rounds.size)
-  for pair in pairs { earned.add(@sharers(pair).size) }
-  Payout { pairs, points: earned.rounded() }
-}
+  prove pairs == all_pairs(player_count).filter(pair => has_share(self, asked, pair))
+  for done, pair in pairs {
+    invariant earned.most_ways() == @rounds.size
+    invariant earned.parts() == pairs[..done].sum(each => one_share(self, each))
 
-spec fn authors_share(history: History, pair: Pair, author: Int) -> Int {
-  history.rounds.sum(played => if played.author == author {
-    share(history, played.value, pair)
-  } else {
-    0
-  })
+    earned.add(@sharers(pair).size)
+  }
+
+  proof filter_sum(
+    all_pairs(player_count),
+    pair => has_share(self, asked, pair),
+    pair => one_share(self, pair),
+  )
+  Payout { pairs, points: earned.rounded() }
 }
 
 // Each player's exact score for setting.
@@ -165,9 +195,34 @@ fn History.setting_shares(self, player_count: Size) -> List<Shares> {
     == point(self) * all_pairs(player_count).count(pair => not @look_alike(pair))
 
   var earned = List.filled(player_count, Shares(@rounds.size))
-  for pair in all_pairs(player_count) {
+  pairs = all_pairs(player_count)
+  for done, pair in pairs {
+    invariant earned.size == player_count
+    invariant every author, total in earned {
+      total.most_ways() == @rounds.size
+        and total.parts() == pairs[..done].sum(each => authors_share(self, each, author))
+    }
+
+    invariant earned.sum(total => total.parts())
+      == point(self) * pairs[..done].count(each => not @look_alike(each))
+
     authors = @sharers(pair)
-    for author in authors { earned[author].add(authors.size) }
+    proof sharers_split_a_point(self, pair, authors)
+    spec before = earned
+    for paid, author in authors {
+      invariant earned.size == player_count
+      invariant every each, total in earned {
+        total.most_ways() == @rounds.size
+          and total.parts()
+            == before[each].parts()
+              + authors[..paid].count(one => one == each) * one_share(self, pair)
+      }
+
+      invariant earned.sum(total => total.parts())
+        == before.sum(total => total.parts()) + paid * one_share(self, pair)
+
+      earned[author].add(authors.size)
+    }
   }
 
   earned
@@ -209,7 +264,62 @@ pub fn History.setting_points(self, player_count: Size) -> List<Hundredths> {
     points == 0 or any played in @rounds { played.author == author }
   }
 
-  @setting_shares(player_count).map(earned => earned.rounded())
+  points = @setting_shares(player_count).map(earned => earned.rounded())
+  prove every author in 0..player_count {
+    if @has_no_shared_lap() {
+      points[author] == 100 * all_pairs(player_count).count(pair => pays_author(self, pair, author))
+    }
+  } by {
+    whole_points_without_laps(self, all_pairs(player_count), author)
+  }
+
+  prove every author in 0..player_count {
+    points[author] == 0 or any played in @rounds { played.author == author }
+  } by {
+    nothing_without_a_question(self, all_pairs(player_count), author)
+  }
+
+  points
+}
+
+// **One point for a pair.** Its exact shares add up to just that, or to nothing if it looks alike.
+pub proof fn shares_make_one_point(history: History, pair: Pair) {
+  claim history.rounds.sum(played => share(history, played.value, pair))
+    == if history.look_alike(pair) { 0 } else { point(history) }
+
+  equal_shares_fill_a_point(history, pair)
+  counted_sum(
+    history.rounds,
+    played => has_share(history, played.value, pair),
+    one_share(history, pair),
+    played => share(history, played.value, pair),
+  )
+}
+
+// They have the same questions, with the same answers and in the same laps, but in any order.
+spec fn is_reordered(one: History, other: History) -> Bool {
+  is_permutation(
+    one.rounds.map(played => played.value.unnumbered()),
+    other.rounds.map(played => played.value.unnumbered()),
+  )
+}
+
+// **The draw decides nothing.** The order of questions within a lap changes nobody's score.
+pub fn order_changes_no_score(
+  one: History,
+  other: History,
+  player_count: Size,
+  player: PlayerId,
+) -> Bool {
+  proved require is_reordered(one, other) and player < player_count
+  claim result
+
+  proof reordered_count(one, other, played => played.is_right(player))
+  proof reordered_count(one, other, _ => true)
+  prove point(one) == point(other)
+  proof reordered_total(one, other, all_pairs(player_count), player)
+  one.right_answers(player) == other.right_answers(player)
+    and one.setting_points(player_count)[player] == other.setting_points(player_count)[player]
 }
 
 // ## Striking

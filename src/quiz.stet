@@ -61,8 +61,12 @@ pub type Quiz {
   }
   claim every played in @history.rounds { played.number <= @asked_count }
   claim if @phase is :asking(open) | :paused(:no_answers(open)) {
-    is_newest(open, @history, @asked_count)
+    is_newest(open, @history, @asked_count) and is_in_latest_lap(open, @history, @deck)
   }
+
+  // An open or held question is in the latest lap. Without laps, no two questions share one.
+  claim every played in @history.rounds { played.lap <= @deck.lap }
+  claim if @deck.lap_size is none { @history.has_no_shared_lap() }
 
   // **No question is wasted.** Each one that stands, and so can be shown, was answered by somebody.
   claim every played in @history.rounds { not is_blank(played.value) }
@@ -76,7 +80,9 @@ pub type Quiz {
 
   // Nothing that a player does moves the deadline.
   claim every pub method except [advance] { @deadline == old @deadline }
-  claim every pub method { @time_limit == old @time_limit }
+  claim every pub method {
+    @time_limit == old @time_limit and @deck.lap_size == old @deck.lap_size
+  }
 
   // The final scores are final.
   claim every pub method {
@@ -86,8 +92,10 @@ pub type Quiz {
 // It's the same phase, about the same question or dispute, whatever has been answered or cast.
 pub spec fn is_same_business(before: Phase, after: Phase) -> Bool {
   match (before, after) {
-    (:asking(was), :asking(open)) =>
-      open.number == was.number and open.author == was.author and open.question == was.question
+    (:asking(was), :asking(open)) => open.number == was.number
+      and open.lap == was.lap
+      and open.author == was.author
+      and open.question == was.question
     (:voting(was), :voting(open)) => open.dispute == was.dispute
     else => identical(before, after)
   }
@@ -109,6 +117,11 @@ spec fn is_newest(open: Round, past: History, asked_count: Int) -> Bool {
   open.number <= asked_count and every played in past.rounds { played.number < open.number }
 }
 
+spec fn is_in_latest_lap(open: Round, past: History, pile: Deck) -> Bool {
+  open.lap == pile.lap
+    and (pile.lap_size is not none or every played in past.rounds { played.lap < open.lap })
+}
+
 // The two differ at most in their secrets: what the unasked questions say, the right choice of an
 // open or held question, and which answer or ballot each player has given. That a player has given
 // one is public. So is all that's listed here, and secrecy.stet proves that players learn no more.
@@ -128,6 +141,7 @@ spec fn phases_look_alike(one: Phase, other: Phase) -> Bool {
   match (one, other) {
     (:asking(open), :asking(twin))
       | (:paused(:no_answers(open)), :paused(:no_answers(twin))) => open.number == twin.number
+        and open.lap == twin.lap
         and open.author == twin.author
         and open.question.text == twin.question.text
         and open.question.choices == twin.question.choices
@@ -154,6 +168,10 @@ pub fn Quiz.position_of(self, number: Int) -> Size {
 pub fn Quiz.left_in_lap(self) -> Int {
   if @deck.lap_size is none { return 0 }
   @deck.dealt_size() + Int(@phase is :asking(_) | :paused(:no_answers(_)))
+}
+
+pub fn Quiz.has_turn_in_lap(self, player: PlayerId) -> Bool {
+  @deck.dealt_count(player) > 0 or (@phase is :asking(open) and open.author == player)
 }
 
 // ## What players do
@@ -262,6 +280,12 @@ spec fn is_held_in(paused: Quiz, going: Quiz) -> Bool {
     }
 }
 
+// Whose question has just been put for the first time, if anyone's has.
+spec fn new_author(before: Quiz, after: Quiz) -> PlayerId? {
+  if before.phase is :asking(_) | :paused(:no_answers(_)) { return none }
+  if after.phase is :asking(open) { open.author } else { none }
+}
+
 // Moves to the next phase if this one is over. Call it until it returns none, after anything that a
 // player does and at the deadline.
 pub fn Quiz.advance(edit self, now: MonotonicTime) -> Event? {
@@ -288,6 +312,34 @@ pub fn Quiz.advance(edit self, now: MonotonicTime) -> Event? {
           } else {
             @deck.unasked(player)
           }
+  }
+
+  // **Dealing.** A lap begins just when a new question opens with no dealt one left, and so never
+  // ahead of a vote. It takes the first few questions of every author, and each leaves it only to
+  // be asked.
+  spec was_dealt_out = (old @deck).dealt_size() == 0
+  claim if new_author(old self, self) is not none { (old @waiting_disputes).is_empty() }
+  claim @deck.lap == old @deck.lap + Int(new_author(old self, self) is not none and was_dealt_out)
+  claim (result == :lap_dealt) == (@deck.lap > old @deck.lap and @deck.lap_size is not none)
+  claim if @deck.lap_size is some(lap_size) {
+    every player: PlayerId {
+      @deck.dealt_count(player) + Int(new_author(old self, self) == player)
+        == if @deck.lap > old @deck.lap {
+          min(lap_size, (old @deck).unasked(player).size)
+        } else {
+          (old @deck).dealt_count(player)
+        }
+    }
+  }
+
+  // The deck changes only by a draw for a new question.
+  claim if new_author(old self, self) is some(author) {
+    (old @deck).after_draw() returns _
+      and (old @deck).after_draw().0 == author
+      and identical((old @deck).after_draw().1, @deck)
+      and @asked_count == old @asked_count + 1
+  } else {
+    identical(@deck, old @deck) and @asked_count == old @asked_count
   }
 
   // Moving on never answers or votes for anyone: each question and each vote opens blank.
@@ -343,6 +395,13 @@ pub fn Quiz.advance(edit self, now: MonotonicTime) -> Event? {
   claim @roster.players.size == old @roster.players.size
   claim every id, player in @roster.players {
     (player.presence is :here) == ((old @roster).players[id].presence is :here)
+  }
+
+  // Each new phase starts with nobody ready, and stops waiting for those who dropped before it.
+  claim if result is none | some(:countdown_began | :countdown_stopped) {
+    identical(@roster, old @roster)
+  } else {
+    every player in @roster.players { not player.is_ready and player.presence is not :dropped }
   }
 
   // **Nobody is left behind.** Once the quiz has started, nothing opens and it doesn't end while
@@ -500,7 +559,7 @@ pub fn Quiz.has_business(self) -> Bool {
 
 fn Quiz.begin(edit self, take phase: Phase, deadline: MonotonicTime?) {
   proved require if phase is :asking(open) | :paused(:no_answers(open)) {
-    is_newest(open, @history, @asked_count)
+    is_newest(open, @history, @asked_count) and is_in_latest_lap(open, @history, @deck)
   }
 
   proved require if phase is :paused(:no_answers(held)) { is_blank(held) }
@@ -512,18 +571,20 @@ fn Quiz.begin(edit self, take phase: Phase, deadline: MonotonicTime?) {
 
 // It's inline so that each caller proves what `begin` requires of a held question.
 inline fn Quiz.pause(edit self, take why: Pause, now: MonotonicTime) -> Event {
-  @begin(:paused(why), none)
-  @deadline = @pause_deadline(now)
+  @begin(:paused(why), @pause_deadline(now))
   :paused
 }
 
 // When the rest can go on without the missing. The wait starts again each time the room goes short.
 fn Quiz.pause_deadline(self, now: MonotonicTime) -> MonotonicTime? {
   if not @roster.is_short() { return none }
-  @deadline else (now + @time_limit * time_limits_to_come_back)
+  if @phase is :paused(_) and @deadline is some(running) { return running }
+  now + @time_limit * time_limits_to_come_back
 }
 
 fn Quiz.take_up_business(edit self, now: MonotonicTime) -> Event {
+  proved require @phase is not :asking(_)
+
   if @phase is :lobby | :countdown or (@phase is :paused(_) and @roster.is_short()) {
     @roster.expect_only_connected()
   } else if @roster.is_short() or not @can_go_on() {
@@ -560,6 +621,7 @@ fn Quiz.take_up_business(edit self, now: MonotonicTime) -> Event {
 
 fn Quiz.close_question(edit self, closed: Round, now: MonotonicTime) -> Event {
   proved require is_newest(closed, @history, @asked_count)
+  proved require is_in_latest_lap(closed, @history, @deck)
 
   if not closed.has_answers() { return @pause(:no_answers(closed), now) }
   @begin(:interval, now + interval_length)

@@ -19,6 +19,9 @@ pub fn Round.new(number: Int, lap: Int, author: PlayerId, take question: Questio
   Round { number, lap, author, question }
 }
 
+// All that's left of a round if its place in the order is forgotten.
+pub spec fn Round.unnumbered(self) -> Round { Round { ..self, number: 0 } }
+
 pub fn Round.answer_of(self, player: PlayerId) -> Choice? {
   if player < @answers.size { @answers[player] } else { none }
 }

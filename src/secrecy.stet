@@ -19,6 +19,7 @@ fn outcome_of(edit game: Quiz, sender: PlayerId, command: Command, now: Monotoni
 proof fn counts_are_public(game: Quiz, twin: Quiz) {
   require game.looks_like(twin)
   claim game.deck.size() == twin.deck.size()
+  claim game.deck.dealt_size() == twin.deck.dealt_size()
   claim game.awaited() == twin.awaited()
   claim game.roster.everyone().map(player => game.deck.unasked(player).size)
     == twin.roster.everyone().map(player => twin.deck.unasked(player).size)
@@ -33,6 +34,18 @@ proof fn who_is_public(game: Quiz, twin: Quiz) {
   claim wording.who(game) == wording.who(twin)
 
   counts_are_public(game, twin)
+}
+
+proof fn deal_is_public(game: Quiz, twin: Quiz) {
+  require game.looks_like(twin)
+  claim game.roster.everyone().filter(player => game.has_turn_in_lap(player))
+    == twin.roster.everyone().filter(player => twin.has_turn_in_lap(player))
+
+  filter_same(
+    game.roster.everyone(),
+    player => game.has_turn_in_lap(player),
+    player => twin.has_turn_in_lap(player),
+  )
 }
 
 // **Replies.** Whatever a player types, the reply depends on no secret but their own questions.
@@ -65,6 +78,8 @@ pub fn announcements_keep_secrets(
   proved require game.looks_like(twin)
   claim result
 
+  proof counts_are_public(game, twin)
+  proof deal_is_public(game, twin)
   wording.event(game, event, now) == wording.event(twin, event, now)
     and wording.situation(game, now) == wording.situation(twin, now)
     and wording.welcome(game, name, key) == wording.welcome(twin, name, key)
@@ -139,9 +154,15 @@ pub fn opening_keeps_secrets(
   claim result
 
   proof deck.outlines_are_public(game.deck, twin.deck)
+  proof deck.draws_are_public(game.deck, twin.deck)
+  prove game.deck.size() == twin.deck.size()
+  prove game.deck.dealt_size() == twin.deck.dealt_size()
+  prove game.has_business() == twin.has_business()
   event = game.advance(now)
   twin_event = twin.advance(now)
-  prove event == twin_event
+  prove event == twin_event by { cases old game.phase }
+  prove (game.phase is :lobby | :countdown) == (twin.phase is :lobby | :countdown)
+  prove (game.phase is :asking(_)) == (twin.phase is :asking(_))
 
   // Without this step, the next takes a long search.
   prove every id, player in game.roster.players { player == twin.roster.players[id] } by {
@@ -152,7 +173,8 @@ pub fn opening_keeps_secrets(
   prove game.deck.looks_like(twin.deck)
   prove game.asked_count == twin.asked_count and game.deadline == twin.deadline
   prove match (game.phase, twin.phase) {
-    (:asking(open), :asking(other)) => open.number == other.number and open.author == other.author
+    (:asking(open), :asking(other)) =>
+      open.number == other.number and open.lap == other.lap and open.author == other.author
     (:paused(_), :paused(_)) => true
     else => identical(game.phase, twin.phase)
   }

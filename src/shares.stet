@@ -38,20 +38,97 @@ pub fn Shares.add(edit self, ways: Size) {
   claim @most_ways() == (old self).most_ways()
   claim @parts() == (old self).parts() + parts_in_a_point(@most_ways()) / ways
 
+  spec before = @counts
   @counts[ways - 1] += 1
+  spec point = parts_in_a_point(@counts.size)
+  proof sum_differs_at(
+    range_list(0, @counts.size),
+    ways - 1,
+    at => before[at] * (point / (at + 1)),
+    at => @counts[at] * (point / (at + 1)),
+  )
 }
 
 pub fn Shares.rounded(self) -> Hundredths {
   // **Rounding.** The exact sum is rounded once, to the nearest hundredth, with halves going up.
   claim result == nearest(@parts(), parts_in_a_point(@most_ways()))
 
+  spec point = parts_in_a_point(@counts.size)
   var numerator = Integer.from_int(0), denominator = Integer.from_int(1)
   for at, count in @counts {
+    invariant denominator.value() > 0 and numerator.value() >= 0
+    invariant numerator.value() * point
+      == denominator.value() * range_list(0, at).sum(each => @counts[each] * (point / (each + 1)))
+
     if count == 0 { continue }
+    proof shares_are_whole(@counts.size, at + 1)
+    proof adding_fractions(
+      numerator.value(),
+      denominator.value(),
+      range_list(0, at).sum(each => @counts[each] * (point / (each + 1))),
+      point,
+      count,
+      at + 1,
+    )
     numerator = numerator.mul_int(at + 1).add(denominator.mul_int(count))
     denominator = denominator.mul_int(at + 1)
   }
 
-  numerator.mul_int(100).div_rounded(denominator, :half_up)?.to_int()
+  hundredths = numerator.mul_int(100).div_rounded(denominator, :half_up)?.to_int()
     else panic("a score fits in an Int")
+  proof equal_fractions_round_alike(
+    numerator.value(),
+    denominator.value(),
+    @parts(),
+    point,
+    hundredths,
+  )
+  hundredths
+}
+
+// ## Lemmas
+
+pub proof fn shares_are_whole(most_ways: Int, ways: Int) {
+  require 1 <= ways <= most_ways
+  claim ways * (parts_in_a_point(most_ways) / ways) == parts_in_a_point(most_ways)
+
+  if ways < most_ways {
+    shares_are_whole(most_ways - 1, ways)
+    exact_quotient(most_ways * (parts_in_a_point(most_ways - 1) / ways), ways)
+  } else {
+    exact_quotient(parts_in_a_point(most_ways - 1), ways)
+  }
+}
+
+proof fn exact_quotient(quotient: Int, divisor: Int) {
+  require divisor > 0
+  claim (divisor * quotient) / divisor == quotient
+}
+
+proof fn adding_fractions(
+  numerator: Int,
+  denominator: Int,
+  parts: Int,
+  point: Int,
+  count: Int,
+  ways: Int,
+) {
+  require ways > 0 and ways * (point / ways) == point and numerator * point == denominator * parts
+  claim (numerator * ways + denominator * count) * point
+    == denominator * ways * (parts + count * (point / ways))
+}
+
+proof fn equal_fractions_round_alike(
+  numerator: Int,
+  denominator: Int,
+  parts: Int,
+  point: Int,
+  hundredths: Int,
+) {
+  require numerator >= 0
+    and denominator > 0
+    and point > 0
+    and numerator * point == denominator * parts
+  require -denominator < 2 * (hundredths * denominator - 100 * numerator) <= denominator
+  claim hundredths == nearest(parts, point)
 }

@@ -97,9 +97,7 @@ pub fn event(game: Quiz, happened: Event, now: MonotonicTime) -> Text {
 }
 
 fn deal(game: Quiz) -> Text {
-  :asking(first) = game.phase else panic("a lap's first question opens as it's dealt")
-  authors = game.roster.everyone()
-    .filter(player => player == first.author or game.deck.dealt_count(player) > 0)
+  authors = game.roster.everyone().filter(player => game.has_turn_in_lap(player))
   size = game.left_in_lap().with_noun("question", "questions")
   "Lap {game.deck.lap}: {size}, from {names(game.roster, authors)}."
 }
