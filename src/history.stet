@@ -133,13 +133,10 @@ fn History.sharers(self, pair: Pair) -> List<PlayerId> {
 
     played = @rounds[at]
     if played.lap > @rounds[first].lap {
-      prove every later in @rounds[at..] { not has_share(self, later.value, pair) }
       prove @rounds[at..].filter(later => has_share(self, later.value, pair)) == []
-      prove @rounds == @rounds[..at] + @rounds[at..]
       break
     }
 
-    prove has_share(self, played.value, pair) == played.value.tells_apart(pair)
     if played.value.tells_apart(pair) { authors.push(played.author) }
   }
 
@@ -304,7 +301,7 @@ spec fn is_reordered(one: History, other: History) -> Bool {
   )
 }
 
-// **The draw decides nothing.** The order of questions within a lap changes nobody's score.
+// **Order.** The order of questions within a lap changes nobody's score.
 pub fn order_changes_no_score(
   one: History,
   other: History,
@@ -315,8 +312,6 @@ pub fn order_changes_no_score(
   claim result
 
   proof reordered_count(one, other, played => played.is_right(player))
-  proof reordered_count(one, other, _ => true)
-  prove point(one) == point(other)
   proof reordered_total(one, other, all_pairs(player_count), player)
   one.right_answers(player) == other.right_answers(player)
     and one.setting_points(player_count)[player] == other.setting_points(player_count)[player]

@@ -15,7 +15,6 @@ proof fn equal_shares_fill_a_point(history: History, pair: Pair) {
   claim ways == 0 or ways * one_share(history, pair) == point(history)
 
   if history.rounds.find_where(played => played.value.tells_apart(pair)) is some(first) {
-    prove has_share(history, history.rounds[first].value, pair)
     shares.shares_are_whole(history.rounds.size, ways)
   }
 }
@@ -47,13 +46,6 @@ proof fn first_takes_all(history: History, pair: Pair, author: Int) {
     prove every at, played in rounds { has_share(history, played.value, pair) == (at == first) }
     count_differs_at(rounds, first, played => has_share(history, played.value, pair), _ => false)
     prove one_share(history, pair) == point(history)
-    sum_differs_at(
-      rounds,
-      first,
-      played => if played.author == author { share(history, played.value, pair) } else { 0 },
-      _ => 0,
-    )
-    prove pays_author(history, pair, author) == (rounds[first].author == author)
   }
 }
 
@@ -77,12 +69,6 @@ proof fn whole_points_without_laps(history: History, pairs: [Pair], author: Int)
     point(history),
     pair => authors_share(history, pair, author),
   )
-  division_is_unique(
-    200 * won * point(history) + point(history),
-    2 * point(history),
-    100 * won,
-    point(history),
-  )
 }
 
 proof fn nothing_without_a_question(history: History, pairs: [Pair], author: Int) {
@@ -103,16 +89,6 @@ proof fn reordered_count(one: History, other: History, passes: fn(Round) -> Bool
   first = one.rounds.map(played => played.value.unnumbered())
   second = other.rounds.map(played => played.value.unnumbered())
   permutation_sum(first, second, played => Int(passes(played)))
-  prove first.count(passes) == second.count(passes)
-  prove first.count(passes) == one.rounds.count(played => passes(played.value))
-  prove second.count(passes) == other.rounds.count(played => passes(played.value))
-}
-
-proof fn reordered_claimants(one: History, other: History, asked: Round, pair: Pair) {
-  require is_reordered(one, other)
-  claim has_share(one, asked, pair) == has_share(other, asked, pair)
-
-  reordered_count(one, other, played => played.lap < asked.lap and played.tells_apart(pair))
 }
 
 proof fn reordered_share(one: History, other: History, pair: Pair, author: Int) {
@@ -121,16 +97,9 @@ proof fn reordered_share(one: History, other: History, pair: Pair, author: Int) 
 
   prove every played in other.rounds {
     has_share(one, played.value, pair) == has_share(other, played.value, pair)
-  } by {
-    reordered_claimants(one, other, played.value, pair)
   }
 
   reordered_count(one, other, played => has_share(one, played, pair))
-  count_same(
-    other.rounds,
-    played => has_share(one, played.value, pair),
-    played => has_share(other, played.value, pair),
-  )
   prove one_share(one, pair) == one_share(other, pair)
 
   reordered_count(one, other, played => has_share(one, played, pair) and played.author == author)
@@ -139,6 +108,8 @@ proof fn reordered_share(one: History, other: History, pair: Pair, author: Int) 
     played => has_share(one, played.value, pair) and played.author == author,
     played => has_share(other, played.value, pair) and played.author == author,
   )
+
+  // Each side is then the same number of the same share.
   shares_by_count(one, pair, author)
   shares_by_count(other, pair, author)
 }

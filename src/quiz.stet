@@ -397,7 +397,7 @@ pub fn Quiz.advance(edit self, now: MonotonicTime) -> Event? {
     (player.presence is :here) == ((old @roster).players[id].presence is :here)
   }
 
-  // Each new phase starts with nobody ready, and stops waiting for those who dropped before it.
+  // From the start on, each phase begins with nobody ready, and no wait for those who had dropped.
   claim if result is none | some(:countdown_began | :countdown_stopped) {
     identical(@roster, old @roster)
   } else {

@@ -81,6 +81,14 @@ pub fn Roster.are_all_ready(self) -> Bool {
 }
 
 pub fn Roster.begin_phase(edit self) {
+  claim @players.size == old @players.size
+  claim every id, player in @players {
+    was = (old @players)[id]
+    not player.is_ready
+      and player.name == was.name
+      and player.presence == if was.presence is :dropped { :missing } else { was.presence }
+  }
+
   for edit player in @players {
     player.is_ready = false
     if player.presence is :dropped { player.presence = :missing }

@@ -118,6 +118,10 @@ pub fn commands_keep_secrets(
   prove (game.open_ballot_of(sender) is none) == (twin.open_ballot_of(sender) is none)
   seen = as_others_see_it(outcome_of(edit game, sender, command, now))
   twin_seen = as_others_see_it(outcome_of(edit twin, sender, twin_command, now))
+
+  // Without these steps, the result takes a long search.
+  prove seen == twin_seen
+  prove game.deck.looks_like(twin.deck) by { cases command }
   proof_only(seen == twin_seen and game.looks_like(twin))
 }
 

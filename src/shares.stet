@@ -56,7 +56,7 @@ pub fn Shares.rounded(self) -> Hundredths {
   spec point = parts_in_a_point(@counts.size)
   var numerator = Integer.from_int(0), denominator = Integer.from_int(1)
   for at, count in @counts {
-    invariant denominator.value() > 0 and numerator.value() >= 0
+    // The fraction is exactly the shares so far.
     invariant numerator.value() * point
       == denominator.value() * range_list(0, at).sum(each => @counts[each] * (point / (each + 1)))
 
@@ -92,17 +92,7 @@ pub proof fn shares_are_whole(most_ways: Int, ways: Int) {
   require 1 <= ways <= most_ways
   claim ways * (parts_in_a_point(most_ways) / ways) == parts_in_a_point(most_ways)
 
-  if ways < most_ways {
-    shares_are_whole(most_ways - 1, ways)
-    exact_quotient(most_ways * (parts_in_a_point(most_ways - 1) / ways), ways)
-  } else {
-    exact_quotient(parts_in_a_point(most_ways - 1), ways)
-  }
-}
-
-proof fn exact_quotient(quotient: Int, divisor: Int) {
-  require divisor > 0
-  claim (divisor * quotient) / divisor == quotient
+  if ways < most_ways { shares_are_whole(most_ways - 1, ways) }
 }
 
 proof fn adding_fractions(
