@@ -222,22 +222,18 @@ fn play_one_lap(port: net.Port) {
   check_shares(edit clients[0], shared_points(lap))
 }
 
-fn with_server<E>(options: Str, evening: fn(net.Port) fails E) {
+fn main() {
   program = Env.get("PROGRAM") else panic("PROGRAM isn't set")
   port = settings.port("PORT") else panic("PORT isn't set")
-  words = "--listen 127.0.0.1:{port} {options}".words().map(word => Text(word))
-  :started(server) = exec.start(exec.any_program(program, words), exec.Start {
-    output: :pipe,
-    error: :inherit,
-  }) else panic("the server didn't start")
+  for has_laps in [false, true] {
+    var words: List<Text> = ["--listen", "127.0.0.1:{port}", "--questions", "10"]
+    if has_laps { words += [Text("--lap"), "10"] }
+    command = exec.any_program(program, words)
+    :started(server) = exec.start(command, exec.Start { output: :pipe, error: :inherit })
+      else panic("the server didn't start")
+    if Exec.stream(server, :output)?.next() is none { panic("the server didn't start") }
 
-  if Exec.stream(server, :output)?.next() is none { panic("the server didn't start") }
-
-  evening(port)
-  if exec.stop(server, :term, 10s) is not :exited(0) { panic("the server didn't stop cleanly") }
-}
-
-fn main() {
-  with_server("--questions 10", play)
-  with_server("--questions 10 --lap 10", play_one_lap)
+    if has_laps { play_one_lap(port) } else { play(port) }
+    if exec.stop(server, :term, 10s) is not :exited(0) { panic("the server didn't stop cleanly") }
+  }
 }
