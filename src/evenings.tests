@@ -117,7 +117,12 @@ fn Turn.add_to(self, edit steps: List<Step>, turn_number: Int) {
     steps.push(Step { seat, action: :dispute(turn_number - turns_ago) })
   }
 
-  for query in [Query.scores, :alike, :tree] { steps.push(Step { seat: 0, action: :query(query) }) }
+  for query in [Query.scores, :alike, :tree, :look, :mine] {
+    steps.push(Step { seat: 0, action: :query(query) })
+  }
+
+  // A later question or a strike can change what an earlier one earns.
+  for number in 1..turn_number { steps.push(Step { seat: 0, action: :show(number) }) }
   steps.push(Step { seat: 0, action: :wait })
   steps += all_ready()
 }
