@@ -1,7 +1,7 @@
 # Notes
 
 ## Open questions
-- **Should a result still name at most eight pairs?** The ticket says that it "names the pairs that it has a share in". Here it names the first eight and counts the rest, as it does without laps, since there can be 2,450.
+- **Is it right to leave an open or held question out of the catch-up list?** The ticket has the list run "through the latest that has been put to the room", with each right choice. For a question that's open or held, that would give the answer to anyone who rejoins, or joins under a second name, against rules 6 and 11. So it's neither listed nor counted until it closes. A player who has answered the open question gets no list, since theirs would start there.
 
 ## Rules that must always hold
 1. I never answer my own question, and I count in no pair for it.
@@ -16,6 +16,8 @@
 10. No question or vote opens while half or more of us are cut off, unless that has lasted five time limits without a break, while the quiz was paused.
 11. My question isn't used up or its answer shown, and my dispute isn't decided, until somebody has answered or voted.
 12. Given the same answers and strikes, the order of questions within a lap never changes anyone's score.
+13. My catch-up list goes only to me, and gives no other player's answer.
+14. Each right choice in a catch-up list is the one that its author starred.
 
 ## Other rules
 - Everyone who can reach the server is trusted, and a restart begins a new quiz.
@@ -41,11 +43,19 @@
 - A pause ends as soon as the room isn't short, at least two are connected, and most of those have typed `ready` during it. One is enough if only the last call is left.
 - Once the room has been short for five time limits without a break, all within one pause, being short doesn't keep that pause from ending. Nothing is announced as that clock starts or stops. If the pause ends with the room short, the missing players aren't expected until they rejoin. They keep their places, scores and questions.
 - The announcement of a pause, and `look`, say why it's paused and how to resume. While the room is short they name who's missing, and say when the rest can go on without them.
+- A result names at most eight pairs and counts the rest, with or without laps.
 - Equal scores share a place, and share the prize.
 - Where the tree forks at a question, its author follows the player most like them, and is shown in brackets. So does anyone else who didn't answer it.
 - The player most like another is one in their group who still looks like them, then the one with the most agreements less differences, then the first to have joined.
 - `rejoin` replaces the player's earlier connection. A lost key can't be recovered.
 - A connection is closed if it sends anything else before it has joined, gives a wrong key, takes five minutes over a line or is silent that long before joining, or falls 1,000 messages behind.
+
+### Catching up
+- On `join` and `rejoin`, a player is sent a list between the welcome and what's happening now. It makes no difference how they left, or whether their old connection is still open.
+- The list runs in order from the last question that they answered, or else the first, through the latest that has closed. It includes their own questions, and one that's being voted on.
+- A struck question isn't listed or counted, and neither is their answer to it. An open or held question isn't listed or counted either, and a player who has answered the open one gets no list.
+- Each line has the question's number, author and words, the right choice's letter and words, and the player's own letter if they answered.
+- Of more than ten, the latest ten are listed, under a line that counts the rest. With nothing to list, there's no heading.
 
 ### With `--lap N`, from 1 to 10
 - A lap is dealt when a new question is about to open and no dealt one is left, so after any waiting vote or pause. It has the first N unasked questions of every author, connected or not, or all if they have fewer.
@@ -53,7 +63,7 @@
 - The next author is drawn from those with a dealt question left. Their turns are counted over the whole quiz.
 - A dealt question can't be dropped, and `mine` marks it. One that's written after the deal waits for a later lap, even a late joiner's.
 - A held question stays in its lap. A lap is over when its last question closes, and that result is followed by the standings.
-- From the deal until then, `look` says which lap it is, and how many of its questions haven't closed. Its results say `points so far`, and the standings warn that its shares may still fall, even after a strike.
+- From the deal until then, `look` says which lap it is, and how many of its questions haven't closed. A player who joins or rejoins is sent that line too, after any catch-up list. The lap's results say `points so far`, and the standings warn that its shares may still fall, even after a strike.
 - A question earns the exact sum of its shares, and an author the exact sum over their questions. Each sum is rounded once, to the nearest hundredth with halves going up, and shown with two decimals. So an author's score needn't be the sum of their questions' figures, and a tiny share can show as `0.00`.
 - Places and the prize go by the rounded scores.
 - A strike hands a question's shares to the others in its lap, or else frees those pairs for later laps. No question changes lap, and none is dealt in its place.
