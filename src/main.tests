@@ -892,6 +892,210 @@ test "a question that's brought or dropped as a lap is dealt is either in it or 
   })
 }
 
+// ## Catching up
+
+const to_catch_up = "To catch you up:\n"
+const q1_line = "  Q1, set by ann: Capital of Australia? Answer: b) Canberra"
+const q2_line = "  Q2, set by ann: Symbol for tin? Answer: a) Sn"
+const q3_line = "  Q3, set by ann: Who wrote Middlemarch? Answer: b) Eliot"
+const all_but_ed: List<Text> = ["ann", "bo", "cy", "di"]
+
+// Opens the first of ann's three questions. Returns each player's line for rejoining.
+fn start_with_three_questions() -> ignorable Map<Text, Text> {
+  var rejoins = Map<Text, Text>()
+  for name in five { rejoins[name] = join(name) }
+  _ = say("ann", "ask Capital of Australia? | Sydney | *Canberra | Perth")
+  _ = say("ann", "ask Symbol for tin? | *Sn | Ti")
+  _ = say("ann", "ask Who wrote Middlemarch? | Austen | *Eliot")
+  expect go_on().contains("Q1, set by ann")
+  rejoins
+}
+
+fn play_next(players: [Text]) {
+  go_on(players)
+  expect each_says(players, "b").contains("Answer to Q")
+}
+
+// Returns what a new connection is sent after the welcome.
+fn arrive(connection: Str, greeting: Str) -> Text {
+  reply = say(connection, greeting)
+  after_welcome = reply.cut_text("\nWelcome back, ").1 else reply.cut_text("Type help for").1
+  (after_welcome else panic("no welcome")).cut('\n').1 else panic("nothing after the welcome")
+}
+
+// Returns ed's line for rejoining.
+fn ed_drops_and_misses_q2() -> Text {
+  rejoins = start_with_three_questions()
+  _ = say("ed", "a")
+  each_says(all_but_ed, "b")
+  close("ed")
+  go_on(all_but_ed)
+  wait(10s)  // The room waits for ed until the interval is over.
+  expect each_says(all_but_ed, "b").contains("Answer to Q2")
+  rejoins["ed"]
+}
+
+test "a player who comes back is caught up from their last answer, and nobody else is" {
+  with_server(() => {
+    expect say("phone", ed_drops_and_misses_q2()).ends_with("""
+      Welcome back, ed.
+      To catch you up:
+        Q1, set by ann: Capital of Australia? Answer: b) Canberra (you said a)
+        Q2, set by ann: Symbol for tin? Answer: a) Sn
+      We go on in 10s, or when all type: ready
+
+      """)
+    for name in all_but_ed { expect hear(name) == "ed is back.\n" }
+  })
+}
+
+// Returns each player's line for rejoining.
+fn ed_quits_after_q2() -> Map<Text, Text> {
+  rejoins = start_with_three_questions()
+  each_says(five, "b")
+  go_on()
+  expect each_says(five, "a").contains("Answer to Q2")
+  _ = say("ed", "quit")
+  rejoins
+}
+
+test "so is one who quit, and an author whose old connection is still open" {
+  with_server(() => {
+    rejoins = ed_quits_after_q2()
+    play_next(all_but_ed)
+    expect arrive("phone", rejoins["ed"])
+      .starts_with("{to_catch_up}{q2_line} (you said a)\n{q3_line}\nWe go on in")
+    expect arrive("tablet", rejoins["ann"])
+      .starts_with("{to_catch_up}{q1_line}\n{q2_line}\n{q3_line}\nWe go on in")
+    expect hear("ann") == "ed is back.\nYou've rejoined from somewhere else.\n"
+  })
+}
+
+test "a struck question isn't listed, and an answer to it doesn't start the list" {
+  with_server(() => {
+    rejoins = ed_quits_after_q2()
+    _ = say("bo", "dispute 2 why")
+    go_on(all_but_ed)
+    expect each_says(all_but_ed, "strike").contains("Q2 is struck")
+    play_next(all_but_ed)
+    expect arrive("phone", rejoins["ed"])
+      .starts_with("{to_catch_up}{q1_line} (you said b)\n{q3_line}\nWe go on in")
+    expect arrive("tablet", rejoins["ann"])
+      .starts_with("{to_catch_up}{q1_line}\n{q3_line}\nWe go on in")
+  })
+}
+
+test "nobody is caught up before the start" {
+  with_server(() => {
+    for name in five {
+      expect arrive(name, "join {name}").starts_with("We start once")
+    }
+  })
+}
+
+test "a latecomer is caught up from the first question" {
+  with_server(() => {
+    start_with_three_questions()
+    each_says(five, "a")
+    expect arrive("fay", "join fay").starts_with("{to_catch_up}{q1_line}\nWe go on in")
+    for name in five { expect hear(name) == "fay joined.\n" }
+  })
+}
+
+test "a player is caught up during a vote, and once the quiz is over" {
+  with_server(() => {
+    rejoins = start_with_three_questions()
+    each_says(five, "a")
+    _ = say("ed", "quit")
+    close("ed")
+    play_next(all_but_ed)
+    _ = say("bo", "dispute 2 why")
+    go_on(all_but_ed)
+    expect arrive("ed", rejoins["ed"])
+      .starts_with("{to_catch_up}{q1_line} (you said a)\n{q2_line}\nVote on Q2.")
+    expect say("ed", "keep") == "You voted to keep.\n"
+    expect each_says(all_but_ed, "keep").contains("Q2 stands (0 to strike, 4 to keep, 0 silent)")
+
+    play_next(five)
+    go_on()
+    results = go_on().cut_text("The quiz is over.").1 else panic("it isn't over")
+    expect arrive("phone", rejoins["ed"])
+      == "{to_catch_up}{q3_line} (you said b)\nThe quiz is over.{results}"
+  })
+}
+
+test "only the latest ten are listed, and an open question doesn't count as one" {
+  with_options("--questions 6", () => {
+    var heard = start_with_questions_from(["ann"; 6] + ["bo"; 6])
+    var players = copy five, lines = List<Text>()
+    for number in 1..=12 {
+      heading = heard.lines().first_where(line => line.starts_with("Q{number}, set by "))
+      lines.push("  {heading else panic("it wasn't asked")} Answer: a) yes\n")
+      if number == 11 {
+        expect arrive("ida", "join ida").starts_with("{to_catch_up}{lines[..10].join("")}Q11, set")
+        players.push("ida")
+      }
+
+      expect each_says(players, "a").contains("Answer to Q{number},")
+      if number >= 10 {
+        (name, earlier) = [
+          ("fay", ""),
+          ("gus", "Earlier ones not listed: 1. Type show N for any.\n"),
+          ("hal", "Earlier ones not listed: 2. Type show N for any.\n"),
+        ][number - 10]
+        expect arrive(name, "join {name}")
+          .starts_with("{to_catch_up}{earlier}{lines[number - 10..].join("")}We go on in")
+        players.push(name)
+      }
+
+      heard = go_on(players)
+    }
+  })
+}
+
+test "catching up gives nothing away about an open or held question" {
+  with_server(() => {
+    rejoins = start_with_three_questions()
+    expect arrive("fay", "join fay").starts_with("Q1, set by ann: Capital of Australia?\n")
+    _ = say("fay", "quit")
+    each_says(five, "a")
+    go_on()
+    list = "{to_catch_up}{q1_line} (you said a)\n"
+    expect arrive("phone", rejoins["ed"]).starts_with("{list}Q2, set by ann: Symbol for tin?\n")
+
+    expect next_news("ann").contains("nobody answered Q2")
+    expect arrive("tablet", rejoins["ed"]).starts_with("{list}The quiz is paused")
+    expect arrive("gus", "join gus").starts_with("{to_catch_up}{q1_line}\nThe quiz is paused")
+  })
+}
+
+test "a player who has answered the open question has nothing to catch up on until it closes" {
+  with_server(() => {
+    rejoins = start_with_three_questions()
+    each_says(five, "a")
+    go_on()
+    _ = say("ed", "b")
+    expect arrive("phone", rejoins["ed"]).starts_with("Q2, set by ann: Symbol for tin?\n")
+    each_says(all_but_ed, "a")
+    expect arrive("tablet", rejoins["ed"])
+      .starts_with("{to_catch_up}{q2_line} (you said b)\nWe go on in")
+  })
+}
+
+test "players who come back as a question closes each learn its answer once" {
+  with_server(() => {
+    rejoins = start_with_three_questions()
+    _ = (say("bo", "a"), say("cy", "b"), say("di", "c"))
+    lines = [("bo-2", rejoins["bo"]), ("ed", "a"), ("di-2", rejoins["di"])]
+    replies = simulate(only: [], () => tasks.map(lines, ((name, line)) => say(name, line)))
+    for (at, said) in [(0, "a"), (2, "c")] {
+      heard = replies[at] + hear(lines[at].0)
+      expect heard.count("{q1_line} (you said {said})\n") + heard.count("Answer to Q1") == 1
+      expect heard.count(q1_line) + heard.count("Answer to Q1") == 1
+    }
+  })
+}
+
 // ## Generated evenings
 
 fn check_with_scorer(evening: Evening, lap_size: LapSize?) {

@@ -6,6 +6,7 @@ import tasks
 import ./commands
 import ./protocol { Command, Greeting }
 import ./quiz { Quiz }
+import ./recap
 import ./refusal { Refusal }
 import ./roster { PlayerId }
 import ./wording
@@ -110,6 +111,10 @@ fn Room.open_session(edit self, edit tx: Tx, player: PlayerId, take welcome: Tex
   @outboxes.put(session, Outbox {})
   @game.roster.set_presence(player, :here)
   @tell(edit tx, session, welcome)
+  if wording.catch_up(@game.roster, recap.of(@game, player)) is some(list) {
+    @tell(edit tx, session, list)
+  }
+
   @tell(edit tx, session, wording.situation(@game, Clock.monotonic()))
   @move_on(edit tx)
   session

@@ -1,6 +1,7 @@
 // What players are told as the quiz goes along.
 import ./question { letter, Question }
 import ./quiz { Event, Pause, Quiz }
+import ./recap { Entry, Recap }
 import ./reports { indented_table, Laps, names }
 import ./roster { PlayerId, Roster }
 import ./round { Round }
@@ -47,6 +48,24 @@ fn sharing(game: Quiz) -> Text {
     A lap's questions count as asked at the same moment, so all of them that tell
     a new pair apart share its point equally.
     """
+}
+
+// Returns none if there's nothing to list.
+pub fn catch_up(roster: Roster, missed: Recap) -> Text? {
+  if missed.entries.is_empty() { return none }
+  var lines: List<Text> = ["To catch you up:"]
+  if missed.left_out > 0 {
+    lines.push("Earlier ones not listed: {missed.left_out}. Type show N for any.")
+  }
+
+  for entry in missed.entries { lines.push(catch_up_line(roster, entry)) }
+  lines.join("\n")
+}
+
+fn catch_up_line(roster: Roster, entry: Entry) -> Text {
+  said = if entry.own_answer is some(choice) { " (you said {letter(choice)})" } else { "" }
+  "  Q{entry.number}, set by {roster.name(entry.author)}: {entry.text} "
+    + "Answer: {letter(entry.right_choice)}) {entry.right_words}{said}"
 }
 
 pub fn who(game: Quiz) -> Text {
