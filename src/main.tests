@@ -919,8 +919,12 @@ fn play_next(players: [Text]) {
 // Returns what a new connection is sent after the welcome.
 fn arrive(connection: Str, greeting: Str) -> Text {
   reply = say(connection, greeting)
-  after_welcome = reply.cut_text("\nWelcome back, ").1 else reply.cut_text("Type help for").1
-  (after_welcome else panic("no welcome")).cut('\n').1 else panic("nothing after the welcome")
+  last_words = [
+    "Welcome back, ",
+    "share its point equally.",
+    "Type help for the commands.",
+  ].first_where(words => reply.contains(words)) else panic("no welcome")
+  reply.cut_text(last_words).1?.cut('\n').1 else panic("nothing after the welcome")
 }
 
 // Returns ed's line for rejoining.
@@ -1050,6 +1054,29 @@ test "only the latest ten are listed, and an open question doesn't count as one"
 
       heard = go_on(players)
     }
+  })
+}
+
+test "during a lap, the list is followed by which lap it is" {
+  with_options("--lap 3", () => {
+    expect arrive("phone", ed_drops_and_misses_q2()).starts_with("""
+      To catch you up:
+      {q1_line} (you said a)
+      {q2_line}
+      It's lap 1, with 1 question not closed.
+      We go on in
+      """)
+    play_next(all_but_ed + [Text("phone")])
+    expect arrive("fay", "join fay")
+      .starts_with("{to_catch_up}{q1_line}\n{q2_line}\n{q3_line}\nWe go on in")
+  })
+}
+
+test "the lap is named even if there's no list" {
+  with_options("--lap 3", () => {
+    start_with_three_questions()
+    expect arrive("fay", "join fay")
+      .starts_with("It's lap 1, with 3 questions not closed.\nQ1, set by ann")
   })
 }
 

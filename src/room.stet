@@ -115,7 +115,7 @@ fn Room.open_session(edit self, edit tx: Tx, player: PlayerId, take welcome: Tex
     @tell(edit tx, session, list)
   }
 
-  @tell(edit tx, session, wording.situation(@game, Clock.monotonic()))
+  @tell(edit tx, session, wording.look(@game, Clock.monotonic()))
   @move_on(edit tx)
   session
 }
