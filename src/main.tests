@@ -1132,8 +1132,9 @@ fn check_with_scorer(evening: Evening, lap_size: LapSize?) {
       if not clients.can_take(step) or (watcher.is_over and step.action is :wait) { continue }
       reply = clients.take_step(step)
       watcher.see_step(step, reply)
-      watcher.hear(if step.seat == 0 { reply } else { clients.listen(0) })
-      for seat in 1..5 { _ = clients.listen(seat) }
+      heard = List.filled_by(5, seat => clients.listen(seat))
+      watcher.hear(if step.seat == 0 { reply + heard[0] } else { heard[0] })
+      expect not heard.any(text => scorer.is_catching_up(text))  // It's only ever in the reply.
     }
 
     expect watcher.is_over

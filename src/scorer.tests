@@ -46,6 +46,9 @@ pub fn Scorer.see_step(edit self, step: Step, reply: Str) {
       @connected.add(player)
       @expected.add(player)
       if edit @poll is some(poll) { poll.in_room.add(player) }
+      var due = @catch_up(player)
+      if @lap_line() is some(line) { due.push(line) }
+      expect reply.lines().filter(line => is_catching_up(line)).join("\n") == due.join("\n")
     }
     :hang_up => @connected.swap_remove(player)
     :quit => {
@@ -118,17 +121,49 @@ fn Scorer.check_report(self, player: Int, query: Query, reply: Str) {
     :scores => expect unpadded(reply) == @sheet.standings()
     :alike => expect reply == "{@sheet.look_alikes()}\n"
     :tree => expect reply == "{@sheet.tree()}\n"
-    :look => match @sheet.open_lap {
-      some(lap) => {
-        left = @dealt().size + Int(@open is not none) + Int(@held is not none)
-        expect reply.starts_with("It's lap {lap}, with {left} question")
-      }
+    :look => match @lap_line() {
+      some(line) => expect reply.starts_with("{line}\n")
       none => expect not reply.contains("It's lap")
     }
     :mine => expect reply.lines()[1..].map(line => line.ends_with(" (in this lap)"))
       == @unasked.filter(asked => asked.author == player).map(asked => asked.lap is not none)
     :who | :help => {}
   }
+}
+
+fn Scorer.lap_line(self) -> Text? {
+  lap = try @sheet.open_lap
+  left = @dealt().size + Int(@open is not none) + Int(@held is not none)
+  "It's lap {lap}, with {left} question{if left == 1 { "" } else { "s" }} not closed."
+}
+
+pub fn is_catching_up(text: Str) -> Bool {
+  ["To catch you up", "Earlier ones", "? Answer: ", "It's lap"].any(words => text.contains(words))
+}
+
+// The scorer keeps a list as the quiz goes along, and starts it again at each of their answers.
+fn Scorer.catch_up(self, player: Int) -> List<Text> {
+  var lines = List<Text>()
+  for asked in @sheet.questions {
+    var line = "  Q{asked.number}, set by {@sheet.names[asked.author]}: {asked.text}"
+    line += " Answer: {Char("abc"[asked.right_choice])}) {choices[asked.right_choice]}"
+    if asked.picks.get(player) is some(pick) {
+      lines.clear()
+      line += " (you said {Char("abc"[pick])})"
+    }
+
+    lines.push(line)
+  }
+
+  if @open is some(open) and open.picks.has(player) { lines.clear() }
+  if lines.size > 10 {
+    earlier = lines.size - 10
+    lines.remove_range(0, earlier)
+    lines.insert(0, "Earlier ones not listed: {earlier}. Type show N for any.")
+  }
+
+  if not lines.is_empty() { lines.insert(0, "To catch you up:") }
+  lines
 }
 
 fn Scorer.result_at(self, at: Int) -> Text {
