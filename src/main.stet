@@ -8,6 +8,7 @@ import server/listener
 import ./commands
 import ./deck
 import ./quiz { Quiz }
+import ./recap
 import ./room { Shared }
 import ./secrecy
 import ./talk
@@ -21,6 +22,9 @@ claim never uses Quiz.withdraw except [commands.carry_out]
 claim never uses Quiz.dispute except [commands.carry_out]
 claim never uses Quiz.mark_ready except [commands.carry_out]
 claim never uses commands.carry_out except [room.Room.run]
+
+// Only a player who has just joined or rejoined is caught up.
+claim never uses recap.of except [room.Room.open_session]
 
 type Seconds = Int where 1 <= it <= 86_400
 

@@ -105,6 +105,14 @@ fn Room.rejoin(edit self, edit tx: Tx, key: Str) -> Session {
 }
 
 fn Room.open_session(edit self, edit tx: Tx, player: PlayerId, take welcome: Text) -> Session {
+  // A catch-up list is that player's own, and is put in no outbox but their new connection's.
+  claim before recap.of(_, reader) { reader == player }
+  claim before Room.tell(_, _, recipient, _) {
+    recipient == Session { player, serial: old @sessions_opened + 1 }
+  }
+
+  claim never uses Room.post except [Room.tell, Room.move_on]
+
   @sessions_opened += 1
   session = Session { player, serial: @sessions_opened }
   @sessions.put(player, session)

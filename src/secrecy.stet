@@ -5,6 +5,7 @@ import ./commands { Reply }
 import ./deck
 import ./protocol { Command }
 import ./quiz { Event, Quiz }
+import ./recap
 import ./refusal { Refusal }
 import ./roster { PlayerId }
 import ./wording
@@ -71,6 +72,7 @@ pub fn announcements_keep_secrets(
   game: Quiz,
   twin: Quiz,
   event: Event,
+  player: PlayerId,
   name: Str,
   key: Str,
   now: MonotonicTime,
@@ -83,6 +85,32 @@ pub fn announcements_keep_secrets(
   wording.event(game, event, now) == wording.event(twin, event, now)
     and wording.situation(game, now) == wording.situation(twin, now)
     and wording.welcome(game, name, key) == wording.welcome(twin, name, key)
+    and wording.look(game, now) == wording.look(twin, now)
+    and wording.catch_up(game.roster, recap.of(game, player))
+      == wording.catch_up(twin.roster, recap.of(twin, player))
+}
+
+// The same questions stand, and this player gave the same answers, whatever the others gave.
+spec fn differ_in_others_answers(game: Quiz, twin: Quiz, player: PlayerId) -> Bool {
+  identical(game.roster, twin.roster)
+    and game.open_answer_of(player) == twin.open_answer_of(player)
+    and game.history.rounds.size == twin.history.rounds.size
+    and every at, played in game.history.rounds {
+      other = twin.history.rounds[at]
+      played.number == other.number
+        and played.author == other.author
+        and played.question == other.question
+        and played.value.answer_of(player) == other.value.answer_of(player)
+    }
+}
+
+// **Catching up** gives no other player's answer, even to a question that has closed.
+pub fn catching_up_gives_no_other_answer(game: Quiz, twin: Quiz, player: PlayerId) -> Bool {
+  proved require differ_in_others_answers(game, twin, player)
+  claim result
+
+  wording.catch_up(game.roster, recap.of(game, player))
+    == wording.catch_up(twin.roster, recap.of(twin, player))
 }
 
 // ## Secrets stay where they are
