@@ -1,7 +1,8 @@
 // Plays the largest quiz that the limits allow against the built server: 100 players, each with ten
 // questions that fill a line. Everyone looks alike for 900 questions, which is the slowest case for
-// scoring. Then one player slips on each question, which makes the deepest tree. Half of the room
-// is cut off before the last call.
+// scoring, and one player is away for those, and then gets the longest catch-up list. Then one
+// player slips on each question, which makes the deepest tree. Half of the room is cut off before
+// the last call.
 //
 // It then plays one of the same size in a single lap, where the room is split on every question,
 // and points are shared in hundreds of different ways. No reply there may take a second.
@@ -17,6 +18,7 @@ const player_count = 100
 const question_count = 1_000
 const unanimous_count = 900
 const struck_number = 902
+const right_words: Text = "1".repeat(1_966)  // With these, a question's line has 2,000 bytes.
 
 type Client { socket: net.Conn, lines: Connection, key: Text = "" }
 
@@ -60,7 +62,7 @@ fn join_all(port: net.Port) -> List<Client> {
     client.say("join p{player}")
     client.key = client.skip_to("  rejoin ")
     for _ in 0..question_count / player_count {
-      client.say("ask Which? | *1 | 2 | 3 | 4 | 5 | ".pad_end(2_000, '6'))
+      client.say("ask Which? | *{right_words} | 2 | 3 | 4 | 5 | 6")
       client.skip_to("Got it.")
     }
 
@@ -79,7 +81,7 @@ fn play_question(edit clients: [Client], number: Int, losers: Set<Int>) -> Int {
   all_ready(edit clients)
   heading = clients[0].skip_to("Q{number}, set by p")
   author = heading.cut(':').0.to_int() else panic("the question has no author")
-  for player in 0..player_count {
+  for player in 0..clients.size {
     if player != author {
       clients[player].say(if losers.has(player) { "b" } else { "a" })
     }
@@ -98,6 +100,22 @@ fn strike(edit clients: [Client], author: Int) {
   }
 
   clients[0].skip_to("Q{struck_number} is struck")
+}
+
+// `authors` has the author of each question so far, and the player has answered none of them.
+fn catch_up(port: net.Port, key: Str, authors: [Int]) -> Client {
+  var client = Client(port)
+  client.key = key
+  in_time("catching up", () => {
+    client.say("rejoin {key}")
+    client.skip_to("Earlier ones not listed: {authors.size - 10}.")
+    for at in authors.size - 10..authors.size {
+      line = "  Q{at + 1}, set by p{authors[at]}: Which? Answer: a) {right_words}"
+      if client.next_line() != line { panic("the catch-up list is wrong") }
+    }
+  })
+
+  client
 }
 
 fn cut_off_half(edit clients: List<Client>, port: net.Port) {
@@ -125,6 +143,9 @@ fn check_ending(edit client: Client, expected: Scorecard) {
 
 fn play(port: net.Port) {
   var clients = join_all(port), expected = Scorecard {}, authors = List<Int>()
+  var absent = clients.remove(player_count - 1)
+  absent.say("quit")
+  absent.skip_to("Goodbye.")
   for number in 1..=question_count {
     loser = Size.of(number - unanimous_count - 1)
     losers = if loser is some(player) { Set.of([Int(player)]) } else { Set<Int>() }
@@ -132,6 +153,7 @@ fn play(port: net.Port) {
     authors.push(author)
     if loser is some(player) and number != struck_number { expected.record(author, player) }
     if number == unanimous_count {
+      clients.push(catch_up(port, absent.key, authors))
       clients[0].say("alike\nwho\ntree\nscores\nshow 1\nmine\nlook\nhelp")
       clients[0].skip_to("  p99 looks like p0, p1,")
       clients[0].skip_to("Commands:")

@@ -41,6 +41,14 @@ say $bo b
 say $cy a
 hear $bo 'ann earns 1 point for telling apart bo/cy.'
 
+# A latecomer looks in.
+di=6
+exec 6<> "$server"
+say $di 'join di'
+hear $di 'Q1, set by ann: Capital of Australia? Answer: b) Canberra'
+say $di quit
+hear $di 'Goodbye.'
+
 say $cy 'dispute 1 it ought to be Sydney'
 all_ready
 hear $bo 'Vote on Q1.'
