@@ -40,6 +40,16 @@ In the tree, each group forks at the earliest question that divides it:
 
 Letters from different scripts are different even if they look alike, so Latin `A` and Cyrillic `А` make two names, or two choices. NOTES.md has the finer rules.
 
+## Catching up
+
+A player who rejoins, or joins late, is sent the questions that they may have missed, before what's happening now:
+
+    To catch you up:
+      Q1, set by ann: Capital of Australia? Answer: b) Canberra (you said a)
+      Q2, set by ann: Symbol for tin? Answer: a) Sn
+
+The list starts at the last question that they answered, or else at the first. Of more than ten, it has the latest ten and counts the rest, which `show N` gives. Struck questions are left out. So is an open or held one, whose answer is still a secret. During a lap, they're also told which lap it is.
+
 ## Laps
 
 Whoever is drawn first finds every pair unclaimed, so the draw can decide the prize. Use `--lap N`, from 1 to 10, if you'd rather it didn't. A lap has the next N questions of every author, and they count as asked at the same moment. A pair pays in the first lap that tells it apart, and its point is shared equally among that lap's questions that do.
@@ -78,8 +88,9 @@ The server can't tell a dead connection from a quiet player. So one answer or ba
 - **Pauses.** Once the quiz has started, nothing opens while half or more of the expected players are cut off, unless it's paused and five time limits have run out. Those start when the room is found that short during the pause, and are canceled whenever it's found not to be. When the room checks, the quiz pauses and resumes exactly as described above. It gives up on a player who's cut off only as it starts, or as it resumes with half or more missing. Noticing who has dropped, quit or come back, checking each time that one does, and the words of a pause, are only tested. (quiz.stet)
 - **Silence.** A question or a vote is held exactly if it would close with no answer or ballot. No result or verdict is announced, and no score changes. The very same one is the next to open, and costs no second turn. Every question that stands was answered by somebody. (quiz.stet)
 - **Moving on** takes a question from its author only to ask it, unchanged and in their name. It enters the history as it closes, and leaves exactly when more than half of its voters, each counted once, vote to strike it. Once the quiz is over, the history never changes. That the room checks in time, who is in it, and which dispute comes up are only tested. (quiz.stet, vote.stet)
+- **Catching up.** A list covers exactly the standing questions from the player's last answer on, and so none if they've answered the open one. It holds the latest ten in order, each with its right choice and the player's own answer, and counts the rest. It never holds an open or held question, and its text is the same whatever the others answered. It's made only for a player who joins or rejoins, and addressed only to their new connection. Reading the author's star, the list's wording, and delivering it are only tested. (recap.stet, secrecy.stet, room.stet)
 - **The tree** has each player who answered a standing question once, and nobody else. No leaf holds two players who were told apart, and nobody is on the other side of a fork from their answer. That it forks at the earliest question, and whom a player who sat out follows, are only tested. (tree.stet)
-- **Secrets.** No reply to a command, refusal of one or announcement of the quiz's next step depends on the right choice of an open or held question, on the others' answers or ballots while those are open, or on the others' unasked questions. Opening a question lets out only its words, holding it nothing, closing it only its answers, and closing a vote only its count. Who has answered or voted, and how many questions each has left or has in the lap, are public. A vote's count can still give ballots away, as it does when they all agree. The proof stops at the text, and whether it's for the sender or for everyone. Delivering it, joining and leaving, keeping keys secret, and that the author's star leaves no mark on the right choice's words are only tested. Nothing checks how long a reply takes. (secrecy.stet)
+- **Secrets.** No reply to a command, refusal of one, catch-up list or announcement of the quiz's next step depends on the right choice of an open or held question, on the others' answers or ballots while those are open, or on the others' unasked questions. Opening a question lets out only its words, holding it nothing, closing it only its answers, and closing a vote only its count. Who has answered or voted, and how many questions each has left or has in the lap, are public. A vote's count can still give ballots away, as it does when they all agree. The proof stops at the text, and whether it's for the sender or for everyone. Delivering it, joining and leaving, keeping keys secret, and that the author's star leaves no mark on the right choice's words are only tested. Nothing checks how long a reply takes. (secrecy.stet)
 
 The proofs are about calls that return. A panic isn't ruled out: indexes and sums that the compiler can't prove are checked at run time, and a change that panics is dropped.
 
@@ -87,6 +98,6 @@ The proofs are about calls that return. A panic isn't ruled out: indexes and sum
 
 Everything else, including reading lines, printing the scores and the tree, the draw, the allowance, waking at a deadline, and players who act at the same time.
 
-- Generated evenings are played on the real server, on a simulated network, with and without laps, with up to five players, strikes, late joiners, network failures, and dropped and replaced connections. Every deal, result, verdict, pause, standing, tree and prize that one of the players hears is compared with what a scorer works out by pencil from the lines that were typed. (evenings.tests, scorer.tests, pencil.tests)
+- Generated evenings are played on the real server, on a simulated network, with and without laps, with up to five players, strikes, late joiners, network failures, and dropped and replaced connections. Every deal, result, verdict, pause, standing, tree and prize that one of the players hears is compared with what a scorer works out by pencil from the lines that were typed. So is every player's catch-up list, and nobody else may be sent it. (evenings.tests, scorer.tests, pencil.tests)
 - Such evenings are also played twice, with the other players' keys and secrets changed. All that one player is sent has to be the same, but for their own key and the seconds left. (disguise.tests)
 - test/evening.sh plays a quiz on the built server, and slow/largest.stet plays two of 100 players and 1,000 questions. One of those is a single lap, where each reply has to come within a second.
