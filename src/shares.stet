@@ -62,6 +62,8 @@ pub fn Shares.rounded(self) -> Hundredths {
 
     if count == 0 { continue }
     proof shares_are_whole(@counts.size, at + 1)
+
+    // Adding count / ways to the fraction keeps it equal to the parts that have been summed.
     proof adding_fractions(
       numerator.value(),
       denominator.value(),
