@@ -76,27 +76,51 @@ The server can't tell a dead connection from a quiet player. So one answer or ba
 
 ## What's proved
 
-- **Authors sit out.** A question never holds an answer from its author, and tells apart no pair that includes them. (round.stet)
-- **Scores.** A player's score for answering is the number of standing questions where they chose the starred answer. Without laps, an author's score is exactly the number of pairs that their questions were the first to tell apart. Each pair pays once: before any rounding, all the points add up to the number of pairs that no longer look alike. (history.stet, quiz.stet)
-- **Shares.** A pair's point is split equally among the standing questions that tell it apart in the first lap that does, and those shares add up to exactly one point. What a question or an author earns is the exact sum of their shares, rounded once to the nearest hundredth, with halves going up. The same questions and answers in the same laps give everyone the same scores, in whatever order they were asked. (history.stet, shares.stet)
-- **Dealing.** A lap is dealt exactly when a new question opens with no dealt one left, and never while a vote is waiting. It takes the first N unasked questions of every author, or all if they have fewer. No command adds a question to it or takes one out, and only dealt questions are asked. A question, even if it's held, enters the history in the lap that it was dealt in. That the draw favors those with the fewest turns, and what players are told of a lap, including `so far` and when it's over, are only tested. (quiz.stet, commands.stet)
-- **Standings.** Each lists every player once with that score, highest first, and equal scores share a place. The prize goes to each author who has scored and whom nobody has beaten. (ranking.stet)
-- **Striking** a question leaves the very history that there would have been without it, with every other question in the same lap. Scores aren't stored, and are worked out from that history. (history.stet)
-- **Commands.** A command leaves the history, and the others' answers, ballots and unasked questions, as they were. The sender's own questions gain just the one that they bring, or lose just the one that they drop. While a question or a vote is open, anyone but its author has their first valid answer or ballot taken, and never a second. No other code can answer or vote for a player. (commands.stet, main.stet)
-- **Connections.** A command acts for its connection's player, and only while the room has that connection down as theirs. Keeping that record, as players join, rejoin and quit, is only tested. (room.stet)
-- **Time.** Each question, vote and last call is given the whole time limit, which no command changes. When the room checks, a question or a vote is closed or held exactly if its time is up or everyone in the room has acted. Nothing opens for 10 seconds after a result unless all are ready, and no question or vote opens with fewer than two players connected. The quiz ends only when a last call runs out or all are ready, with nothing left to ask or vote on, and more than half of the expected players connected. (quiz.stet)
-- **Pauses.** Once the quiz has started, nothing opens while half or more of the expected players are cut off, unless it's paused and five time limits have run out. Those start when the room is found that short during the pause, and are canceled whenever it's found not to be. When the room checks, the quiz pauses and resumes exactly as described above. It gives up on a player who's cut off only as it starts, or as it resumes with half or more missing. Noticing who has dropped, quit or come back, checking each time that one does, and the words of a pause, are only tested. (quiz.stet)
-- **Silence.** A question or a vote is held exactly if it would close with no answer or ballot. No result or verdict is announced, and no score changes. The very same one is the next to open, and costs no second turn. Every question that stands was answered by somebody. (quiz.stet)
-- **Moving on** takes a question from its author only to ask it, unchanged and in their name. It enters the history as it closes, and leaves exactly when more than half of its voters, each counted once, vote to strike it. Once the quiz is over, the history never changes. That the room checks in time, who is in it, and which dispute comes up are only tested. (quiz.stet, vote.stet)
-- **Catching up.** A list covers exactly the standing questions from the player's last answer on, and so none if they've answered the open one. It holds the latest ten in order, each with its right choice and the player's own answer, and counts the rest. It never holds an open or held question, and its text is the same whatever the others answered. It's made only for a player who joins or rejoins, and addressed only to their new connection. Reading the author's star, the list's wording, and delivering it are only tested. (recap.stet, secrecy.stet, room.stet)
-- **The tree** has each player who answered a standing question once, and nobody else. No leaf holds two players who were told apart, and nobody is on the other side of a fork from their answer. That it forks at the earliest question, and whom a player who sat out follows, are only tested. (tree.stet)
-- **Secrets.** No reply to a command, refusal of one, catch-up list or announcement of the quiz's next step depends on the right choice of an open or held question, on the others' answers or ballots while those are open, or on the others' unasked questions. Opening a question lets out only its words, holding it nothing, closing it only its answers, and closing a vote only its count. Who has answered or voted, and how many questions each has left or has in the lap, are public. A vote's count can still give ballots away, as it does when they all agree. The proof stops at the text, and whether it's for the sender or for everyone. Delivering it, joining and leaving, keeping keys secret, and that the author's star leaves no mark on the right choice's words are only tested. Nothing checks how long a reply takes. (secrecy.stet)
+The proofs cover the rules of the game. For every rule below, these parts are only tested:
 
-The proofs are about calls that return. A panic isn't ruled out: indexes and sums that the compiler can't prove are checked at run time, and a change that panics is dropped.
+- **Reading what's typed,** including which choice the author starred, and that the star leaves no mark on its words.
+- **Wording and delivering** what players are told.
+- **Keeping track of players:** whose key is whose, and who is connected, has quit or has typed `ready`. A player here is a name, so nothing stops one person from being two.
+- **Checking in time.** The rules for time and pauses say what happens when the server checks the quiz. That it checks at each deadline, and whenever a player acts, comes or goes, isn't proved.
+
+A question *stands* once it has closed, unless it's struck. The *history* is the standing questions, with their answers.
+
+### Scores
+
+- **Authors sit out.** A question never holds an answer from its author, and tells apart no pair that includes them. (round.stet)
+- **Answering.** A player scores one for each standing question where they chose the right answer. (history.stet)
+- **Setting.** Without laps, an author scores one for each pair that their questions were the first to tell apart. With or without laps, each pair that's been told apart pays exactly one point in all, before rounding. (history.stet, quiz.stet)
+- **Shares.** A pair pays in the first lap that tells it apart, and its point is split equally among that lap's standing questions that do. A question or an author earns the exact sum of their shares, rounded once to the nearest hundredth, with halves going up. The order of questions within a lap changes no score. (history.stet, shares.stet)
+- **Standings.** Each lists every player once, highest score first, and equal scores share a place. The prize goes to each author who has scored and whom nobody has beaten. (ranking.stet)
+- **Striking** a question leaves the history as if it had never been asked, with every other question in the same lap. Scores aren't stored, and are worked out from the history. (history.stet)
+- **The tree** has each player who answered a standing question once, and nobody else. Two players who were told apart never share a leaf, and nobody is on the other side of a fork from their answer. That it forks at the earliest question, and whom a player who sat out follows, are only tested. (tree.stet)
+
+### Questions and votes
+
+- **Nobody acts for you.** A command acts for the player whose connection it came on, and not once that connection has quit or been replaced. No command changes the history, or anyone else's answer, ballot or unasked questions. (commands.stet, room.stet, main.stet)
+- **One answer, one ballot.** While a question or a vote is open, anyone but the question's author has their first valid answer or ballot taken, and never a second. Nothing else answers or votes for them. (commands.stet, quiz.stet)
+- **No question is lost.** It stays its author's until they drop it or it's asked, unchanged and in their name. It enters the history as it closes. Once the quiz is over, the history never changes. (commands.stet, quiz.stet)
+- **Votes.** A question is struck exactly when more than half of its voters, each counted once, vote to strike it. That a dispute leads to a vote, on the question that it named, and only once, is only tested. (quiz.stet, vote.stet)
+- **Dealing.** A lap is dealt exactly when a new question opens with no dealt one left, and never while a vote is waiting. It takes the first N unasked questions of every author, or all if they have fewer. Only dealt questions are asked, no command adds or removes one, and each is scored in its own lap, even if it's held. That the draw favors those with the fewest turns is only tested. (quiz.stet, commands.stet)
+
+### Time and pauses
+
+- **Time.** A question or a vote stays open until its whole time limit is up, or everyone in the room has acted. No command changes that limit. After a result, nothing opens for 10 seconds unless all are ready. No question or vote opens with fewer than two players connected. (quiz.stet)
+- **Silence.** A question or a vote is held exactly if it would close with no answer or ballot. There's no result, and no score changes. It's the next to open, and costs its author no second turn. One answer or ballot is enough to close it, however many players are cut off. (quiz.stet)
+- **Pauses.** The quiz pauses and resumes as "When the network fails" says. Nothing opens while half or more of the players are cut off, unless that has lasted five time limits of a pause, without a break. That doesn't count those who quit, who were cut off when the quiz started, or whom the rest have already gone on without, until they rejoin. (quiz.stet)
+- **The end.** The quiz ends only when the last call has had its whole time limit, or all are ready. Nothing can be left to ask or vote on, and more than half of the players have to be connected, counted as for a pause. (quiz.stet)
+
+### What players learn
+
+- **Secrets.** Nothing that a player is told in reply to a command, in a catch-up list, or as the quiz moves on depends on these: the right choice of an open or held question, the others' answers to an open question, their ballots, or what their unasked questions say. Opening a question lets out only its words, closing it only its answers, and closing a vote only its count. (secrecy.stet)
+- **What isn't secret.** Anyone can see who has answered or voted, and how many questions each player has left. A vote's count can give ballots away, as it does when they all agree. That keys stay secret, and that news of joining and leaving gives nothing away, are only tested. Nothing checks how long a reply takes.
+- **Catching up.** A list covers the standing questions from the player's last answer on, and so none if they've answered the open one. It holds the latest ten in order, each with its right choice and the player's own answer, and counts the rest. It never holds an open or held question, and is the same whatever the others answered. It's addressed only to the connection on which that player joined or rejoined. (recap.stet, secrecy.stet, room.stet)
+
+The proofs don't rule out a panic. Indexes and sums that the compiler can't prove are checked as the server runs, and a step that panics is undone.
 
 ## What's only tested
 
-Everything else, including reading lines, printing the scores and the tree, the draw, the allowance, waking at a deadline, and players who act at the same time.
+Everything else, including the options, when the quiz starts, the allowance, and players who act at the same time.
 
 - Generated evenings are played on the real server, on a simulated network, with and without laps, with up to five players, strikes, late joiners, network failures, and dropped and replaced connections. Every deal, result, verdict, pause, standing, tree and prize that one of the players hears is compared with what a scorer works out by pencil from the lines that were typed. So is every player's catch-up list, and nobody else may be sent it. (evenings.tests, scorer.tests, pencil.tests)
 - Such evenings are also played twice, with the other players' keys and secrets changed. All that one player is sent has to be the same, but for their own key and the seconds left. (disguise.tests)
