@@ -7,11 +7,15 @@
 // It then plays one of the same size in a single lap, where the room is split on every question,
 // and points are shared in hundreds of different ways. No reply there may take a second.
 //
-// It takes about two minutes. Give it the server's path in PROGRAM, and a free port in PORT.
+// A third is like that, but with a time limit of two seconds, and 30 players who ask for the scores
+// keep the server busy past the last question's deadline.
+//
+// It takes about three minutes. Give it the server's path in PROGRAM, and a free port in PORT.
 import exec
 import net
 import random
 import settings
+import tasks
 import server/listener { Connection }
 
 const player_count = 100
@@ -77,10 +81,15 @@ fn all_ready(edit clients: [Client]) {
 }
 
 // Returns the question's author.
-fn play_question(edit clients: [Client], number: Int, losers: Set<Int>) -> Int {
+fn open_question(edit clients: [Client], number: Int) -> Int {
   all_ready(edit clients)
   heading = clients[0].skip_to("Q{number}, set by p")
-  author = heading.cut(':').0.to_int() else panic("the question has no author")
+  heading.cut(':').0.to_int() else panic("the question has no author")
+}
+
+// Returns the question's author.
+fn play_question(edit clients: [Client], number: Int, losers: Set<Int>) -> Int {
+  author = open_question(edit clients, number)
   for player in 0..clients.size {
     if player != author {
       clients[player].say(if losers.has(player) { "b" } else { "a" })
@@ -207,12 +216,15 @@ fn in_time(what: Str, exchange: fn() fails listener.EndReason) {
   if not what.is_empty() { Console.print("{what}: {taken.ms()} ms") }
 }
 
+fn draw_losers(edit rng: random.Rng) -> Set<Int> {
+  everyone = List.filled_by(player_count, at => Int(at))
+  Set.of(everyone.filter(player => rng.below(player_count) < player))
+}
+
 fn play_one_lap(port: net.Port) {
   var clients = join_all(port), lap = List<Played>(), rng = random.new(1)
   for number in 1..=question_count {
-    losers = Set.of(
-      List.filled_by(player_count, at => Int(at)).filter(player => rng.below(player_count) < player)
-    )
+    losers = draw_losers(edit rng)
     in_time(if number == question_count { "the last question" } else { "" }, () => {
       lap.push(Played { author: play_question(edit clients, number, losers), losers })
     })
@@ -244,18 +256,50 @@ fn play_one_lap(port: net.Port) {
   check_shares(edit clients[0], shared_points(lap))
 }
 
+// ## Busy at a deadline
+
+fn play_busy(port: net.Port) {
+  var clients = join_all(port), rng = random.new(2)
+  for number in 1..question_count {
+    _ = play_question(edit clients, number, draw_losers(edit rng))
+  }
+
+  author = open_question(edit clients, question_count)
+  others = List.filled_by(player_count, at => at).filter(player => player != author)
+  clients[others[0]].say("b")
+  _ = tasks.sleep(500ms)
+  for player in others[1..31] { clients[player].say("scores") }
+  _ = tasks.sleep(300ms)
+  for player in others[31..] { clients[player].say("a") }
+
+  for player in others[31..] { clients[player].skip_to("You answered a.") }
+  choosers = others[31..].map(player => "p{player}").join(", ")
+  if clients[author].skip_to("  * a) {right_words}  <- ") != choosers { panic("an answer is lost") }
+}
+
+table Kind | options: Str {
+  no_laps  | ""
+  one_lap  | "--lap 10"
+  busy     | "--lap 10 --seconds 2"
+}
+
 fn main() {
   program = Env.get("PROGRAM") else panic("PROGRAM isn't set")
   port = settings.port("PORT") else panic("PORT isn't set")
-  for has_laps in [false, true] {
+  for kind in Kind.all {
     var words: List<Text> = ["--listen", "127.0.0.1:{port}", "--questions", "10"]
-    if has_laps { words += [Text("--lap"), "10"] }
+    for word in kind.options.words() { words.push(word) }
     command = exec.any_program(program, words)
     :started(server) = exec.start(command, exec.Start { output: :pipe, error: :inherit })
       else panic("the server didn't start")
     if Exec.stream(server, :output)?.next() is none { panic("the server didn't start") }
 
-    if has_laps { play_one_lap(port) } else { play(port) }
+    match kind {
+      :no_laps => play(port)
+      :one_lap => play_one_lap(port)
+      :busy => play_busy(port)
+    }
+
     if exec.stop(server, :term, 10s) is not :exited(0) { panic("the server didn't stop cleanly") }
   }
 }

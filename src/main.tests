@@ -669,6 +669,60 @@ test "the quiz doesn't sit out the five time limits once most of the room is bac
   })
 }
 
+// ## A server that's held up
+
+// Suspends the server for three seconds, while each connection sends its text. Returns all that
+// each is sent until two seconds after that.
+fn say_while_suspended(texts: [(Str, Str)]) -> List<Text> {
+  scenarios.main_host().pause(3s)
+  _ = tasks.map(texts, ((name, text)) => write_bytes(name, "{text}\n", 0s))
+  wait(5s)
+  tasks.map(texts, ((name, _)) => hear(name))
+}
+
+test "answers that arrive while the server is suspended count" {
+  with_options("--seconds 2", () => {
+    start_with_five(question_count: 1)
+    replies = say_while_suspended([("bo", "a"), ("cy", "a"), ("di", "b"), ("ed", "b")])
+    for at, reply in replies {
+      expect reply.starts_with("You answered {["a", "b"][at / 2]}.\n")
+    }
+
+    expect hear("ann").contains("ann earns 4 points")
+  })
+}
+
+test "a server that isn't held up closes a question at its deadline" {
+  with_options("--seconds 2", () => {
+    start_with_five(question_count: 1)
+    _ = say("bo", "a")
+    expect say("cy", "look").ends_with("within 2s.\n")
+    expect write_bytes("cy", "", 2s).bytes().starts_with("\nAnswer to Q1")
+    wait(1s)
+    expect say("cy", "a") == "Sorry, no question is open.\n"
+  })
+}
+
+test "ballots that arrive while the server is suspended count" {
+  with_options("--seconds 2", () => {
+    play_first_question(question_count: 1)
+    _ = say("bo", "dispute 1 why")
+    expect go_on().contains("Vote on Q1")
+    _ = say_while_suspended(five[1..].map(name => (name[..], "strike")))
+    expect hear("ann").contains("Q1 is struck (4 to strike, 0 to keep, 0 silent)")
+  })
+}
+
+test "a last-call dispute that arrives while the server is suspended counts" {
+  with_options("--seconds 2", () => {
+    play_first_question(question_count: 1)
+    expect go_on().contains("Last call")
+    _ = say_while_suspended([("bo", "scores"), ("cy", "who"), ("ed", "dispute 1 wrong")])
+    heard = hear("ann")
+    expect heard.contains("Vote on Q1. ed says: wrong") and not heard.contains("The quiz is over")
+  })
+}
+
 // ## Laps
 
 fn settings_with(options: Str) -> List<Text> {
