@@ -723,6 +723,91 @@ test "a last-call dispute that arrives while the server is suspended counts" {
   })
 }
 
+type Business = question | vote | last_call
+
+// What a player may do besides acting. None of it should cost them their say, or hold the room up.
+type Habit =
+  | plain
+  | asks_for_reports
+  | never_reads
+  | sends_long_line
+  | stops_mid_line
+  | reconnects
+  | hangs_up
+
+type Tenths = Int where 0 <= it < 100
+
+// `sent_at` counts from the start of a time limit of ten seconds.
+data Conduct { acts: Bool, habit: Habit, sent_at: Tenths }
+data HoldUp { starts_at: Tenths, length: Tenths }
+
+// Leaves half a second for the steps between the start of a time limit and its first drawn moment.
+fn scaled(moment: Tenths) -> Duration { 95ms * moment }
+
+fn Conduct.follow(self, name: Str, rejoin: Str, line: Str) {
+  wait(scaled(@sent_at))
+  act = if @acts { "{line}\n" } else { "" }
+  text = match @habit {
+    :plain => act
+    :asks_for_reports | :hangs_up => "{"scores\n\nwho\n".repeat(20)}{act}"
+    :never_reads => "{"help\n".repeat(300)}{act}"
+    :sends_long_line => "{"x".repeat(5_000)}\n{act}"
+    :stops_mid_line => "{act}{"x".repeat(5_000)}"
+    :reconnects => "{rejoin}\n{act}"
+  }
+
+  _ = write_bytes(if @habit is :reconnects { "{name}-2" } else { name }, text, 0s)
+  if @habit is :hangs_up { close(name) }
+}
+
+test "whatever holds the server up, all that's sent in time counts, and it closes soon after" (
+  business: Business,
+  first: Conduct,
+  others: [Conduct; 3],
+  hold_up: HoldUp,
+) {
+  set_time_limit(120s)
+
+  // bo always acts, so that nothing is held. Nobody else disputes, or his could be lost unnoticed.
+  conducts = [Conduct { ..first, acts: true }]
+    + others[..].map(other => Conduct { ..other, acts: other.acts and business is not :last_call })
+  var actors = List<Text>()
+  for at, conduct in conducts {
+    if conduct.acts { actors.push(five[at + 1]) }
+  }
+
+  (line, outcome) = match business {
+    :question => ("a", "  * a) yes  <- {actors.join(", ")}\n")
+    :vote => ("strike", "({actors.size} to strike, 0 to keep, {4 - actors.size} silent)")
+    :last_call => ("dispute 1 wrong", "bo disputes Q1.")
+  }
+
+  with_options("--seconds 10", () => {
+    rejoins = start_with_five(question_count: 1)
+    if business is not :question {
+      _ = split_the_room()
+      if business is :vote { _ = say("bo", "dispute 1 why") }
+      go_on()
+    }
+
+    opened_at = Clock.monotonic()
+    _ = tasks.all(
+      () => tasks.map_index(
+        4,
+        at => conducts[at].follow(five[at + 1], rejoins[five[at + 1]], line),
+      ),
+      () => {
+        wait(scaled(hold_up.starts_at))
+        scenarios.main_host().pause(scaled(hold_up.length) * 2)
+      },
+    )
+
+    resumed_after = scaled(hold_up.starts_at) + scaled(hold_up.length) * 2
+    wait(opened_at + max(resumed_after, 10s) + 1.5s - Clock.monotonic())
+    expect hear("ann").contains(outcome)
+  })
+}
+
 // ## Laps
 
 fn settings_with(options: Str) -> List<Text> {
