@@ -1,5 +1,6 @@
 // Reads the lines that players type.
 import unicode
+import ./limits
 import ./question { Choice, Question }
 import ./refusal { Refusal }
 import ./vote { Ballot }
@@ -48,7 +49,15 @@ pub type Command =
   | help
   | quit
 
-pub fn parse_command(bytes: [u8]) -> Command {
+// Reads all that a player sent before a line feed. Returns none if the line is blank.
+pub fn parse_line(bytes: [u8]) -> Command? {
+  line = bytes.strip_suffix("\r") else bytes
+  if line.size > limits.max_line_size { fail Refusal.line_too_long }
+  if line.trim().is_empty() { return none }
+  parse_command(line)
+}
+
+fn parse_command(bytes: [u8]) -> Command {
   line = split_line(bytes)
   match (line.word[..], line.rest[..]) {
     ("ask", written) => :ask(question.parse(written))

@@ -31,3 +31,5 @@ pub table Refusal  | message: Text {
   no_reason        | "say why, as in: dispute 3 Perth is right too"
   already_disputed | "that question has been disputed already, and gets only one vote."
 }
+
+pub fn Refusal.apology(self) -> Text { "Sorry, {@message}" }

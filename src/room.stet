@@ -12,7 +12,7 @@ import ./roster { PlayerId }
 import ./wording
 
 const max_unsent_messages = 1_000  // A player who falls further behind is disconnected.
-const mail_arrived = tasks.Notify.new()
+const session_changed = tasks.Notify.new()
 pub const deadline_moved = tasks.Notify.new()
 
 pub shared port Shared = SharedState<Room>
@@ -43,24 +43,36 @@ pub fn new(take game: Quiz) -> SharedState<Room> {
 
 // ## Mail
 
-pub fn mail_signal(session: Session) -> tasks.Notify { mail_arrived.derive(session.serial) }
+// Wakes both of a connection's tasks.
+pub fn signal(session: Session) -> tasks.Notify { session_changed.derive(session.serial) }
 
 fn Room.post(edit self, edit tx: Tx, session: Session, message: Frozen<Text>) {
   edit outbox = @outboxes.at_to_edit(session)
   if outbox.is_last { return }
   outbox.is_last = outbox.messages.size >= max_unsent_messages
   outbox.messages.push(if outbox.is_last { Frozen.of("You fell too far behind.") } else { message })
-  tx.wake_all(mail_signal(session))
+  tx.wake_all(signal(session))
 }
 
 fn Room.tell(edit self, edit tx: Tx, session: Session, take message: Text) {
   @post(edit tx, session, Frozen.of(message))
 }
 
+pub fn Room.refuse(edit self, edit tx: Tx, session: Session, reason: Refusal) {
+  @tell(edit tx, session, reason.apology())
+}
+
 fn Room.dismiss(edit self, edit tx: Tx, session: Session, take message: Text) {
   @tell(edit tx, session, message)
-  @outboxes.at_to_edit(session).is_last = true
+  @close_outbox(edit tx, session)
 }
+
+pub fn Room.close_outbox(edit self, edit tx: Tx, session: Session) {
+  @outboxes.at_to_edit(session).is_last = true
+  tx.wake_all(signal(session))
+}
+
+pub fn Room.is_closing(self, session: Session) -> Bool { @outboxes.at(session).is_last }
 
 fn Room.announce(edit self, edit tx: Tx, take message: Text) {
   shared_message = Frozen.of(message)
@@ -71,8 +83,10 @@ pub fn Room.has_mail(self, session: Session) -> Bool {
   not @outboxes.at(session).messages.is_empty()
 }
 
-pub fn Room.take_mail(edit self, session: Session) -> Outbox {
-  replace(edit @outboxes.at_to_edit(session), Outbox {})
+pub fn Room.take_mail(edit self, edit tx: Tx, session: Session) -> Outbox {
+  tx.wake_all(signal(session))
+  is_last = @is_closing(session)
+  replace(edit @outboxes.at_to_edit(session), Outbox { is_last })
 }
 
 // ## Coming and going
@@ -130,12 +144,18 @@ fn Room.open_session(edit self, edit tx: Tx, player: PlayerId, take welcome: Tex
 
 fn Room.is_current(self, session: Session) -> Bool { @sessions.get(session.player) == session }
 
-// Called once for each session, when its connection ends.
-pub fn Room.leave(edit self, edit tx: Tx, session: Session) {
-  @outboxes.remove(session)
+// No more lines will come from this session, though its last mail may still go out.
+pub fn Room.hang_up(edit self, edit tx: Tx, session: Session) {
+  @close_outbox(edit tx, session)
   if not @is_current(session) { return }
   @unseat(edit tx, session.player, :dropped)
   @move_on(edit tx)
+}
+
+// Called once for each session, when its connection ends.
+pub fn Room.leave(edit self, edit tx: Tx, session: Session) {
+  @hang_up(edit tx, session)
+  @outboxes.remove(session)
 }
 
 fn Room.unseat(edit self, edit tx: Tx, player: PlayerId, presence: roster.Presence) {

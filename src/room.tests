@@ -15,9 +15,9 @@ test "a player who reads nothing is cut off, and the others aren't" {
     busy = state.rejoin(edit tx, key)
   }
 
-  mail = state.take_mail(slow)
+  mail = state.take_mail(edit tx, slow)
   expect mail.is_last and mail.messages.size == 1_001
-  expect not state.take_mail(busy).is_last
+  expect not state.take_mail(edit tx, busy).is_last
   expect state.outboxes.size() == 2  // The connections that ended left nothing behind.
 }
 

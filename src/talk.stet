@@ -1,13 +1,14 @@
 // Handles one connection: it seats the player, passes on their lines, and sends them their mail.
 import net
 import shared_state
+import tasks
 import server/listener { Connection, EndReason }
 import ./limits
 import ./protocol
-import ./refusal { Refusal }
 import ./room { Session, Shared }
 
 const how_to_join = "Type: join NAME (or, to come back: rejoin KEY)"
+const max_read_ahead = 1 << 20  // in bytes, for each connection
 
 pub const options: listener.Options = listener.Options {
   idle_timeout: 5m,
@@ -30,10 +31,6 @@ pub fn handle_connection(edit connection: Connection) {
   play(edit connection, seat)
 }
 
-fn refuse(edit connection: Connection, reason: Refusal) {
-  connection.send("Sorry, {reason.message}\n")
-}
-
 // Returns none if the caller is to be sent away.
 fn admit(edit connection: Connection) -> Seat? {
   loop {
@@ -44,7 +41,7 @@ fn admit(edit connection: Connection) -> Seat? {
     // A stranger may be speaking another protocol, so anything else ends the connection.
     greeting = protocol.parse_greeting(bytes) catch _ { break }
     session = shared_state.change(Shared, (state, tx) => state.admit(edit tx, greeting)) catch e {
-      refuse(edit connection, e)
+      connection.send("{e.apology()}\n")
       if e is :wrong_key { return none }
       continue
     }
@@ -56,35 +53,76 @@ fn admit(edit connection: Connection) -> Seat? {
   none
 }
 
+// Mail is sent by a task of its own, so that lines can be read even while a write is stuck.
 fn play(edit connection: Connection, seat: Seat) {
-  loop {
-    mail = shared_state.change(Shared, (state, _) => state.take_mail(seat.session))
-    connection.send(mail.messages.map(message => "{message.value}\n").join(""))
-    if mail.is_last { return }
+  connection.flush()
+  (socket, session) = (connection.socket, seat.session)
+  (failure, _) =
+    tasks.all(() => listen_to_end(edit connection, session), () => send_mail(socket, session))
+  if failure is some(reason) { fail reason }
+}
 
-    line = next_line(edit connection, seat) else continue
-    if line.trim().is_empty() { continue }
-    run_line(seat.session, line) catch reason { refuse(edit connection, reason) }
+// A failure is returned, since passing it up would cancel the sending of the last replies.
+fn listen_to_end(edit connection: Connection, session: Session) -> EndReason? {
+  var failure: EndReason? = none
+  listen(edit connection, session) catch reason { failure = reason }
+  shared_state.change(Shared, (state, tx) => state.hang_up(edit tx, session))
+  failure
+}
+
+fn listen(edit connection: Connection, session: Session) {
+  signal = room.signal(session)
+  while tasks.yield_now() {
+    // A player's next line waits until they've made room for its reply.
+    _ = signal.wait_until(forever, () => not has_mail(session) or is_closing(session))
+    if is_closing(session) { return }
+    if run_next_line(edit connection, session) { continue }
+
+    connection.mark_idle()
+    _ = connection.wait_for_more_input_or(signal, forever, () => is_closing(session))
   }
+}
+
+// Returns false if no whole line is buffered. It never waits.
+fn run_next_line(edit connection: Connection, session: Session) -> Bool {
+  (line, rest) = connection.buffered().cut('\n')
+  size = line.size
+  if rest is none {
+    // What's left of an endless line is still enough to have it refused.
+    if size > max_read_ahead { connection.skip(size - 2 * limits.max_line_size) }
+    return false
+  }
+
+  run_line(session, line) catch reason {
+    shared_state.change(Shared, (state, tx) => state.refuse(edit tx, session, reason))
+  }
+
+  connection.skip(size + 1)
+  true
 }
 
 fn run_line(session: Session, line: [u8]) {
-  command = protocol.parse_command(line)
+  command = protocol.parse_line(line) else return
   shared_state.change(Shared, (state, tx) => state.run(edit tx, session, command))
 }
 
-// Returns none if mail came first, or the line was too long.
-fn next_line(edit connection: Connection, seat: Seat) -> List<u8>? {
-  connection.mark_idle()
-  connection.read_line_or(
-    limits.max_line_size,
-    room.mail_signal(seat.session),
-    () => shared_state.read(Shared, state => state.has_mail(seat.session)),
-  ) catch :too_long {
-    connection.skip_line()
-    refuse(edit connection, :line_too_long)
-    none
+fn send_mail(socket: net.ConnId, session: Session) {
+  while room.signal(session).wait_until(forever, () => has_mail(session) or is_closing(session)) {
+    mail = shared_state.change(Shared, (state, tx) => state.take_mail(edit tx, session))
+    text = mail.messages.map(message => "{message.value}\n").join("")
+    (outcome, _) = net.write_counted(socket, text, options.write_timeout)
+    if mail.is_last or outcome is not :sent { break }
   }
+
+  shared_state.change(Shared, (state, tx) => state.close_outbox(edit tx, session))
+}
+
+fn has_mail(session: Session) -> Bool {
+  shared_state.read(Shared, state => state.has_mail(session))
+}
+
+fn is_closing(session: Session) -> Bool {
+  shared_state.read(Shared, state => state.is_closing(session))
 }
 
 // The listener calls this whenever a connection ends, unless handle_connection returned normally.
