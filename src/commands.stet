@@ -65,6 +65,14 @@ pub fn carry_out(edit game: Quiz, sender: PlayerId, command: Command, now: Monot
         and open.ballot_of(sender) is none)
   }
 
+  // A deadline waits for urgent lines. That's every one that would be taken now, and refused after.
+  claim is_urgent(old game, sender, command)
+    == (succeeds and match command {
+      :answer(_) | :cast(_) => true
+      :dispute(_, _) => old game.phase is :last_call
+      else => false
+    })
+
   match command {
     :ask(written) => {
       room_left = game.write(sender, written)
@@ -97,6 +105,15 @@ pub fn carry_out(edit game: Quiz, sender: PlayerId, command: Command, now: Monot
     :alike => :to_sender(reports.look_alikes(game.roster, game.history))
     :tree => :to_sender(reports.knowledge_tree(game.roster, game.history))
     :help => :to_sender(wording.help)
+  }
+}
+
+pub fn is_urgent(game: Quiz, sender: PlayerId, command: Command) -> Bool {
+  match (command, game.phase) {
+    (:answer(choice), :asking(open)) => game.awaits(sender) and choice < open.question.choices.size
+    (:cast(_), :voting(_)) => game.awaits(sender)
+    (:dispute(number, _), :last_call) => game.can_dispute(number)
+    else => false
   }
 }
 

@@ -723,6 +723,32 @@ test "a last-call dispute that arrives while the server is suspended counts" {
   })
 }
 
+test "lines that were held up are answered in order" {
+  with_options("--seconds 2", () => {
+    start_with_five(question_count: 1)
+    [reply] = say_while_suspended([("bo", "{"mine\n".repeat(1_100)}f\na")]) else panic("no reply")
+    expect reply.starts_with(
+      "You have no unasked questions.\n".repeat(1_100)
+        + "Sorry, that isn't one of the choices.\nYou answered a.\n\nAnswer to Q1"
+    )
+  })
+}
+
+test "a player who keeps sending lines can't keep a question open" {
+  chatter = each("who", "f", "a", "", "dispute 1 why")
+  with_options("--seconds 2", () => {
+    start_with_five(question_count: 1)
+    opened_at = Clock.monotonic()
+    _ = say("bo", "a")
+    while Clock.monotonic() < opened_at + 2s {
+      _ = write_bytes("cy", "{chatter}\n".repeat(20), 0s)
+      wait(5ms)
+    }
+
+    expect write_bytes("ann", "", 0s).bytes().contains("Answer to Q1")
+  })
+}
+
 type Business = question | vote | last_call
 
 // What a player may do besides acting. None of it should cost them their say, or hold the room up.

@@ -219,6 +219,10 @@ pub fn Quiz.dispute(edit self, raised_by: PlayerId, number: Int, take reason: Te
   @waiting_disputes.push(Dispute { disputed, raised_by, reason: Frozen.of(reason) })
 }
 
+pub fn Quiz.can_dispute(self, number: Int) -> Bool {
+  @history.rounds.any(played => played.number == number) and not @ever_disputed.has(number)
+}
+
 pub fn Quiz.cast(edit self, player: PlayerId, ballot: Ballot) {
   if edit @phase is :voting(open) { open.cast(player, ballot) } else { fail Refusal.no_open_vote }
 }
@@ -251,8 +255,8 @@ spec fn is_room_ready(room: Roster) -> Bool {
     and every player in room.players { player.is_ready or player.presence is :missing | :away }
 }
 
-spec fn has_run_out(game: Quiz, now: MonotonicTime) -> Bool {
-  game.deadline is some(deadline) and now >= deadline
+spec fn has_run_out(game: Quiz, heard_until: MonotonicTime) -> Bool {
+  game.deadline is some(deadline) and heard_until >= deadline
 }
 
 spec fn head_count(room: Roster) -> Int { room.players.count(player => player.presence is :here) }
@@ -287,8 +291,9 @@ spec fn new_author(before: Quiz, after: Quiz) -> PlayerId? {
 }
 
 // Moves to the next phase if this one is over. Call it until it returns none, after anything that a
-// player does and at the deadline.
-pub fn Quiz.advance(edit self, now: MonotonicTime) -> Event? {
+// player does and at the deadline. Time limits start from `now`, but run out by `heard_until`, the
+// time up to which the players' lines are known to have been read.
+pub fn Quiz.advance(edit self, now: MonotonicTime, heard_until: MonotonicTime) -> Event? {
   // **What changes the scores.** A question joins the history as it closes, with the answers that
   // it had, and leaves only when most of the voters on that very question want it struck.
   claim match (old @phase, result) {
@@ -369,7 +374,7 @@ pub fn Quiz.advance(edit self, now: MonotonicTime) -> Event? {
   // **Nobody is cut short.** A question or a vote is closed or held just when its time is up, or
   // all who are in the room have acted, but for its author.
   claim if old @phase is :asking(_) | :voting(_) {
-    (result is not none) == (has_run_out(old self, now) or have_all_acted(old self))
+    (result is not none) == (has_run_out(old self, heard_until) or have_all_acted(old self))
   }
 
   // **A late line lands on nothing.** After each result, nothing opens for ten seconds, or until
@@ -381,7 +386,7 @@ pub fn Quiz.advance(edit self, now: MonotonicTime) -> Event? {
   }
 
   claim if old @phase is :interval {
-    (result is not none) == (has_run_out(old self, now) or is_room_ready(old @roster))
+    (result is not none) == (has_run_out(old self, heard_until) or is_room_ready(old @roster))
   }
 
   // **The time limit** is given in full to each question and vote, and to the last call.
@@ -410,7 +415,7 @@ pub fn Quiz.advance(edit self, now: MonotonicTime) -> Event? {
   claim if result is not none and @phase is :asking(_) | :voting(_) | :last_call | :finished {
     match old @phase {
       :lobby | :countdown => true
-      :paused(_) => not was_short or has_run_out(old self, now)
+      :paused(_) => not was_short or has_run_out(old self, heard_until)
       else => not was_short
     }
   }
@@ -455,7 +460,7 @@ pub fn Quiz.advance(edit self, now: MonotonicTime) -> Event? {
 
   claim if old @phase is :paused(_) {
     (result is not none)
-      == ((not was_short or has_run_out(old self, now))
+      == ((not was_short or has_run_out(old self, heard_until))
         and head_count(old @roster) >= (if has_more_to_put(old self) { 2 } else { 1 })
         and 2 * (old @roster).players.count(player => player.presence is :here and player.is_ready)
           > head_count(old @roster))
@@ -468,7 +473,9 @@ pub fn Quiz.advance(edit self, now: MonotonicTime) -> Event? {
   // A last call lasts until its time is up, all are ready, or there's something more to put.
   claim if old @phase is :last_call {
     (result is not none)
-      == (has_run_out(old self, now) or is_room_ready(old @roster) or has_more_to_put(old self))
+      == (has_run_out(old self, heard_until)
+        or is_room_ready(old @roster)
+        or has_more_to_put(old self))
   }
 
   // **The end** comes just when a last call is over, with nothing left to ask or vote on, and most
@@ -477,13 +484,13 @@ pub fn Quiz.advance(edit self, now: MonotonicTime) -> Event? {
     :finished => true
     :last_call => not has_more_to_put(old self)
       and not was_short
-      and (has_run_out(old self, now) or is_room_ready(old @roster))
+      and (has_run_out(old self, heard_until) or is_room_ready(old @roster))
     else => false
   }
 
-  if @is_next_due(now) { return @take_up_business(now) }
+  if @is_next_due(heard_until) { return @take_up_business(now) }
 
-  is_time_up = @is_past_deadline(now)
+  is_time_up = @is_past_deadline(heard_until)
   match @phase {
     :lobby => if @can_start() {
       @phase = :countdown
@@ -497,7 +504,7 @@ pub fn Quiz.advance(edit self, now: MonotonicTime) -> Event? {
     }
     :asking(open) => if is_time_up or @awaited().is_empty() { return @close_question(open, now) }
     :voting(open) => if is_time_up or @awaited().is_empty() { return @close_vote(open, now) }
-    :last_call => if @is_wait_over(now) { return @close_last_call(now) }
+    :last_call => if @is_wait_over(heard_until) { return @close_last_call(now) }
     :paused(_) => @deadline = @pause_deadline(now)
     :interval | :finished => {}
   }
@@ -506,22 +513,22 @@ pub fn Quiz.advance(edit self, now: MonotonicTime) -> Event? {
 }
 
 // Whether it's time for the next question or vote, or else the last call.
-fn Quiz.is_next_due(self, now: MonotonicTime) -> Bool {
+fn Quiz.is_next_due(self, moment: MonotonicTime) -> Bool {
   match @phase {
-    :lobby | :countdown => @can_start() and @is_wait_over(now)
-    :interval => @is_wait_over(now)
-    :paused(_) => @can_resume(now)
+    :lobby | :countdown => @can_start() and @is_wait_over(moment)
+    :interval => @is_wait_over(moment)
+    :paused(_) => @can_resume(moment)
     :last_call => @has_business()
     :asking(_) | :voting(_) | :finished => false
   }
 }
 
-fn Quiz.is_wait_over(self, now: MonotonicTime) -> Bool {
-  @is_past_deadline(now) or @roster.are_all_ready()
+fn Quiz.is_wait_over(self, moment: MonotonicTime) -> Bool {
+  @is_past_deadline(moment) or @roster.are_all_ready()
 }
 
-pub fn Quiz.is_past_deadline(self, now: MonotonicTime) -> Bool {
-  @deadline is some(deadline) and now >= deadline
+pub fn Quiz.is_past_deadline(self, moment: MonotonicTime) -> Bool {
+  @deadline is some(deadline) and moment >= deadline
 }
 
 // The players that the room is waiting for.
@@ -548,8 +555,10 @@ pub fn Quiz.players_to_go_on(self) -> Int {
 
 fn Quiz.can_go_on(self) -> Bool { @roster.connected_count() >= @players_to_go_on() }
 
-fn Quiz.can_resume(self, now: MonotonicTime) -> Bool {
-  @can_go_on() and @roster.are_most_ready() and (not @roster.is_short() or @is_past_deadline(now))
+fn Quiz.can_resume(self, moment: MonotonicTime) -> Bool {
+  @can_go_on()
+    and @roster.are_most_ready()
+    and (not @roster.is_short() or @is_past_deadline(moment))
 }
 
 pub fn Quiz.has_business(self) -> Bool {

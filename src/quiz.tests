@@ -10,7 +10,8 @@ fn lobby_of(player_count: Size, authors: [PlayerId]) -> Quiz {
 
 fn Quiz.wait(edit self, length: Duration) {
   _ = tasks.sleep(length)
-  while @advance(Clock.monotonic()) is not none {}
+  now = Clock.monotonic()
+  while @advance(now, now) is not none {}
 }
 
 fn Quiz.get_ready(edit self, players: [PlayerId]) {
@@ -154,8 +155,8 @@ test "a vote that's open when the room goes short counts the missing as silent" 
   game.set_all([2, 3, 4], :dropped)
   game.cast(1, :strike)
   game.wait(59s)
-  expect game.advance(Clock.monotonic() + 1s)
-    == :vote_closed(1, Tally { strike: 1, keep: 0, silent: 3 })
+  later = Clock.monotonic() + 1s
+  expect game.advance(later, later) == :vote_closed(1, Tally { strike: 1, keep: 0, silent: 3 })
 }
 
 test "the few who are left can't end a last call by all being ready" {

@@ -14,6 +14,7 @@ import ./wording
 const max_unsent_messages = 1_000  // A player who falls further behind is disconnected.
 const session_changed = tasks.Notify.new()
 pub const deadline_moved = tasks.Notify.new()
+pub const all_handed_in = tasks.Notify.new()
 
 pub shared port Shared = SharedState<Room>
 
@@ -28,7 +29,9 @@ pub type Room {
   keys: Table<Text, PlayerId> = Table(),
   sessions: Table<PlayerId, Session> = Table(),  // the one that speaks for each connected player
   outboxes: Table<Session, Outbox> = Table(),
-  sessions_opened: Int = 0,
+  pub readonly sessions_opened: Int = 0,
+  called: Set<Session> = Set(),  // those that have yet to hand in their lines for a deadline
+  heard_until: MonotonicTime,    // Every urgent line that had arrived by then has been run.
 }
 
 fn Room.visit_tables(edit self, edit visitor: Visitor) {
@@ -38,7 +41,7 @@ fn Room.visit_tables(edit self, edit visitor: Visitor) {
 }
 
 pub fn new(take game: Quiz) -> SharedState<Room> {
-  shared_state.new(Room { game }, Room.visit_tables)
+  shared_state.new(Room { game, heard_until: Clock.monotonic() }, Room.visit_tables)
 }
 
 // ## Mail
@@ -79,9 +82,7 @@ fn Room.announce(edit self, edit tx: Tx, take message: Text) {
   for session in @outboxes.keys() { @post(edit tx, session, shared_message) }
 }
 
-pub fn Room.has_mail(self, session: Session) -> Bool {
-  not @outboxes.at(session).messages.is_empty()
-}
+pub fn Room.unsent_count(self, session: Session) -> Size { @outboxes.at(session).messages.size }
 
 pub fn Room.take_mail(edit self, edit tx: Tx, session: Session) -> Outbox {
   tx.wake_all(signal(session))
@@ -147,6 +148,7 @@ fn Room.is_current(self, session: Session) -> Bool { @sessions.get(session.playe
 // No more lines will come from this session, though its last mail may still go out.
 pub fn Room.hang_up(edit self, edit tx: Tx, session: Session) {
   @close_outbox(edit tx, session)
+  @cross_off(edit tx, session)
   if not @is_current(session) { return }
   @unseat(edit tx, session.player, :dropped)
   @move_on(edit tx)
@@ -185,14 +187,47 @@ pub fn Room.run(edit self, edit tx: Tx, session: Session, command: Command) {
   @move_on(edit tx)
 }
 
-pub fn Room.deadline(self) -> MonotonicTime? { @game.deadline }
-
 // Takes the quiz as far as it can go now, and announces each step.
-pub fn Room.move_on(edit self, edit tx: Tx) {
+fn Room.move_on(edit self, edit tx: Tx) {
   (now, was_due) = (Clock.monotonic(), @game.deadline)
-  while @game.advance(now) is some(event) {
+  while @game.advance(now, @heard_until) is some(event) {
     @announce(edit tx, "\n{wording.event(@game, event, now)}")
   }
 
   if @game.deadline != was_due { tx.wake_all(deadline_moved) }
+}
+
+// ## Deadlines
+// The clock can't say whether a line that's still unread came in time. So a deadline passes only
+// once each connection has been called on, and has handed in what had arrived.
+
+pub fn Room.deadline(self) -> MonotonicTime? { @game.deadline }
+
+pub fn Room.call_for_lines(edit self, edit tx: Tx) {
+  for player in @sessions.keys() {
+    session = @sessions.at(player)
+    @called.add(session)
+    tx.wake_all(signal(session))
+  }
+}
+
+pub fn Room.is_called(self, session: Session) -> Bool { @called.has(session) }
+
+pub fn Room.is_urgent(self, session: Session, command: Command) -> Bool {
+  @is_current(session) and commands.is_urgent(@game, session.player, command)
+}
+
+pub fn Room.cross_off(edit self, edit tx: Tx, session: Session) {
+  @called.swap_remove(session)
+  if @have_all_handed_in() { tx.wake_all(all_handed_in) }
+}
+
+pub fn Room.have_all_handed_in(self) -> Bool { @called.is_empty() }
+
+// `moment` has to be from before the latest call for lines.
+pub fn Room.pass_time(edit self, edit tx: Tx, moment: MonotonicTime) {
+  require @have_all_handed_in()
+
+  @heard_until = moment
+  @move_on(edit tx)
 }

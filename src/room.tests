@@ -2,7 +2,10 @@ import ./question
 import ./vote
 
 fn empty_room() -> Room {
-  Room { game: Quiz(quiz.Settings { allowance: 3, time_limit: 60s }, 0) }
+  Room {
+    game: Quiz(quiz.Settings { allowance: 3, time_limit: 60s }, 0),
+    heard_until: Clock.monotonic(),
+  }
 }
 
 test "a player who reads nothing is cut off, and the others aren't" {
@@ -68,7 +71,7 @@ fn Club.take_step(edit self, step: Step) {
     }
     :wait => {
       _ = tasks.sleep(60s)
-      @state.move_on(edit @tx)
+      @state.pass_time(edit @tx, Clock.monotonic())
     }
   }
 }

@@ -159,12 +159,13 @@ pub fn waiting_keeps_secrets(
   edit game: Quiz,
   edit twin: Quiz,
   now: MonotonicTime,
+  heard_until: MonotonicTime,
 ) -> ProofOnly<Bool> {
   proved require game.looks_like(twin) and game.phase is :asking(_) | :voting(_)
   claim result
 
-  stays_open = game.advance(now) is none
-  twin_stays_open = twin.advance(now) is none
+  stays_open = game.advance(now, heard_until) is none
+  twin_stays_open = twin.advance(now, heard_until) is none
   have_closed = game.phase is :interval and twin.phase is :interval
   proof_only(stays_open == twin_stays_open and (have_closed or game.looks_like(twin)))
 }
@@ -181,6 +182,7 @@ pub fn opening_keeps_secrets(
   edit game: Quiz,
   edit twin: Quiz,
   now: MonotonicTime,
+  heard_until: MonotonicTime,
 ) -> ProofOnly<Bool> {
   proved require game.looks_like(twin) and not (game.phase is :asking(_) | :voting(_))
   claim result
@@ -190,8 +192,8 @@ pub fn opening_keeps_secrets(
   prove game.deck.size() == twin.deck.size()
   prove game.deck.dealt_size() == twin.deck.dealt_size()
   prove game.has_business() == twin.has_business()
-  event = game.advance(now)
-  twin_event = twin.advance(now)
+  event = game.advance(now, heard_until)
+  twin_event = twin.advance(now, heard_until)
   prove event == twin_event by { cases old game.phase }
   prove (game.phase is :lobby | :countdown) == (twin.phase is :lobby | :countdown)
   prove (game.phase is :asking(_)) == (twin.phase is :asking(_))
@@ -219,6 +221,7 @@ pub fn closing_keeps_secrets(
   edit game: Quiz,
   edit twin: Quiz,
   now: MonotonicTime,
+  heard_until: MonotonicTime,
 ) -> ProofOnly<Bool> {
   proved require game.looks_like(twin)
   proved require match (game.phase, twin.phase) {
@@ -230,7 +233,7 @@ pub fn closing_keeps_secrets(
 
   claim result
 
-  event = game.advance(now)
-  twin_event = twin.advance(now)
+  event = game.advance(now, heard_until)
+  twin_event = twin.advance(now, heard_until)
   proof_only(event == twin_event and game.looks_like(twin))
 }

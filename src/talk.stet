@@ -5,16 +5,18 @@ import tasks
 import server/listener { Connection, EndReason }
 import ./limits
 import ./protocol
-import ./room { Session, Shared }
+import ./room { Room, Session, Shared }
 
 const how_to_join = "Type: join NAME (or, to come back: rejoin KEY)"
 const max_read_ahead = 1 << 20  // in bytes, for each connection
+const max_replies_ahead = 16    // A burst of lines is answered this many to a write.
 
 pub const options: listener.Options = listener.Options {
   idle_timeout: 5m,
   request_read_timeout: 5m,
   shutdown_timeout: 4s,
   files_per_connection: 0,
+  queues_new_callers: false,  // One who's kept in line could miss a deadline.
 }
 
 // However the connection ends, even in a panic, dropping this tells the room.
@@ -73,14 +75,45 @@ fn listen_to_end(edit connection: Connection, session: Session) -> EndReason? {
 fn listen(edit connection: Connection, session: Session) {
   signal = room.signal(session)
   while tasks.yield_now() {
-    // A player's next line waits until they've made room for its reply.
-    _ = signal.wait_until(forever, () => not has_mail(session) or is_closing(session))
-    if is_closing(session) { return }
-    if run_next_line(edit connection, session) { continue }
-
-    connection.mark_idle()
-    _ = connection.wait_for_more_input_or(signal, forever, () => is_closing(session))
+    // A player's next line waits until they've made room for its reply, unless it can't wait.
+    _ = signal.wait_until(forever, () => not is_behind(session) or must_hand_in(session))
+    if must_hand_in(session) {
+      hand_in(edit connection, session)
+      if is_closing(session) { return }
+    } else if not run_next_line(edit connection, session) {
+      connection.mark_idle()
+      _ = connection.wait_for_more_input_or(signal, forever, () => must_hand_in(session))
+    }
   }
+}
+
+// Runs the lines that have arrived, as far as the first that's urgent. The rest can wait, so a
+// player who keeps sending can't hold a deadline off.
+fn hand_in(edit connection: Connection, session: Session) {
+  while connection.buffered_size() <= max_read_ahead
+      and not net.read_would_block(connection.socket) {
+    connection.fill_buffer() catch _ { break }  // What came before the end still counts.
+  }
+
+  arrived = connection.buffered()
+  for _ in 0..shared_state.read(Shared, state => count_urgent(state, session, arrived)) {
+    _ = run_next_line(edit connection, session)
+    _ = tasks.sleep(0s)  // This lets the reply go out.
+  }
+
+  shared_state.change(Shared, (state, tx) => state.cross_off(edit tx, session))
+}
+
+// How many lines there are up to and including the first urgent one, or 0 if none is.
+fn count_urgent(state: Room, session: Session, input: [u8]) -> Size {
+  var rest = input, count: Size = 0
+  while rest.cut('\n') is (line, some(after)) {
+    (rest, count) = (after, count + 1)
+    command = (protocol.parse_line(line) catch _ { none }) else continue
+    if state.is_urgent(session, command) { return count }
+  }
+
+  0
 }
 
 // Returns false if no whole line is buffered. It never waits.
@@ -118,7 +151,16 @@ fn send_mail(socket: net.ConnId, session: Session) {
 }
 
 fn has_mail(session: Session) -> Bool {
-  shared_state.read(Shared, state => state.has_mail(session))
+  shared_state.read(Shared, state => state.unsent_count(session) > 0)
+}
+
+fn is_behind(session: Session) -> Bool {
+  shared_state.read(Shared, state => state.unsent_count(session) >= max_replies_ahead)
+}
+
+// Whether a deadline has passed, or the connection is about to end.
+fn must_hand_in(session: Session) -> Bool {
+  shared_state.read(Shared, state => state.is_called(session) or state.is_closing(session))
 }
 
 fn is_closing(session: Session) -> Bool {

@@ -1,5 +1,5 @@
 #!/bin/bash
-# Suspends the built server past the deadlines of a question, a last call and a vote.
+# Suspends the built server past the deadlines of questions, a last call and a vote.
 # The test runner sets PROGRAM and PORT.
 set -e
 trap 'kill -KILL "$pid" 2> /dev/null || true' EXIT
@@ -62,6 +62,21 @@ suspend_server
 for player in $bo $cy $di $ed; do say $player strike; done
 resume_late
 hear $ann 'Q1 is struck (4 to strike, 0 to keep, 0 silent)'
+say $ann 'ask two? | *y | n'
+hear $ann 'Got it.'
+all_ready
+
+# The rest of a full room has yet to be accepted when the server resumes.
+hear $ann 'Q2, set by ann'
+suspend_server
+latecomers=()
+for number in $(seq 95); do
+  exec {player}<> "$server"
+  say $player "join p$number" a
+  latecomers+=($player)
+done
+resume_late
+for player in "${latecomers[@]}"; do hear $player 'You answered'; done
 
 kill "$pid"
 wait "$pid"
