@@ -723,6 +723,16 @@ test "a last-call dispute that arrives while the server is suspended counts" {
   })
 }
 
+test "so does one that's still unread when the last player gets ready" {
+  with_options("--seconds 60", () => {
+    play_first_question(question_count: 1)
+    expect go_on().contains("Last call")
+    go_on(["ann", "cy", "di", "ed"])
+    _ = say_while_suspended([("ed", "{"who\n".repeat(40)}dispute 1 wrong"), ("bo", "ready")])
+    expect hear("ann").contains("Vote on Q1. ed says: wrong")
+  })
+}
+
 test "lines that were held up are answered in order" {
   with_options("--seconds 2", () => {
     start_with_five(question_count: 1)
