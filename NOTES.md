@@ -31,7 +31,7 @@
 - In a question, every kind of space is read as a plain one. Invisible characters are dropped, unless they could reshape an emoji, a symbol, or a letter of a script other than Latin, Greek and Cyrillic.
 - A name is one word of up to 20 letters, digits, `-` or `_`, and is unique whatever its case.
 - A question or a vote closes when everyone in the room has acted, or at the time limit. A player whose connection drops while it's open counts as in the room until then. One who dropped before it opened, or who types `quit`, doesn't until they rejoin.
-- When a time limit runs out, the server first runs each player's unread lines, in order, as far as an answer, a ballot or a last-call dispute that it can take. It takes that line even if it can't tell that it came in time. Other unread lines don't hold the quiz up.
+- When a time limit runs out, the server first runs each player's unread lines, in order, as far as an answer, a ballot or a last-call dispute that it can take. It takes that line even if it can't tell that it came in time. Other unread lines don't hold the quiz up. It does the same before ending a last call because all are ready.
 - A player whose connection drops while the room is waiting for `ready` is waited for in the same way, until that wait's time limit. A pause has its own rules, below.
 - Anyone, even its author, can dispute a closed question. It gets one vote, held before the next question.
 - Striking takes more than half of the voters: those who voted, and those in the room who stayed silent. A tie keeps the question.

@@ -350,10 +350,10 @@ pub fn Quiz.advance(edit self, now: MonotonicTime, heard_until: MonotonicTime) -
   // Moving on never answers or votes for anyone: each question and each vote opens blank.
   claim if result is not none { has_nobody_acted(self) }
 
-  // If nothing is announced, nothing has changed but the deadline of a pause.
+  // If nothing is announced, nothing has changed but the deadline of a pause or a last call.
   claim if result is none {
     identical(self, Quiz { ..old self, deadline: @deadline })
-      and (@phase is :paused(_) or @deadline == old @deadline)
+      and (@phase is :paused(_) | :last_call or @deadline == old @deadline)
   }
 
   // **Silence decides nothing.** Until somebody has answered or voted, no result or verdict is
@@ -470,21 +470,25 @@ pub fn Quiz.advance(edit self, now: MonotonicTime, heard_until: MonotonicTime) -
     @phase is :asking(_) | :voting(_) | :last_call
   }
 
-  // A last call lasts until its time is up, all are ready, or there's something more to put.
+  // A last call lasts until there's something more to put, or all lines have been read up to its
+  // deadline. That moves only if all are ready, and then to now.
+  spec is_cut_short = is_room_ready(old @roster) and not has_run_out(old self, now)
+  spec is_call_over = if is_cut_short {
+    heard_until >= now
+  } else {
+    has_run_out(old self, heard_until)
+  }
+
   claim if old @phase is :last_call {
-    (result is not none)
-      == (has_run_out(old self, heard_until)
-        or is_room_ready(old @roster)
-        or has_more_to_put(old self))
+    (result is not none) == (is_call_over or has_more_to_put(old self))
+      and (result is not none or @deadline == if is_cut_short { now } else { old @deadline })
   }
 
   // **The end** comes just when a last call is over, with nothing left to ask or vote on, and most
   // of the room connected.
   claim (@phase is :finished) == match old @phase {
     :finished => true
-    :last_call => not has_more_to_put(old self)
-      and not was_short
-      and (has_run_out(old self, heard_until) or is_room_ready(old @roster))
+    :last_call => not has_more_to_put(old self) and not was_short and is_call_over
     else => false
   }
 
@@ -504,7 +508,11 @@ pub fn Quiz.advance(edit self, now: MonotonicTime, heard_until: MonotonicTime) -
     }
     :asking(open) => if is_time_up or @awaited().is_empty() { return @close_question(open, now) }
     :voting(open) => if is_time_up or @awaited().is_empty() { return @close_vote(open, now) }
-    :last_call => if @is_wait_over(heard_until) { return @close_last_call(now) }
+    :last_call => {
+      // A dispute may still be unread when all are ready, so that only brings the deadline forward.
+      if @roster.are_all_ready() and not @is_past_deadline(now) { @deadline = now }
+      if @is_past_deadline(heard_until) { return @close_last_call(now) }
+    }
     :paused(_) => @deadline = @pause_deadline(now)
     :interval | :finished => {}
   }
