@@ -540,6 +540,80 @@ test "a last call that most of the room missed is given again in full" {
   })
 }
 
+// ## A room that's cut off before the start
+
+const eight: List<Text> = five + [Text("fay"), "gus", "hal"]
+const missing_five = "\nMissing: di, ed, fay, gus, hal. The rest can go on without them in 300s.\n"
+
+// ann brings a question. Returns each player's line for rejoining.
+fn eight_join() -> ignorable Map<Text, Text> {
+  var rejoins = Map<Text, Text>()
+  for name in eight { rejoins[name] = join(name) }
+  _ = say("ann", "ask one? | *y | n")
+  rejoins
+}
+
+// All but hal get ready. Returns each player's line for rejoining.
+fn count_down_with_eight() -> ignorable Map<Text, Text> {
+  rejoins = eight_join()
+  expect each_says(eight[..7], "ready").contains("Most of the room is ready.")
+  rejoins
+}
+
+test "players who drop during the countdown are waited for" {
+  with_server(() => {
+    rejoins = count_down_with_eight()
+    hang_up(eight[3..])
+    pause = next_news("ann")
+    expect pause.starts_with("\nThe quiz is paused") and pause.ends_with(missing_five)
+    expect not three_get_ready().contains("Q1")
+    expect not say("di", rejoins["di"]).contains("Q1")
+    expect say("ed", rejoins["ed"]).contains("\nQ1, set by ann")
+  })
+}
+
+test "the rest can start without them after five time limits" {
+  with_server(() => {
+    count_down_with_eight()
+    hang_up(eight[3..])
+    expect next_news("ann").starts_with("\nThe quiz is paused")
+    paused_at = Clock.monotonic()
+    _ = three_get_ready()
+    wait(paused_at + 299s - Clock.monotonic())
+    expect hear("bo") == ""
+    wait(paused_at + 300s - Clock.monotonic())
+    expect hear("bo").starts_with("\nQ1, set by ann")
+  })
+}
+
+test "players who drop before any countdown aren't expected" {
+  with_server(() => {
+    eight_join()
+    hang_up(eight[3..])
+    expect three_get_ready().contains("Most of the room is ready.")
+    expect next_news("ann").starts_with("\nQ1, set by ann")
+  })
+}
+
+test "nor are players who quit during one" {
+  with_server(() => {
+    count_down_with_eight()
+    heard = each_says(eight[3..], "quit")
+    expect heard.contains("\nQ1, set by ann") and not heard.contains("paused")
+  })
+}
+
+test "players are expected even if their countdown stopped" {
+  with_server(() => {
+    rejoins = count_down_with_eight()
+    hang_up(eight[3..] + [Text("cy")])
+    expect hear("ann").contains("The countdown has stopped.")
+    expect say("cy", rejoins["cy"]).contains("\nMost of the room is ready.")
+    pause = next_news("ann")
+    expect pause.starts_with("\nThe quiz is paused") and pause.ends_with(missing_five)
+  })
+}
+
 // ## A room that's silent
 
 fn three_get_ready() -> Text { each_says(["ann", "bo", "cy"], "ready") }
