@@ -228,3 +228,56 @@ test "a player who quits can start the five time limits" {
   game.wait(1s)
   expect game.phase is :asking(_)
 }
+
+// ## Before the start
+
+type Move = ready | drop | quit | come_back
+type LobbyStep = some_make(Move, [Bool; 7]) | wait
+
+// Keeps its own record of who was connected during a countdown.
+type Lobby { game: Quiz, connected: Set<Int>, counted: Set<Int> = Set(), gone: Set<Int> = Set() }
+
+fn Lobby.has_started(self) -> Bool { @game.phase is not :lobby | :countdown }
+
+fn Lobby.make(edit self, player: PlayerId, move: Move) {
+  if @has_started() or @connected.has(player) == (move is :come_back) { return }
+  match move {
+    :ready => @game.mark_ready(player) catch :already_ready {}
+    :drop => @game.roster.set_presence(player, :dropped)
+    :quit => {
+      @game.roster.set_presence(player, :away)
+      @gone.add(player)
+    }
+    :come_back => {
+      @game.roster.set_presence(player, :here)
+      @connected.add(player)
+      @gone.swap_remove(player)
+    }
+  }
+
+  if move is :drop | :quit { @connected.swap_remove(player) }
+  was_counting = @game.phase is :countdown
+  @game.wait(0s)
+  if was_counting or @game.phase is :countdown { @counted.add_all(@connected) }
+}
+
+test "however players come and go, the quiz never starts without most of those it counted on" (
+  steps: [LobbyStep; 12],
+) {
+  var lobby = Lobby { game: lobby_of(7, [0]), connected: Set.of(List.filled_by(7, at => Int(at))) }
+  for step in steps {
+    match step {
+      :some_make(move, movers) => for player, moves in movers {
+        if moves { lobby.make(player, move) }
+      }
+      :wait => lobby.game.wait(60s)
+    }
+
+    if lobby.has_started() {
+      missing = lobby.counted.difference(lobby.gone).difference(lobby.connected)
+      expect (lobby.game.phase is :paused(_)) == (missing.size >= lobby.connected.size)
+      expect lobby.game.roster.cut_off().map(player => Int(player)) == missing.keys().sorted()
+      return
+    }
+  }
+}

@@ -252,7 +252,6 @@ fn Scorer.go_on(edit self) {
     if @is_short() { @expected = @connected }
   }
 
-  if @past_authors.is_empty() { @expected = @connected }
   expect not @is_short() and @are_enough_connected()
 }
 
