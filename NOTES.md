@@ -13,7 +13,7 @@
 7. If I've answered a standing question, the tree shows me once, and otherwise not at all. It never puts me in a leaf with someone I've been told apart from.
 8. Nobody else is shown my key or my unasked questions, and all that they learn of my ballot is the vote's count.
 9. Nobody else's command changes my answer, my ballot or my unasked questions.
-10. No question or vote opens while half or more of us are cut off, unless that has lasted five time limits without a break, while the quiz was paused.
+10. From the countdown on, no question or vote opens while half or more of us are cut off, unless that has lasted five time limits without a break, while the quiz was paused.
 11. My question isn't used up or its answer shown, and my dispute isn't decided, until somebody has answered or voted.
 12. Given the same answers and strikes, the order of questions within a lap never changes anyone's score.
 13. My catch-up list goes only to me, and gives no other player's answer.
@@ -37,8 +37,8 @@
 - Striking takes more than half of the voters: those who voted, and those in the room who stayed silent. A tie keeps the question.
 - Every result and verdict, even the last, is followed by 10 seconds in which a late answer or ballot is refused. That ends sooner only if all are ready.
 - When nothing is left to ask, there's a last call for disputes, of one time limit. After that the scores are final, unless the room is short.
-- A player is *expected* if they were connected when the quiz started, or have been since. One who types `quit` isn't until they rejoin. The room is *short* unless more than half of the expected players are connected, so an empty room is short.
-- The quiz pauses if the room is short when a question, a vote or the last call is due, or when a last call ends, by the clock or by `ready`. That last call is later given again in full. It also pauses if fewer than two are connected when a question or a vote is due.
+- A player is *expected* if they were connected during a countdown, even one that stopped, or when the first question was due, or have been since. One who types `quit` isn't until they rejoin. The room is *short* unless more than half of the expected players are connected, so an empty room is short.
+- The quiz pauses if the room is short when a question (even the first), a vote or the last call is due, or when a last call ends, by the clock or by `ready`. That last call is later given again in full. It also pauses if fewer than two are connected when a question or a vote is due.
 - Being short doesn't interrupt an open question or vote, or change how its voters are counted.
 - A question or a vote that would close with no answer or ballot is held instead, and the quiz pauses. Answers and ballots are then refused, and a held question can't be shown, disputed or dropped.
 - On resuming, what's held is put again before anything else, with the same number and a full time limit, as often as need be. It costs its author no second turn.

@@ -52,6 +52,7 @@ pub type Quiz {
   pub readonly deadline: MonotonicTime? = none,
   waiting_disputes: List<Dispute> = [],
   ever_disputed: Set<Int> = Set(),
+  counted_in: Set<PlayerId> = Set(),  // those who have been connected during a countdown
 }
   // No two questions share a number, so a strike can't take a second question with it.
   claim every later in 0..@history.rounds.size {
@@ -130,6 +131,7 @@ pub spec fn Quiz.looks_like(self, other: Quiz) -> Bool {
     and identical(@history, other.history)
     and identical(@waiting_disputes, other.waiting_disputes)
     and identical(@ever_disputed, other.ever_disputed)
+    and identical(@counted_in, other.counted_in)
     and @time_limit == other.time_limit
     and @asked_count == other.asked_count
     and @deadline == other.deadline
@@ -350,9 +352,10 @@ pub fn Quiz.advance(edit self, now: MonotonicTime, heard_until: MonotonicTime) -
   // Moving on never answers or votes for anyone: each question and each vote opens blank.
   claim if result is not none { has_nobody_acted(self) }
 
-  // If nothing is announced, nothing has changed but the deadline of a pause or a last call.
+  // If nothing is announced, nothing has changed but who is counted in, and the deadline of a pause
+  // or a last call.
   claim if result is none {
-    identical(self, Quiz { ..old self, deadline: @deadline })
+    identical(self, Quiz { ..old self, deadline: @deadline, counted_in: @counted_in })
       and (@phase is :paused(_) | :last_call or @deadline == old @deadline)
   }
 
@@ -409,12 +412,12 @@ pub fn Quiz.advance(edit self, now: MonotonicTime, heard_until: MonotonicTime) -
     every player in @roster.players { not player.is_ready and player.presence is not :dropped }
   }
 
-  // **Nobody is left behind.** Once the quiz has started, nothing opens and it doesn't end while
-  // half of the room is cut off, unless they've had five time limits to come back.
+  // **Nobody is left behind.** Nothing opens and the quiz doesn't end while half of the room is
+  // cut off, unless they've had five time limits to come back.
   spec was_short = is_half_cut_off(old @roster)
   claim if result is not none and @phase is :asking(_) | :voting(_) | :last_call | :finished {
     match old @phase {
-      :lobby | :countdown => true
+      :lobby | :countdown => not is_half_cut_off(@roster)
       :paused(_) => not was_short or has_run_out(old self, heard_until)
       else => not was_short
     }
@@ -435,13 +438,23 @@ pub fn Quiz.advance(edit self, now: MonotonicTime, heard_until: MonotonicTime) -
     every player in @roster.players { not player.is_ready }
   }
 
-  // The room stops expecting a player just when it starts without them, or resumes while half of it
-  // is cut off.
+  // Until the start, a player is counted in just when they're connected during a countdown.
+  claim if @phase is :lobby | :countdown {
+    every id, player in (old @roster).players {
+      @counted_in.has(id)
+        == ((old @counted_in).has(id)
+          or (player.presence is :here and (old @phase is :countdown or @phase is :countdown)))
+    }
+  }
+
+  // The room stops expecting a player just when it starts without having counted them in, or
+  // resumes while half of it is cut off.
   claim every id, player in (old @roster).players {
     (@roster.players[id].presence is :away) == match (player.presence, old @phase) {
       (:here, _) => false
       (:away, _) => true
-      (_, :lobby | :countdown) => @phase is not :lobby | :countdown
+      (_, :lobby | :countdown) =>
+        @phase is not :lobby | :countdown and not (old @counted_in).has(id)
       (_, :paused(_)) => result is not none and was_short
       else => false
     }
@@ -451,6 +464,7 @@ pub fn Quiz.advance(edit self, now: MonotonicTime, heard_until: MonotonicTime) -
   // as soon as enough are connected, and most of those are ready.
   claim if result is not none {
     (@phase is :paused(_)) == match old @phase {
+      :lobby | :countdown => @phase is not :lobby | :countdown and is_half_cut_off(@roster)
       :asking(_) | :voting(_) => has_nobody_acted(old self)
       :interval | :last_call =>
         was_short or (has_more_to_put(old self) and head_count(old @roster) < 2)
@@ -499,12 +513,16 @@ pub fn Quiz.advance(edit self, now: MonotonicTime, heard_until: MonotonicTime) -
     :lobby => if @can_start() {
       @phase = :countdown
       @deadline = now + @time_limit
+      @count_in_connected()
       return :countdown_began
     }
-    :countdown => if not @can_start() {
-      @phase = :lobby
-      @deadline = none
-      return :countdown_stopped
+    :countdown => {
+      @count_in_connected()
+      if not @can_start() {
+        @phase = :lobby
+        @deadline = none
+        return :countdown_stopped
+      }
     }
     :asking(open) => if is_time_up or @awaited().is_empty() { return @close_question(open, now) }
     :voting(open) => if is_time_up or @awaited().is_empty() { return @close_vote(open, now) }
@@ -556,6 +574,12 @@ fn Quiz.can_start(self) -> Bool {
   @roster.connected_count() >= players_to_start and @has_business() and @roster.are_most_ready()
 }
 
+fn Quiz.count_in_connected(edit self) {
+  for id, player in @roster.players {
+    if player.presence is :here { @counted_in.add(id) }
+  }
+}
+
 // A question or a vote needs someone besides its author, and the last call doesn't.
 pub fn Quiz.players_to_go_on(self) -> Int {
   if @has_business() { 2 } else { 1 }
@@ -602,8 +626,9 @@ fn Quiz.pause_deadline(self, now: MonotonicTime) -> MonotonicTime? {
 fn Quiz.take_up_business(edit self, now: MonotonicTime) -> Event {
   proved require @phase is not :asking(_)
 
-  if @phase is :lobby | :countdown or (@phase is :paused(_) and @roster.is_short()) {
-    @roster.expect_only_connected()
+  if @phase is :lobby | :countdown { @roster.wait_only_for(@counted_in) }
+  if @phase is :paused(_) and @roster.is_short() {
+    @roster.wait_only_for(Set())
   } else if @roster.is_short() or not @can_go_on() {
     return @pause(:too_few, now)
   }

@@ -107,8 +107,9 @@ pub fn Roster.cut_off(self) -> List<PlayerId> {
   @everyone().filter(player => @players[player].presence is :dropped | :missing)
 }
 
-pub fn Roster.expect_only_connected(edit self) {
-  for edit player in @players {
-    if player.presence is not :here { player.presence = :away }
+// Stops expecting everyone else who isn't connected.
+pub fn Roster.wait_only_for(edit self, kept: Set<PlayerId>) {
+  for id, edit player in @players {
+    if player.presence is not :here and not kept.has(id) { player.presence = :away }
   }
 }
