@@ -540,6 +540,69 @@ test "a last call that most of the room missed is given again in full" {
   })
 }
 
+// Three play the first of ann's three questions. Returns cy's line for rejoining.
+fn play_first_of_three() -> ignorable Text {
+  rejoins = five[..3].map(name => join(name))
+  for number in 1..=3 { _ = say("ann", "ask Riddle {number}? | *yes | no") }
+  expect three_get_ready().contains("Q1, set by ann")
+  expect each_says(["bo", "cy"], "a").contains("Answer to Q1")
+  rejoins[2]
+}
+
+test "two wait for a third, without whom their questions couldn't score" {
+  with_server(() => {
+    rejoin = play_first_of_three()
+    close("cy")
+    expect next_news("ann") == """
+
+      The quiz is paused, because too few players were connected.
+      We go on once most of the players are here (at least 3), and most of those have typed: ready
+      Missing: cy. The rest can go on without them in 300s.
+
+      """
+    expect each_says(["ann", "bo"], "ready") == "ann is ready (1 of 2).\nbo is ready (2 of 2).\n"
+    expect say("cy", rejoin).contains("\nQ2, set by ann")
+    _ = say("bo", "a")
+    expect say("cy", "b").contains("ann earns 1 point")
+  })
+}
+
+test "two go on without the third after five time limits, and don't pause again" {
+  with_server(() => {
+    play_first_of_three()
+    close("cy")
+    expect next_news("ann").starts_with("\nThe quiz is paused")
+    paused_at = Clock.monotonic()
+    each_says(["ann", "bo"], "ready")
+    wait(paused_at + 299s - Clock.monotonic())
+    expect hear("bo") == ""
+    wait(paused_at + 300s - Clock.monotonic())
+    expect hear("bo").starts_with("\nQ2, set by ann")
+    expect say("bo", "a").contains("Answer to Q2")
+    expect next_news("bo").starts_with("\nQ3, set by ann")
+  })
+}
+
+test "two don't wait for a third who quit" {
+  with_server(() => {
+    play_first_of_three()
+    _ = say("cy", "quit")
+    expect next_news("ann").starts_with("\nQ2, set by ann")
+  })
+}
+
+test "one of three is told that going on without the others takes two" {
+  with_server(() => {
+    play_first_of_three()
+    hang_up(["bo", "cy"])
+    expect next_news("ann").ends_with("""
+      We go on once most of the players are here (at least 3), and most of those have typed: ready
+      Missing: bo, cy. The rest can go on without them in 300s, if at least 2 are here.
+
+      """)
+  })
+}
+
 // ## A room that's cut off before the start
 
 const eight: List<Text> = five + [Text("fay"), "gus", "hal"]
