@@ -423,6 +423,15 @@ pub fn Quiz.advance(edit self, now: MonotonicTime, heard_until: MonotonicTime) -
     }
   }
 
+  // **No question is thrown away.** It takes an author and a pair to score. So nothing is put to
+  // fewer than three while anyone is expected back, or before those five time limits are up.
+  claim if result is not none
+      and @phase is :asking(_) | :voting(_)
+      and head_count(old @roster) < 3 {
+    every player in (old @roster).players { player.presence is :here | :away }
+      or (old @phase is :paused(_) and has_run_out(old self, heard_until))
+  }
+
   // Those five start when the room is found short during the pause, and any break cancels them.
   claim if @phase is :paused(_) {
     if not is_half_cut_off(@roster) {

@@ -217,7 +217,9 @@ pub fn Scorer.hear(edit self, heard: Str) {
   if @pause is some(pause) { expect not @can_resume(pause) }
 }
 
-fn Scorer.is_short(self) -> Bool { 2 * @connected.size <= @expected.size }
+fn Scorer.is_short(self) -> Bool {
+  2 * @connected.size <= @expected.size or (@connected.size == 2 and @expected.size > 2)
+}
 
 fn Scorer.are_enough_connected(self) -> Bool {
   is_all_done = @held is none and @unasked.is_empty() and @polls_closed == @disputed.size
