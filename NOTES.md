@@ -13,7 +13,7 @@
 7. If I've answered a standing question, the tree shows me once, and otherwise not at all. It never puts me in a leaf with someone I've been told apart from.
 8. Nobody else is shown my key or my unasked questions, and all that they learn of my ballot is the vote's count.
 9. Nobody else's command changes my answer, my ballot or my unasked questions.
-10. From the countdown on, no question or vote opens while half or more of us are cut off, unless that has lasted five time limits without a break, while the quiz was paused.
+10. From the countdown on, no question or vote opens while the room is short, unless that has lasted five time limits without a break, while the quiz was paused.
 11. My question isn't used up or its answer shown, and my dispute isn't decided, until somebody has answered or voted.
 12. Given the same answers and strikes, the order of questions within a lap never changes anyone's score.
 13. My catch-up list goes only to me, and gives no other player's answer.
@@ -37,14 +37,14 @@
 - Striking takes more than half of the voters: those who voted, and those in the room who stayed silent. A tie keeps the question.
 - Every result and verdict, even the last, is followed by 10 seconds in which a late answer or ballot is refused. That ends sooner only if all are ready.
 - When nothing is left to ask, there's a last call for disputes, of one time limit. After that the scores are final, unless the room is short.
-- A player is *expected* if they were connected during a countdown, even one that stopped, or when the first question was due, or have been since. One who types `quit` isn't until they rejoin. The room is *short* unless more than half of the expected players are connected, so an empty room is short.
+- A player is *expected* if they were connected during a countdown, even one that stopped, or when the first question was due, or have been since. One who types `quit` isn't until they rejoin. The room is *short* unless more than half of the expected players are connected, so an empty room is short. It's also short when just two are connected and another expected player is cut off.
 - The quiz pauses if the room is short when a question (even the first), a vote or the last call is due, or when a last call ends, by the clock or by `ready`. That last call is later given again in full. It also pauses if fewer than two are connected when a question or a vote is due.
 - Being short doesn't interrupt an open question or vote, or change how its voters are counted.
 - A question or a vote that would close with no answer or ballot is held instead, and the quiz pauses. Answers and ballots are then refused, and a held question can't be shown, disputed or dropped.
 - On resuming, what's held is put again before anything else, with the same number and a full time limit, as often as need be. It costs its author no second turn.
 - A pause ends as soon as the room isn't short, at least two are connected, and most of those have typed `ready` during it. One is enough if only the last call is left.
 - Once the room has been short for five time limits without a break, all within one pause, being short doesn't keep that pause from ending. Nothing is announced as that clock starts or stops. If the pause ends with the room short, the missing players aren't expected until they rejoin. They keep their places, scores and questions.
-- The announcement of a pause, and `look`, say why it's paused and how to resume. While the room is short they name who's missing, and say when the rest can go on without them.
+- The announcement of a pause, and `look`, say why it's paused and how to resume, which takes at least three if just three are expected. While the room is short they name who's missing, and say when the rest can go on without them.
 - A result names at most eight pairs and counts the rest, with or without laps.
 - Equal scores share a place, and share the prize.
 - Where the tree forks at a question, its author follows the player most like them, and is shown in brackets. So does anyone else who didn't answer it.

@@ -263,9 +263,10 @@ spec fn has_run_out(game: Quiz, heard_until: MonotonicTime) -> Bool {
 
 spec fn head_count(room: Roster) -> Int { room.players.count(player => player.presence is :here) }
 
-// At least as many are cut off as are connected.
-spec fn is_half_cut_off(room: Roster) -> Bool {
-  room.players.count(player => player.presence is not :here | :away) >= head_count(room)
+// At least as many are cut off as are connected, or anyone is and just two are connected.
+spec fn is_room_short(room: Roster) -> Bool {
+  cut_off_count = room.players.count(player => player.presence is not :here | :away)
+  cut_off_count >= head_count(room) or (cut_off_count >= 1 and head_count(room) == 2)
 }
 
 spec fn has_more_to_put(game: Quiz) -> Bool {
@@ -412,12 +413,12 @@ pub fn Quiz.advance(edit self, now: MonotonicTime, heard_until: MonotonicTime) -
     every player in @roster.players { not player.is_ready and player.presence is not :dropped }
   }
 
-  // **Nobody is left behind.** Nothing opens and the quiz doesn't end while half of the room is
-  // cut off, unless they've had five time limits to come back.
-  spec was_short = is_half_cut_off(old @roster)
+  // **Nobody is left behind.** Nothing opens and the quiz doesn't end while the room is short,
+  // unless the missing have had five time limits to come back.
+  spec was_short = is_room_short(old @roster)
   claim if result is not none and @phase is :asking(_) | :voting(_) | :last_call | :finished {
     match old @phase {
-      :lobby | :countdown => not is_half_cut_off(@roster)
+      :lobby | :countdown => not is_room_short(@roster)
       :paused(_) => not was_short or has_run_out(old self, heard_until)
       else => not was_short
     }
@@ -434,7 +435,7 @@ pub fn Quiz.advance(edit self, now: MonotonicTime, heard_until: MonotonicTime) -
 
   // Those five start when the room is found short during the pause, and any break cancels them.
   claim if @phase is :paused(_) {
-    if not is_half_cut_off(@roster) {
+    if not is_room_short(@roster) {
       @deadline is none
     } else if old @phase is :paused(_) and old @deadline is some(running) {
       @deadline == running
@@ -457,7 +458,7 @@ pub fn Quiz.advance(edit self, now: MonotonicTime, heard_until: MonotonicTime) -
   }
 
   // The room stops expecting a player just when it starts without having counted them in, or
-  // resumes while half of it is cut off.
+  // resumes while it's short.
   claim every id, player in (old @roster).players {
     (@roster.players[id].presence is :away) == match (player.presence, old @phase) {
       (:here, _) => false
@@ -473,7 +474,7 @@ pub fn Quiz.advance(edit self, now: MonotonicTime, heard_until: MonotonicTime) -
   // as soon as enough are connected, and most of those are ready.
   claim if result is not none {
     (@phase is :paused(_)) == match old @phase {
-      :lobby | :countdown => @phase is not :lobby | :countdown and is_half_cut_off(@roster)
+      :lobby | :countdown => @phase is not :lobby | :countdown and is_room_short(@roster)
       :asking(_) | :voting(_) => has_nobody_acted(old self)
       :interval | :last_call =>
         was_short or (has_more_to_put(old self) and head_count(old @roster) < 2)
@@ -507,8 +508,8 @@ pub fn Quiz.advance(edit self, now: MonotonicTime, heard_until: MonotonicTime) -
       and (result is not none or @deadline == if is_cut_short { now } else { old @deadline })
   }
 
-  // **The end** comes just when a last call is over, with nothing left to ask or vote on, and most
-  // of the room connected.
+  // **The end** comes just when a last call is over, with nothing left to ask or vote on, and a
+  // room that isn't short.
   claim (@phase is :finished) == match old @phase {
     :finished => true
     :last_call => not has_more_to_put(old self) and not was_short and is_call_over

@@ -63,15 +63,15 @@ test "newcomers can stop a countdown" {
 }
 
 test "a player who drops is waited for during that question, and not the next" {
-  var game = lobby_of(3, [0, 0])
-  game.get_ready([0, 1, 2])
-  game.answer(1, 0)
+  var game = lobby_of(4, [0, 0])
+  game.get_ready([0, 1, 2, 3])
+  for player in [1, 3] { game.answer(player, 0) }
   game.roster.set_presence(2, :dropped)
   game.wait(59s)
   expect game.awaited() == [2]
   game.wait(1s)
-  game.get_ready([0, 1])
-  expect game.asked_count == 2 and game.awaited() == [1]
+  game.get_ready([0, 1, 3])
+  expect game.asked_count == 2 and game.awaited() == [1, 3]
 }
 
 test "a question that's written as late as the last call is still asked" {

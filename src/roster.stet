@@ -97,9 +97,15 @@ pub fn Roster.begin_phase(edit self) {
 
 // ## Who is expected
 
-// The room is short unless more than half of the expected players are connected.
+// The room is short unless more than half of the expected players are connected. So are two who are
+// waiting for a third, since their questions would have no pair to tell apart.
 pub fn Roster.is_short(self) -> Bool {
-  @connected_count() <= @players.count(player => player.presence is :dropped | :missing)
+  cut_off_count = @players.count(player => player.presence is :dropped | :missing)
+  @connected_count() <= cut_off_count or (@connected_count() == 2 and cut_off_count > 0)
+}
+
+pub fn Roster.expected_count(self) -> Size {
+  @players.count(player => player.presence is not :away)
 }
 
 // Those who are expected, and aren't connected.

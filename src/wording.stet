@@ -160,13 +160,19 @@ fn reason_for(pause: Pause) -> Text {
 }
 
 fn how_to_resume(game: Quiz, now: MonotonicTime) -> Text {
-  terms = "We go on once most of the players are here (at least {game.players_to_go_on()}), and "
-    + "most of those have typed: ready"
+  // Two are most of three, but would be a short room.
+  fewest = game.players_to_go_on()
+  needs_all_three = game.roster.expected_count() == 3
+  needed = if needs_all_three { 3 } else { fewest }
+  terms = "We go on once most of the players are here (at least {needed}), and most of those have "
+    + "typed: ready"
   if not game.roster.is_short() { return terms }
 
   missing = names(game.roster, game.roster.cut_off())
   when = if game.is_past_deadline(now) { "now" } else { "in {time_left(game, now)}" }
-  "{terms}\nMissing: {missing}. The rest can go on without them {when}."
+  is_alone = needs_all_three and game.roster.connected_count() < fewest
+  proviso = if is_alone { ", if at least {fewest} are here" } else { "" }
+  "{terms}\nMissing: {missing}. The rest can go on without them {when}{proviso}."
 }
 
 fn lettered(choices: [Text]) -> Text {
