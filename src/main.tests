@@ -1058,6 +1058,38 @@ test "a vote and a pause come before the deal, which includes an author who has 
   })
 }
 
+// Opens ann's first question.
+fn start_with_a_typo() {
+  for name in five { join(name) }
+  for text in ["one?", "typo?", "three?"] { _ = say("ann", "ask {text} | *y | n") }
+  expect go_on().contains("Q1, set by ann: one?")
+}
+
+const unasked = "Your unasked questions:\n"
+const not_in_hand = "Sorry, you have no unasked question with that number. See: mine\n"
+
+test "a question keeps its number when an earlier one is asked" {
+  with_server(() => {
+    start_with_a_typo()
+    expect say("ann", "mine") == "{unasked}  2. typo? | *y | n\n  3. three? | *y | n\n"
+    expect say("ann", "drop 1") == not_in_hand
+    expect say("ann", "drop 2") == "Dropped. {unasked}  2. three? | *y | n\n"
+    _ = say("ann", "ask four? | *y | n")
+    expect say("ann", "mine") == "{unasked}  2. three? | *y | n\n  3. four? | *y | n\n"
+  })
+}
+
+test "so does a dealt one" {
+  with_options("--lap 2", () => {
+    start_with_a_typo()
+    dealt = "{unasked}  2. typo? | *y | n (in this lap)\n"
+    expect say("ann", "mine") == "{dealt}  3. three? | *y | n\n"
+    expect say("ann", "drop 1") == not_in_hand
+    expect say("ann", "drop 2").starts_with("Sorry, that question has been dealt into this lap")
+    expect say("ann", "drop 3") == "Dropped. {dealt}"
+  })
+}
+
 test "the welcome explains the sharing, but only if there are laps" {
   (options, has_laps) = each(("--lap 2", true), ("", false))
   with_options(options, () => {
