@@ -24,8 +24,15 @@ pub fn carry_out(edit game: Quiz, sender: PlayerId, command: Command, now: Monot
   spec held = (old game).deck.unasked(sender)
   claim game.deck.unasked(sender) == match command {
     :ask(written) if succeeds => held + [Frozen.of(written)]
-    :drop(position) if succeeds => held[..position - 1] + held[position..]
+    :drop(number) if succeeds => {
+      at = (old game).deck.place_of(sender, number)
+      held[..at] + held[at + 1..]
+    }
     else => held
+  }
+
+  claim every player: PlayerId {
+    game.deck.turns_taken(player) == (old game).deck.turns_taken(player)
   }
 
   // **What's dealt stays dealt.** No command adds a question to the lap, or takes one out of it.

@@ -42,7 +42,18 @@ pub spec fn Deck.dealt(self, author: PlayerId) -> [Frozen<Question>] {
   @unasked(author)[..@dealt_count(author)]
 }
 
-spec fn Deck.turns_taken(self, author: PlayerId) -> Int { @hands.get(author)?.turns_taken else 0 }
+pub fn Deck.turns_taken(self, author: PlayerId) -> Size { @hands.get(author)?.turns_taken else 0 }
+
+// Where the question with this number is among the author's unasked ones, if it's there at all.
+pub spec fn Deck.place_of(self, author: PlayerId, number: Int) -> Int {
+  number - @turns_taken(author) - 1
+}
+
+// The question that `mine` lists with this number.
+pub spec fn Deck.numbered(self, author: PlayerId, number: Int) -> Frozen<Question>? {
+  at = @place_of(author, number)
+  if 0 <= at < @unasked(author).size { @unasked(author)[at] } else { none }
+}
 
 // The two differ at most in what their questions say.
 pub spec fn Deck.looks_like(self, other: Deck) -> Bool {
@@ -143,6 +154,12 @@ pub fn Deck.draw(edit self) -> (PlayerId, Question)? {
   claim every player: PlayerId {
     @turns_taken(player)
       == (old self).turns_taken(player) + Int(result is some((drawn, _)) and drawn == player)
+  }
+
+  // **Numbers don't move.** A draw takes one question away, and the rest keep their numbers.
+  claim every player: PlayerId, number: Int {
+    is_drawn = result is some((drawn, _)) and drawn == player and number == @turns_taken(player)
+    @numbered(player, number) == if is_drawn { none } else { (old self).numbered(player, number) }
   }
 
   author = try next_author(@outlines(), edit @rng)

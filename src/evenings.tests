@@ -13,6 +13,7 @@ pub type Letter = a | b | c | d
 
 // Each player may bring three questions.
 pub type LapSize = Int where 1 <= it <= 3
+pub type QuestionNumber = Int where 1 <= it <= 3
 
 pub type Query = look | who | mine | scores | alike | tree | help
 
@@ -21,7 +22,7 @@ pub type Action =
   | hang_up
   | quit
   | ask(topic: Int, RightChoice)
-  | drop_first
+  | drop(QuestionNumber)
   | ready
   | answer(Letter)
   | dispute(number: Int)
@@ -38,7 +39,7 @@ type Aside =
   | arrive
   | hang_up
   | quit
-  | drop_first
+  | drop(QuestionNumber)
   | ask(RightChoice)
   | answer(Letter)
   | dispute(TurnsAgo)
@@ -132,7 +133,7 @@ fn Aside.action(self, topic: Int, turn_number: Int) -> Action {
     :arrive => :arrive
     :hang_up => :hang_up
     :quit => :quit
-    :drop_first => :drop_first
+    :drop(number) => :drop(number)
     :ask(right_choice) => :ask(topic, right_choice)
     :answer(letter) => :answer(letter)
     :dispute(turns_ago) => :dispute(turn_number - turns_ago)
@@ -227,7 +228,7 @@ fn line_for(action: Action) -> Text {
       "ask Topic {topic}? | {starred.join(" | ")}"
     }
     :quit => "quit"
-    :drop_first => "drop 1"
+    :drop(number) => "drop {number}"
     :ready => "ready"
     :answer(letter) => letter.name
     :dispute(number) => "dispute {number} unfair"

@@ -15,6 +15,7 @@ pub type Scorer {
   connected: Set<Int> = Set(),
   expected: Set<Int> = Set(),
   pause: Pause? = none,
+  brought: List<List<Text>> = List.filled(5, List<Text>()),  // for each author, less those dropped
   unasked: List<Asked> = [],
   past_authors: List<Int> = [],
   open: Asked? = none,
@@ -57,7 +58,7 @@ pub fn Scorer.see_step(edit self, step: Step, reply: Str) {
       if edit @poll is some(poll) { poll.in_room.swap_remove(player) }
     }
     :ask(topic, right_choice) => expect is_accepted == @ask(player, topic, right_choice)
-    :drop_first => expect is_accepted == @drop_first(player)
+    :drop(number) => expect is_accepted == @drop(player, number)
     :answer(letter) => expect is_accepted == @answer(player, Int(letter))
     :dispute(number) => expect is_accepted == @dispute(number)
     :vote(is_strike) => expect is_accepted == @vote(player, is_strike)
@@ -79,8 +80,8 @@ fn Scorer.player_in(self, seat: Seat) -> Int {
 }
 
 fn Scorer.ask(edit self, author: Int, topic: Int, right_choice: Int) -> Bool {
-  brought = @past_authors + @unasked.map(asked => asked.author)
-  if @is_over or brought.count(each => each == author) == 3 { return false }
+  if @is_over or @brought[author].size == 3 { return false }
+  @brought[author].push("Topic {topic}?")
   @unasked.push(Asked { number: 0, author, text: "Topic {topic}?", right_choice })
   true
 }
@@ -89,9 +90,25 @@ fn Scorer.take_unasked(edit self, author: Int) -> Asked? {
   @unasked.remove(try @unasked.find_where(asked => asked.author == author))
 }
 
-fn Scorer.drop_first(edit self, author: Int) -> Bool {
-  if @dealt().any(asked => asked.author == author) { return false }
-  @take_unasked(author) is not none
+fn Scorer.drop(edit self, author: Int, number: Int) -> Bool {
+  listed = @brought[author].get(number - 1) else return false
+  at = @unasked.find_where(asked => asked.text == listed and asked.lap is none) else return false
+  _ = (@unasked.remove(at), @brought[author].remove(number - 1))
+  true
+}
+
+// An asked question keeps its place in its author's list, and just isn't shown.
+fn Scorer.hand(self, author: Int) -> List<Text> {
+  var lines = List<Text>()
+  for at, text in @brought[author] {
+    asked = @unasked.first_where(each => each.text == text) else continue
+    var starred = copy choices
+    starred[asked.right_choice].insert(0, "*")
+    mark = if asked.lap is none { "" } else { " (in this lap)" }
+    lines.push("  {at + 1}. {text} | {starred.join(" | ")}{mark}")
+  }
+
+  lines
 }
 
 fn Scorer.dealt(self) -> List<Asked> { @unasked.filter(asked => asked.lap is not none) }
@@ -125,8 +142,7 @@ fn Scorer.check_report(self, player: Int, query: Query, reply: Str) {
       some(line) => expect reply.starts_with("{line}\n")
       none => expect not reply.contains("It's lap")
     }
-    :mine => expect reply.lines()[1..].map(line => line.ends_with(" (in this lap)"))
-      == @unasked.filter(asked => asked.author == player).map(asked => asked.lap is not none)
+    :mine => expect reply.lines()[1..].join("\n") == @hand(player).join("\n")
     :who | :help => {}
   }
 }
