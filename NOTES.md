@@ -19,12 +19,14 @@
 13. My catch-up list goes only to me, and gives no other player's answer.
 14. Each right choice in a catch-up list is the one that its author starred.
 15. An answer, a ballot or a last-call dispute that reaches the server in time is never refused as late.
+16. Another question being asked never changes which of mine `drop N` names.
 
 ## Other rules
 - Everyone who can reach the server is trusted, and a restart begins a new quiz.
 - A pair is worth one point. Silence is neither right nor wrong. Answering is ranked by the number of right answers.
 - Two players look alike until a standing question has one right and the other wrong. Two different wrong answers don't tell them apart.
 - The next author is drawn by lot from those who have had the fewest turns. An author's own questions come in the order that they wrote them, and are asked even if the author has left.
+- In `mine` and `drop`, a question keeps its number when an earlier one is asked, whether that one is then held, closed or struck. An asked question's number is refused. Dropping one moves the later ones up.
 - Players can join and write questions until the quiz is over. A struck question still uses up one of its author's allowance.
 - A question has two to six choices, all different, and none of its parts can contain `|`. A line has at most 2,000 bytes, and no control characters.
 - No choice can begin with `*`, or be the only one to end with it. So `**Canberra`, `*Canberra*` and a lone `A*` are refused.

@@ -85,8 +85,8 @@ pub fn carry_out(edit game: Quiz, sender: PlayerId, command: Command, now: Monot
       room_left = game.write(sender, written)
       :to_sender("Got it. You can bring {room_left} more.")
     }
-    :drop(position) => {
-      game.withdraw(sender, position)
+    :drop(number) => {
+      game.withdraw(sender, number)
       :to_sender("Dropped. {wording.hand(game, sender)}")
     }
     :ready => mark_ready(edit game, sender)

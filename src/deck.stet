@@ -111,12 +111,16 @@ pub fn Deck.add(edit self, author: PlayerId, take written: Question) -> ignorabl
   room_left - 1
 }
 
-// `position` counts the author's unasked questions from 1.
-pub fn Deck.withdraw(edit self, author: PlayerId, position: Int) {
+// `number` counts the author's questions from 1, including those that have been asked.
+pub fn Deck.withdraw(edit self, author: PlayerId, number: Int) {
   edit hand = @hands.get(author) else fail Refusal.not_in_hand
-  if not 1 <= position <= hand.unasked.size { fail Refusal.not_in_hand }
-  if position <= hand.dealt_count { fail Refusal.already_dealt }
-  _ = hand.unasked.remove(position - 1)
+  if not hand.turns_taken < number <= hand.turns_taken + hand.unasked.size {
+    fail Refusal.not_in_hand
+  }
+
+  at = number - hand.turns_taken - 1
+  if at < hand.dealt_count { fail Refusal.already_dealt }
+  _ = hand.unasked.remove(at)
 }
 
 // Early questions have the most pairs to win. So the next author is drawn by lot from those who

@@ -48,6 +48,7 @@ test "a withdrawn question frees its place, and one that was asked doesn't" {
   pile.withdraw(0, 1)
   pile.add(0, titled("three"))
   expect pile.draw() == (0, titled("two"))
+  expect pile.withdraw(0, each(Int.min_value(), 1, 3, Int.max_value())) fails :not_in_hand
   expect pile.add(0, titled("four")) fails :allowance_used
 }
 
@@ -86,8 +87,8 @@ test "a question that's written after the deal waits for the next lap, and can b
   expect pile.draw() == (0, titled("one"))
   for text in ["three", "four"] { pile.add(0, titled(text)) }
   pile.add(1, titled("late"))
-  expect pile.withdraw(0, 1) fails :already_dealt
-  pile.withdraw(0, 2)
+  expect pile.withdraw(0, 2) fails :already_dealt
+  pile.withdraw(0, 3)
 
   expect pile.draw() == (0, titled("two")) and pile.lap == 1
   expect pile.draw() == (1, titled("late")) and pile.lap == 2

@@ -460,7 +460,7 @@ test "a long pause still waits for ready, and those who were given up on keep th
     expect each_says(["ann", "bo"], "ready").contains("Q2, set by di: One?")
 
     expect say("di", rejoins["di"]).contains("Welcome back, di.")
-    expect say("di", "mine") == "Your unasked questions:\n  1. Two? | x | *y\n"
+    expect say("di", "mine") == "Your unasked questions:\n  2. Two? | x | *y\n"
     expect say("di", "scores") == scores
   })
 }
@@ -698,8 +698,8 @@ test "a question that nobody answers is held, and put again as often as need be"
       for line in ["show 1", "dispute 1 why"] { expect say("bo", line).starts_with("Sorry, give") }
       expect say("bo", "scores").count("0  of 0") == 5
       expect say("ann", "mine")
-        .ends_with("questions:\n  1. Riddle 2? | *yes | no\n  2. Riddle 3? | *yes | no\n")
-      expect say("ann", "drop 3").starts_with("Sorry, you have no unasked question")
+        .ends_with("questions:\n  2. Riddle 2? | *yes | no\n  3. Riddle 3? | *yes | no\n")
+      for line in ["drop 1", "drop 4"] { expect say("ann", line) == not_in_hand }
       wait(1h)
       expect say("bo", "look") == pause
       expect three_get_ready().ends_with("""
@@ -1026,10 +1026,10 @@ test "a dealt question can't be dropped, and one that's written later waits for 
   with_options("--lap 2", () => {
     expect start_with_questions_from(["ann"; 3]).contains("\nLap 1: 2 questions, from ann.\n")
     expect say("bo", "look").starts_with("It's lap 1, with 2 questions not closed.\nQ1, set by ann")
-    dealt = "Your unasked questions:\n  1. Riddle 2? | *yes | no (in this lap)\n"
-    expect say("ann", "mine") == "{dealt}  2. Riddle 3? | *yes | no\n"
-    expect say("ann", "drop 1").starts_with("Sorry, that question has been dealt into this lap")
-    expect say("ann", "drop 2") == "Dropped. {dealt}"
+    dealt = "Your unasked questions:\n  2. Riddle 2? | *yes | no (in this lap)\n"
+    expect say("ann", "mine") == "{dealt}  3. Riddle 3? | *yes | no\n"
+    expect say("ann", "drop 2").starts_with("Sorry, that question has been dealt into this lap")
+    expect say("ann", "drop 3") == "Dropped. {dealt}"
     _ = say("bo", "ask Late? | *yes | no")
     expect say("bo", "mine") == "Your unasked questions:\n  1. Late? | *yes | no\n"
 

@@ -35,7 +35,7 @@ pub fn parse_greeting(bytes: [u8]) -> Greeting {
 pub type Command =
   | ask(Question)
   | mine
-  | drop(position: Int)
+  | drop(number: Int)
   | ready
   | answer(Choice)
   | dispute(number: Int, reason: Text)
@@ -62,7 +62,7 @@ fn parse_command(bytes: [u8]) -> Command {
   match (line.word[..], line.rest[..]) {
     ("ask", written) => :ask(question.parse(written))
     ("mine", "") => :mine
-    ("drop", position) => :drop(position.to_int() else fail Refusal.not_in_hand)
+    ("drop", number) => :drop(number.to_int() else fail Refusal.not_in_hand)
     ("ready", "") => :ready
     ("dispute", rest) => parse_dispute(rest)
     ("strike", "") => :cast(:strike)

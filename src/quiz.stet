@@ -193,9 +193,7 @@ pub fn Quiz.write(edit self, author: PlayerId, take written: Question) -> ignora
   @deck.add(author, written)
 }
 
-pub fn Quiz.withdraw(edit self, author: PlayerId, position: Int) {
-  @deck.withdraw(author, position)
-}
+pub fn Quiz.withdraw(edit self, author: PlayerId, number: Int) { @deck.withdraw(author, number) }
 
 pub fn Quiz.mark_ready(edit self, player: PlayerId) {
   match @phase {

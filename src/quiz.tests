@@ -180,7 +180,7 @@ test "one player can resume for the last call, and not for a question" {
   game.get_ready([0])
   game.wait(1h)
   expect game.phase is :paused(_)
-  game.withdraw(0, 1)
+  game.withdraw(0, 2)
   game.wait(0s)
   expect game.phase is :last_call
   game.wait(60s)

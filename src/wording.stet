@@ -88,16 +88,17 @@ fn player_table(roster: Roster, unasked_counts: [Int], awaited: [PlayerId]) -> T
 }
 
 pub fn hand(game: Quiz, author: PlayerId) -> Text {
-  question_list(game.deck.unasked(author), game.deck.dealt_count(author))
+  first_number = game.deck.turns_taken(author) + 1
+  question_list(game.deck.unasked(author), first_number, game.deck.dealt_count(author))
 }
 
-fn question_list(unasked: [Frozen<Question>], dealt_count: Size) -> Text {
+fn question_list(unasked: [Frozen<Question>], first_number: Int, dealt_count: Size) -> Text {
   var lines = List<Text>()
   for at, written in unasked {
     var choices = copy written.choices
     choices[written.right_choice].insert(0, "*")
     mark = if at < dealt_count { " (in this lap)" } else { "" }
-    lines.push("  {at + 1}. {written.text} | {choices.join(" | ")}{mark}")
+    lines.push("  {first_number + at}. {written.text} | {choices.join(" | ")}{mark}")
   }
 
   if lines.is_empty() { return "You have no unasked questions." }
