@@ -194,6 +194,30 @@ test "--questions sets how many each may bring" {
   })
 }
 
+test "choices reach the room with the invisible characters that shape them, and no others" {
+  pairs = [
+    ("\u{200d}\u{647}", "\u{647}"),
+    ("\u{182c}\u{1820}\u{1837}\u{180e}\u{1820}", "\u{182c}\u{1820}\u{1837}\u{1820}"),
+    ("1\u{fe0f}\u{20e3}", "2\u{fe0f}\u{20e3}"),
+  ]
+  with_server(() => {
+    for name in club { join(name) }
+    catch_up()
+    for choices in ["*\u{200d}Canberra | Canberra", "*1\u{fe0f} | 1", "*1\u{180e} | 1"] {
+      expect say("ann", "ask Which? | {choices}") == "Sorry, two of those choices are the same.\n"
+    }
+
+    for (right, wrong) in pairs {
+      expect say("ann", "ask Which? | *{right} | {wrong}").starts_with("Got it.")
+    }
+
+    for (right, wrong) in pairs {
+      expect all_ready().contains("Which?\n    a) {right}\n    b) {wrong}\n")
+      expect others_say(["a", "a", "a"]).contains("  * a) {right}  <- bo, cy, di\n")
+    }
+  })
+}
+
 test "an author can't answer, and nobody can answer twice" {
   with_server(() => {
     rejoins = start_quiz()
