@@ -1,7 +1,7 @@
 # Notes
 
 ## Open questions
-- **Is it right to leave an open or held question out of the catch-up list?** The ticket has the list run "through the latest that has been put to the room", with each right choice. For a question that's open or held, that would give the answer to anyone who rejoins, or joins under a second name, against rules 6 and 11. So it's neither listed nor counted until it closes. A player who has answered the open question gets no list, since theirs would start there.
+- **Should a choice be able to begin with the `*` keycap?** The ticket keeps the U+FE0F of any keycap, and leaves the rule that no choice begins with `*`. So `*️⃣` is kept anywhere else, and is refused there. Taking its star for the mark would change the choice without warning.
 
 ## Rules that must always hold
 1. I never answer my own question, and I count in no pair for it.
@@ -29,9 +29,9 @@
 - In `mine` and `drop`, a question keeps its number when an earlier one is asked, whether that one is then held, closed or struck. An asked question's number is refused. Dropping one moves the later ones up.
 - Players can join and write questions until the quiz is over. A struck question still uses up one of its author's allowance.
 - A question has two to six choices, all different, and none of its parts can contain `|`. A line has at most 2,000 bytes, and no control characters.
-- No choice can begin with `*`, or be the only one to end with it. So `**Canberra`, `*Canberra*` and a lone `A*` are refused.
-- In a question, every kind of space is read as a plain one. Invisible characters are dropped, unless they could reshape an emoji, a symbol, or a letter of a script other than Latin, Greek and Cyrillic.
-- A name is one word of up to 20 letters, digits, `-` or `_`, and is unique whatever its case.
+- No choice can begin with `*`, or be the only one to end with it. So `**Canberra`, `*Canberra*` and a lone `A*` are refused, and so is a choice that begins with the `*` keycap.
+- In a question, every kind of space is read as a plain one. Invisible characters are dropped, unless they could reshape an emoji, a symbol, or a letter of a script other than Latin, Greek and Cyrillic. README.md lists what's kept.
+- A name is one word of up to 20 letters, digits, `-` or `_`, and is unique whatever its case, Turkish apart.
 - A question or a vote closes when everyone in the room has acted, or at the time limit. A player whose connection drops while it's open counts as in the room until then. One who dropped before it opened, or who types `quit`, doesn't until they rejoin.
 - When a time limit runs out, the server first runs each player's unread lines, in order, as far as an answer, a ballot or a last-call dispute that it can take. It takes that line even if it can't tell that it came in time. Other unread lines don't hold the quiz up. It does the same before ending a last call because all are ready.
 - A player whose connection drops while the room is waiting for `ready` is waited for in the same way, until that wait's time limit. A pause has its own rules, below.

@@ -38,7 +38,16 @@ In the tree, each group forks at the earliest question that divides it:
         `-- wrong: (cy), di
     A (name) sat that question out, and follows the player most like them.
 
-Letters from different scripts are different even if they look alike, so Latin `A` and Cyrillic `А` make two names, or two choices. NOTES.md has the finer rules.
+Letters from different scripts are different even if they look alike, so Latin `A` and Cyrillic `А` make two names, or two choices. Turkish case isn't known, so `Işık` and `IŞIK` are two names. A `|` always begins a choice, even in a question's words, and a line with a direction mark, such as U+200E or U+200F, is refused.
+
+Invisible characters are dropped from a question and its choices, apart from these:
+
+- any that attach to the end of an emoji, a symbol outside ASCII, or a letter of a script other than Latin, Greek and Cyrillic, such as a joiner or a variation selector
+- U+200D just before an Arabic letter
+- U+180E between Mongolian letters
+- the U+FE0F of a keycap, such as 1️⃣
+
+So two choices may still look the same, and the remedy is a dispute. NOTES.md has the finer rules.
 
 ## Catching up
 

@@ -26,13 +26,36 @@ fn may_be_reshaped(base: Char) -> Bool {
     and unicode.script(base) is not :latin | :greek | :cyrillic
 }
 
+fn is_letter_of(character: Char, script: unicode.Script) -> Bool {
+  unicode.is_letter(character) and unicode.script(character) == script
+}
+
+// What these do depends on the character that follows them.
+fn shapes_next(before: Char, unseen: Char, next: Char) -> Bool {
+  match unseen {
+    '\u{200d}' => is_letter_of(next, :arabic)
+    '\u{180e}' => is_letter_of(before, :mongolian) and is_letter_of(next, :mongolian)
+    '\u{fe0f}' => before is '0'..='9' | '#' | '*' and next == '\u{20e3}'  // a keycap
+    else => false
+  }
+}
+
 // Makes every space a plain one, and drops the invisible characters that have nothing to reshape.
 fn as_shown(line: Str) -> Text {
-  var shown = ""
+  typed = line.char_list()
+
+  // For each character, the first of its grapheme.
+  var bases = List<Char>()
   for grapheme in unicode.graphemes(line) {
-    characters = grapheme.char_list()
-    for character in characters {
-      if unicode.is_default_ignorable(character) and not may_be_reshaped(characters[0]) { continue }
+    bases.grow_by(grapheme.char_count(), typed[bases.size])
+  }
+
+  var shown = ""
+  for at, character in typed {
+    is_kept = not unicode.is_default_ignorable(character)
+      or may_be_reshaped(bases[at])
+      or shapes_next(bases.get(at - 1) else ' ', character, typed.get(at + 1) else ' ')
+    if is_kept {
       shown.push_char(if character.is_space() { ' ' } else { character })
     }
   }
@@ -53,6 +76,8 @@ pub fn parse(line: Str) -> Question {
 
   var choices = List<Text>(), starred = List<Choice>()
   for at, part in parts[1..] {
+    // Taking this one's star for the mark would change the choice.
+    if part.starts_with("*\u{fe0f}\u{20e3}") { fail Refusal.keycap_star }
     if part.starts_with("*") { starred.push(at) }
     choice = unicode.trim(part.trim_prefix("*"))
     if choice.is_empty() { fail Refusal.blank_part }

@@ -157,6 +157,12 @@ test "every keycap keeps its emoji selector, and nothing else in ASCII does" {
   }
 }
 
+test "the star of a keycap isn't taken for the mark, and can't begin a choice" {
+  keycap = "*\u{fe0f}\u{20e3}"
+  expect parse(each("Which? | {keycap} | b", "Which? | {keycap} | *b")) fails :keycap_star
+  expect parse("Which? | *{keycap} | b") fails :second_star
+}
+
 test "a choice is found by its letter" (choice: Choice) {
   expect choice_of(letter(choice)) == choice
 }

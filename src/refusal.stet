@@ -11,6 +11,7 @@ pub table Refusal  | message: Text {
   blank_part       | "neither the question nor a choice can be blank."
   not_one_star     | "put a * before the right choice, and before no other."
   second_star      | "a second * before the right choice would be shown, and give it away."
+  keycap_star      | "a choice can't begin with the * keycap. Put a word before it."
   closing_star     | "a * after just one choice would be shown, and seem to mark the right one."
   repeated_choice  | "two of those choices are the same."
   own_question     | "it's your own question, so you sit this one out."
