@@ -89,7 +89,8 @@ test "a bad line doesn't cost a player their seat" {
   with_server(() => {
     join("ann")
     expect say("ann", "hlep") == "Sorry, I didn't follow that. Type help for the commands.\n"
-    expect say("ann", "x".repeat(2_001)) == "Sorry, a line can have at most 2000 bytes.\n"
+    expect say("ann", "x".repeat(each(2_001, 3_000_000)))
+      == "Sorry, a line can have at most 2000 bytes.\n"
     join("bo")
     expect hear("ann") == "bo joined.\n"
   })

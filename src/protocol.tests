@@ -6,6 +6,14 @@ test "a line can't hold what would rewrite a terminal" {
   expect split_line(each("a\rb", "a\u{1b}[2J", "a\u{9b}", "a\u{202e}b")) fails :not_plain_text
 }
 
+test "a direction mark is refused" {
+  expect split_line(each("a\u{200e}b", "a\u{200f}b", "a\u{61c}b")) fails :not_plain_text
+}
+
+expect parse_line(" \r") is none
+expect parse_line("{"who".pad_end(2_000)}\r") == :who
+expect parse_line("who".pad_end(2_001)) fails :line_too_long
+
 expect parse_greeting("Join Ann") == :join("Ann")
 expect parse_greeting("who") fails :unknown_command
 expect parse_command("WHO") == :who
@@ -18,4 +26,5 @@ expect parse_command("quit stalling") fails :unknown_command
 test "no line causes a panic" (bytes: List<u8>) {
   _ = parse_greeting(bytes) catch _ {}
   _ = parse_command(bytes) catch _ {}
+  _ = parse_line(bytes) catch _ {}
 }

@@ -22,6 +22,11 @@ test "look-alike letters from different scripts make different names" {
   for id, name in ["A", "\u{410}", "\u{391}"] { expect roster.add(name) == id }
 }
 
+test "Turkish case isn't known" {
+  var roster = Roster()
+  for id, name in ["Işık", "IŞIK"] { expect roster.add(name) == id }
+}
+
 test "there's room for 100 players" {
   var roster = Roster()
   for number in 0..100 { expect roster.add("p{number}") == number }
