@@ -52,7 +52,7 @@ pub type Quiz {
   pub readonly deadline: MonotonicTime? = none,
   waiting_disputes: List<Dispute> = [],
   ever_disputed: Set<Int> = Set(),
-  counted_in: Set<PlayerId> = Set(),  // those who have been connected during a countdown
+  pub readonly counted_in: Set<PlayerId> = Set(),  // who has been connected during a countdown
 }
   // No two questions share a number, so a strike can't take a second question with it.
   claim every later in 0..@history.rounds.size {
@@ -508,6 +508,7 @@ pub fn Quiz.advance(edit self, now: MonotonicTime, heard_until: MonotonicTime) -
 
   // **The end** comes just when a last call is over, with nothing left to ask or vote on, and a
   // room that isn't short.
+  claim if result is not none and @phase is :finished { @deadline is none }
   claim (@phase is :finished) == match old @phase {
     :finished => true
     :last_call => not has_more_to_put(old self) and not was_short and is_call_over
@@ -521,11 +522,11 @@ pub fn Quiz.advance(edit self, now: MonotonicTime, heard_until: MonotonicTime) -
     :lobby => if @can_start() {
       @phase = :countdown
       @deadline = now + @time_limit
-      @count_in_connected()
+      @counted_in.add_all(@roster.connected())
       return :countdown_began
     }
     :countdown => {
-      @count_in_connected()
+      @counted_in.add_all(@roster.connected())
       if not @can_start() {
         @phase = :lobby
         @deadline = none
@@ -582,12 +583,6 @@ fn Quiz.can_start(self) -> Bool {
   @roster.connected_count() >= players_to_start and @has_business() and @roster.are_most_ready()
 }
 
-fn Quiz.count_in_connected(edit self) {
-  for id, player in @roster.players {
-    if player.presence is :here { @counted_in.add(id) }
-  }
-}
-
 // A question or a vote needs someone besides its author, and the last call doesn't.
 pub fn Quiz.players_to_go_on(self) -> Int {
   if @has_business() { 2 } else { 1 }
@@ -633,6 +628,34 @@ fn Quiz.pause_deadline(self, now: MonotonicTime) -> MonotonicTime? {
 
 fn Quiz.take_up_business(edit self, now: MonotonicTime) -> Event {
   proved require @phase is not :asking(_)
+
+  // What becomes of the roster.
+  claim @roster.players.size == old @roster.players.size
+  claim every id, player in @roster.players {
+    was = (old @roster).players[id].presence
+    is_given_up = match old @phase {
+      :lobby | :countdown => not (old @counted_in).has(id)
+      :paused(_) => is_room_short(old @roster)
+      else => false
+    }
+
+    not player.is_ready
+      and player.presence == match was {
+        :here | :away => was
+        :dropped | :missing => if is_given_up { :away } else { :missing }
+      }
+  }
+
+  // Whether it pauses.
+  claim (@phase is :paused(_))
+    == (not (old @phase is :paused(_) and is_room_short(old @roster))
+      and (is_room_short(@roster)
+        or head_count(old @roster) < if has_more_to_put(old self) { 2 } else { 1 }))
+  claim if old @phase is :interval | :last_call {
+    is_room_short(@roster) == is_room_short(old @roster)
+  }
+
+  claim @phase is :paused(:too_few) | :asking(_) | :voting(_) | :last_call
 
   if @phase is :lobby | :countdown { @roster.wait_only_for(@counted_in) }
   if @phase is :paused(_) and @roster.is_short() {

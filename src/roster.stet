@@ -63,6 +63,14 @@ pub fn Roster.in_room(self) -> List<PlayerId> {
   @everyone().filter(player => @players[player].presence is :here | :dropped)
 }
 
+pub fn Roster.connected(self) -> Set<PlayerId> {
+  claim every player: PlayerId {
+    result.has(player) == (player < @players.size and @players[player].presence is :here)
+  }
+
+  Set.of(@everyone().filter(player => @players[player].presence is :here))
+}
+
 pub fn Roster.connected_count(self) -> Size { @players.count(player => player.presence is :here) }
 
 pub fn Roster.mark_ready(edit self, player: PlayerId) {
@@ -88,6 +96,9 @@ pub fn Roster.begin_phase(edit self) {
       and player.name == was.name
       and player.presence == if was.presence is :dropped { :missing } else { was.presence }
   }
+
+  claim @connected_count() == (old self).connected_count()
+  claim @is_short() == (old self).is_short()
 
   for edit player in @players {
     player.is_ready = false
@@ -115,6 +126,15 @@ pub fn Roster.cut_off(self) -> List<PlayerId> {
 
 // Stops expecting everyone else who isn't connected.
 pub fn Roster.wait_only_for(edit self, kept: Set<PlayerId>) {
+  claim @players.size == old @players.size
+  claim every id, player in @players {
+    was = (old @players)[id]
+    player
+      == if was.presence is :here or kept.has(id) { was } else { Player { ..was, presence: :away } }
+  }
+
+  claim @connected_count() == (old self).connected_count()
+
   for id, edit player in @players {
     if player.presence is not :here and not kept.has(id) { player.presence = :away }
   }

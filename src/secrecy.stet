@@ -205,7 +205,14 @@ pub fn opening_keeps_secrets(
 
   prove identical(game.roster, twin.roster)
   prove game.deck.looks_like(twin.deck)
-  prove game.asked_count == twin.asked_count and game.deadline == twin.deadline
+  prove identical(game.counted_in, twin.counted_in) by { cases old game.phase }
+  prove game.asked_count == twin.asked_count
+  prove (game.phase is :paused(_)) == (twin.phase is :paused(_))
+  prove (game.phase is :last_call) == (twin.phase is :last_call)
+  prove (game.phase is :finished) == (twin.phase is :finished)
+  prove if event is none { game.deadline == twin.deadline } by { cases old game.phase }
+  prove if game.phase is :paused(_) { game.deadline == twin.deadline }
+  prove game.deadline == twin.deadline by { cases game.phase }
   prove match (game.phase, twin.phase) {
     (:asking(open), :asking(other)) =>
       open.number == other.number and open.lap == other.lap and open.author == other.author
