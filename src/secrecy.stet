@@ -190,35 +190,18 @@ pub fn opening_keeps_secrets(
   proof deck.outlines_are_public(game.deck, twin.deck)
   proof deck.draws_are_public(game.deck, twin.deck)
   prove game.deck.size() == twin.deck.size()
-  prove game.deck.dealt_size() == twin.deck.dealt_size()
   prove game.has_business() == twin.has_business()
   event = game.advance(now, heard_until)
   twin_event = twin.advance(now, heard_until)
-  prove event == twin_event by { cases old game.phase }
+  prove event == twin_event
   prove (game.phase is :lobby | :countdown) == (twin.phase is :lobby | :countdown)
   prove (game.phase is :asking(_)) == (twin.phase is :asking(_))
 
   // Without this step, the next takes a long search.
-  prove every id, player in game.roster.players { player == twin.roster.players[id] } by {
-    cases old game.phase
-  }
+  prove every id, player in game.roster.players { player == twin.roster.players[id] }
 
   prove identical(game.roster, twin.roster)
-  prove game.deck.looks_like(twin.deck)
-  prove identical(game.counted_in, twin.counted_in) by { cases old game.phase }
-  prove game.asked_count == twin.asked_count
-  prove (game.phase is :paused(_)) == (twin.phase is :paused(_))
-  prove (game.phase is :last_call) == (twin.phase is :last_call)
-  prove (game.phase is :finished) == (twin.phase is :finished)
-  prove if event is none { game.deadline == twin.deadline } by { cases old game.phase }
-  prove if game.phase is :paused(_) { game.deadline == twin.deadline }
-  prove game.deadline == twin.deadline by { cases game.phase }
-  prove match (game.phase, twin.phase) {
-    (:asking(open), :asking(other)) =>
-      open.number == other.number and open.lap == other.lap and open.author == other.author
-    (:paused(_), :paused(_)) => true
-    else => identical(game.phase, twin.phase)
-  }
+  prove identical(game.counted_in, twin.counted_in)
 
   proof_only(event == twin_event and (game.looks_like(twin) or drew_other_words(game, twin)))
 }
