@@ -96,6 +96,17 @@ test "a bad line doesn't cost a player their seat" {
   })
 }
 
+test "lines that are sent just before a hang-up still run" {
+  with_server(() => {
+    rejoin = join("ann")
+    scenarios.main_host().pause(1s)
+    _ = write_bytes("ann", "{"who\n".repeat(40)}ask One? | *x | y\n", 0s)
+    close("ann")
+    wait(2s)
+    expect say("phone", "{rejoin}\nmine").ends_with("  1. One? | *x | y\n")
+  })
+}
+
 test "a player may be silent for hours, but not in the middle of a line" {
   with_server(() => {
     join("ann")

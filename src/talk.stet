@@ -8,8 +8,9 @@ import ./protocol
 import ./room { Room, Session, Shared }
 
 const how_to_join = "Type: join NAME (or, to come back: rejoin KEY)"
-const max_read_ahead = 1 << 20  // in bytes, for each connection
-const max_replies_ahead = 16    // A burst of lines is answered this many to a write.
+const max_read_ahead = 1 << 20    // in bytes, for each connection
+const max_replies_ahead = 16      // A burst of lines is answered this many to a write.
+const max_wasted_mail = 64 << 10  // in bytes. After that, only an urgent line is still run.
 
 pub const options: listener.Options = listener.Options {
   idle_timeout: 5m,
@@ -140,11 +141,15 @@ fn run_line(session: Session, line: [u8]) {
 }
 
 fn send_mail(socket: net.ConnId, session: Session) {
+  var wasted = 0
   while room.signal(session).wait_until(forever, () => has_mail(session) or is_closing(session)) {
     mail = shared_state.change(Shared, (state, tx) => state.take_mail(edit tx, session))
     text = mail.messages.map(message => "{message.value}\n").join("")
     (outcome, _) = net.write_counted(socket, text, options.write_timeout)
-    if mail.is_last or outcome is not :sent { break }
+
+    // A player who has hung up may have left lines that are still to be run.
+    if outcome is :closed { wasted += text.size }
+    if mail.is_last or wasted > max_wasted_mail or outcome is not :sent | :closed { break }
   }
 
   shared_state.change(Shared, (state, tx) => state.close_outbox(edit tx, session))
