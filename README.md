@@ -19,6 +19,8 @@ A server holds one quiz of up to 100 players, in memory, and a restart begins a 
 4. Answer each question with its letter. The result is shown for 10 seconds, or until all type `ready`.
 5. To challenge a question, type `dispute 1 it ought to be Sydney`. All but its author then vote `strike` or `keep`.
 
+`mine` lists your unasked questions, and `drop 2` takes one back. A question keeps its number when an earlier one is asked, and dropping one moves the later ones up.
+
 `scores`, `alike` and `tree` show how things stand, and `help` lists the other commands. A result looks like this:
 
     Answer to Q1, set by ann: Capital of Australia?
@@ -77,11 +79,19 @@ With 100 players and 1,000 questions in one lap, `scores` took about 0.1 seconds
 
 ## When the network fails
 
-The quiz pauses if half or more of its players are cut off when a question, a vote or the last call is due, or when the last call ends. Players who typed `quit`, or left before the start, aren't counted. It also pauses if nobody answers a question, or nobody votes. That question or vote is held, with no result, and is put again first. `look` says why the quiz is paused, and names the missing players while half or more are cut off.
+The room is *short* if half or more of its players are cut off, or if just two are connected and another is cut off. Everyone who has been connected during a countdown, even one that stopped, or since the first question was due, is counted, unless they typed `quit`.
 
-It resumes once more than half are connected, and most of those have typed `ready`. Once half or more have been cut off for five time limits of the pause, without a break, those who are there can go on without the rest, who keep their places and can still rejoin. A question or a vote always needs two players.
+The quiz pauses if the room is short when a question (even the first), a vote or the last call is due, or when the last call ends. It also pauses if nobody answers a question, or nobody votes. That question or vote is held, with no result, and is put again first. `look` says why the quiz is paused, and names the missing players while the room is short.
 
-The server can't tell a dead connection from a quiet player. So one answer or ballot is enough to close a question or a vote, and a silent last call still ends the quiz, unless half or more are known to be cut off. A dead connection also counts as a player who isn't ready, until they rejoin or it times out.
+It resumes once the room isn't short, and most of those who are connected have typed `ready`. Once it has been short for five time limits of the pause, without a break, those who are there can go on without the rest, who keep their places and can still rejoin. A question or a vote always needs two players.
+
+The server can't tell a dead connection from a quiet player. So one answer or ballot is enough to close a question or a vote, and a silent last call still ends the quiz, unless the room is known to be short. A dead connection also counts as a player who isn't ready, until they rejoin or it times out.
+
+## When the server is held up
+
+An answer, a ballot or a last-call dispute that reaches the server before its deadline counts, even if the server is busy or suspended as the deadline passes. It reads what has arrived before it closes anything, and takes a line if it can't tell whether that came in time. So it may close up to two seconds after it has caught up. Usually that takes about a hundredth of a second.
+
+Each player's lines are still run in order. The server looks a megabyte ahead in those, so an answer isn't found behind more of its sender's own unanswered lines than that.
 
 ## What's proved
 
@@ -90,7 +100,7 @@ The proofs cover the rules of the game. For every rule below, these parts are on
 - **Reading what's typed,** including which choice the author starred, and that the star leaves no mark on its words.
 - **Wording and delivering** what players are told.
 - **Keeping track of players:** whose key is whose, and who is connected, has quit or has typed `ready`. A player here is a name, so nothing stops one person from being two.
-- **Checking in time.** The rules for time and pauses say what happens when the server checks the quiz. That it checks at each deadline, and whenever a player acts, comes or goes, isn't proved.
+- **Checking in time.** The rules for time and pauses say what happens when the server checks the quiz. That it checks at each deadline, and whenever a player acts, comes or goes, isn't proved. Nor is it that every line which had arrived by a deadline is read before that check.
 
 A question *stands* once it has closed, unless it's struck. The *history* is the standing questions, with their answers.
 
@@ -109,15 +119,17 @@ A question *stands* once it has closed, unless it's struck. The *history* is the
 - **Nobody acts for you.** A command acts for the player whose connection it came on, and not once that connection has quit or been replaced. No command changes the history, or anyone else's answer, ballot or unasked questions. (commands.stet, room.stet, main.stet)
 - **One answer, one ballot.** While a question or a vote is open, anyone but the question's author has their first valid answer or ballot taken, and never a second. Nothing else answers or votes for them. (commands.stet, quiz.stet)
 - **No question is lost.** It stays its author's until they drop it or it's asked, unchanged and in their name. It enters the history as it closes. Once the quiz is over, the history never changes. (commands.stet, quiz.stet)
+- **Numbers don't move.** Asking a question changes the number of no other. A `drop N` that's accepted removes just the sender's unasked question with that number. That `mine` shows those numbers is only tested. (deck.stet, commands.stet, quiz.stet)
 - **Votes.** A question is struck exactly when more than half of its voters, each counted once, vote to strike it. That a dispute leads to a vote, on the question that it named, and only once, is only tested. (quiz.stet, vote.stet)
 - **Dealing.** A lap is dealt exactly when a new question opens with no dealt one left, and never while a vote is waiting. It takes the first N unasked questions of every author, or all if they have fewer. Only dealt questions are asked, no command adds or removes one, and each is scored in its own lap, even if it's held. That the draw favors those with the fewest turns is only tested. (quiz.stet, commands.stet)
 
 ### Time and pauses
 
 - **Time.** A question or a vote stays open until its whole time limit is up, or everyone in the room has acted. No command changes that limit. After a result, nothing opens for 10 seconds unless all are ready. No question or vote opens with fewer than two players connected. (quiz.stet)
+- **What a deadline waits for.** The commands that it waits for are exactly the answers, ballots and last-call disputes that would be taken. Finding them among the unread lines is only tested. (commands.stet)
 - **Silence.** A question or a vote is held exactly if it would close with no answer or ballot. There's no result, and no score changes. It's the next to open, and costs its author no second turn. One answer or ballot is enough to close it, however many players are cut off. (quiz.stet)
-- **Pauses.** The quiz pauses and resumes as "When the network fails" says. Nothing opens while half or more of the players are cut off, unless that has lasted five time limits of a pause, without a break. That doesn't count those who quit, who were cut off when the quiz started, or whom the rest have already gone on without, until they rejoin. (quiz.stet)
-- **The end.** The quiz ends only when the last call has had its whole time limit, or all are ready. Nothing can be left to ask or vote on, and more than half of the players have to be connected, counted as for a pause. (quiz.stet)
+- **Pauses.** The quiz pauses and resumes as "When the network fails" says. Nothing opens while the room is short, not even the first question, unless that has lasted five time limits of a pause, without a break. Until then, nothing is put to just two players while anyone is cut off. That doesn't count those who quit, who were cut off before the start without having been connected during a countdown, or whom the rest have already gone on without, until they rejoin. (quiz.stet)
+- **The end.** The quiz ends only when the last call has had its whole time limit, or all have been ready during it. Nothing can be left to ask or vote on, and the room can't be short. (quiz.stet)
 
 ### What players learn
 
@@ -131,6 +143,8 @@ The proofs don't rule out a panic. Indexes and sums that the compiler can't prov
 
 Everything else, including the options, when the quiz starts, the allowance, and players who act at the same time.
 
-- Generated evenings are played on the real server, on a simulated network, with and without laps, with up to five players, strikes, late joiners, network failures, and dropped and replaced connections. Every deal, result, verdict, pause, standing, tree and prize that one of the players hears is compared with what a scorer works out by pencil from the lines that were typed. So is every player's catch-up list, and nobody else may be sent it. (evenings.tests, scorer.tests, pencil.tests)
+- Generated evenings are played on the real server, on a simulated network, with and without laps, with up to five players, strikes, late joiners, network failures, and dropped and replaced connections. Every deal, result, verdict, pause, standing, tree and prize that one of the players hears is compared with what a scorer works out by pencil from the lines that were typed. So is every player's catch-up list, which nobody else may be sent, and every reply to `mine`. (evenings.tests, scorer.tests, pencil.tests)
 - Such evenings are also played twice, with the other players' keys and secrets changed. All that one player is sent has to be the same, but for their own key and the seconds left. (disguise.tests)
-- test/evening.sh plays a quiz on the built server, and slow/largest.stet plays two of 100 players and 1,000 questions. One of those is a single lap, where each reply has to come within a second.
+- The server is suspended at drawn moments of a question, a vote or a last call, while players act, ask for reports, stop reading, reconnect or hang up. All that they sent in time has to count. (main.tests)
+- Drawn comings and goings before the start are compared with a separate record of who is expected. (quiz.tests)
+- test/evening.sh plays a quiz on the built server, and test/held_up.sh suspends that past its deadlines. slow/largest.stet plays three quizzes of 100 players and 1,000 questions. In a single lap, each reply has to come within a second, and answers have to count while 30 players keep the server busy.
