@@ -274,6 +274,7 @@ fn play_busy(port: net.Port) {
 
   for player in others[31..] { clients[player].skip_to("You answered a.") }
   choosers = others[31..].map(player => "p{player}").join(", ")
+  clients[author].skip_to("Answer to Q{question_count},")
   if clients[author].skip_to("  * a) {right_words}  <- ") != choosers { panic("an answer is lost") }
 }
 
