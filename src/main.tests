@@ -906,6 +906,14 @@ test "so does one that's still unread when the last player gets ready" {
   })
 }
 
+test "an answer counts though its sender got no reply, and rejoined" {
+  with_options("--seconds 2", () => {
+    rejoins = start_with_five(question_count: 1)
+    _ = say_while_suspended([("bo", "{"who\n".repeat(each(0, 40))}a"), ("phone", rejoins["bo"])])
+    expect hear("ann").contains("  * a) yes  <- bo\n")
+  })
+}
+
 test "lines that were held up are answered in order" {
   with_options("--seconds 2", () => {
     start_with_five(question_count: 1)
@@ -941,7 +949,8 @@ type Habit =
   | never_reads
   | sends_long_line
   | stops_mid_line
-  | reconnects
+  | reconnects_first
+  | reconnects_after
   | hangs_up
 
 type Tenths = Int where 0 <= it < 100
@@ -958,14 +967,15 @@ fn Conduct.follow(self, name: Str, rejoin: Str, line: Str) {
   act = if @acts { "{line}\n" } else { "" }
   text = match @habit {
     :plain => act
-    :asks_for_reports | :hangs_up => "{"scores\n\nwho\n".repeat(20)}{act}"
+    :asks_for_reports | :reconnects_after | :hangs_up => "{"scores\n\nwho\n".repeat(20)}{act}"
     :never_reads => "{"help\n".repeat(300)}{act}"
     :sends_long_line => "{"x".repeat(5_000)}\n{act}"
     :stops_mid_line => "{act}{"x".repeat(5_000)}"
-    :reconnects => "{rejoin}\n{act}"
+    :reconnects_first => "{rejoin}\n{act}"
   }
 
-  _ = write_bytes(if @habit is :reconnects { "{name}-2" } else { name }, text, 0s)
+  _ = write_bytes(if @habit is :reconnects_first { "{name}-2" } else { name }, text, 0s)
+  if @habit is :reconnects_after { _ = write_bytes("{name}-2", "{rejoin}\n", 0s) }
   if @habit is :hangs_up { close(name) }
 }
 
