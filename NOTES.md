@@ -51,7 +51,7 @@
 - Equal scores share a place, and share the prize.
 - Where the tree forks at a question, its author follows the player most like them, and is shown in brackets. So does anyone else who didn't answer it.
 - The player most like another is one in their group who still looks like them, then the one with the most agreements less differences, then the first to have joined.
-- `rejoin` replaces the player's earlier connection. A lost key can't be recovered.
+- `rejoin` replaces the player's earlier connection, after taking any answer, ballot or last-call dispute that had arrived on it. A lost key can't be recovered.
 - A connection is closed if it sends anything else before it has joined, gives a wrong key, takes five minutes over a line or is silent that long before joining, or falls 1,000 messages behind.
 
 ### Catching up

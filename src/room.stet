@@ -14,7 +14,7 @@ import ./wording
 const max_unsent_messages = 1_000  // A player who falls further behind is disconnected.
 const session_changed = tasks.Notify.new()
 pub const deadline_moved = tasks.Notify.new()
-pub const all_handed_in = tasks.Notify.new()
+const handed_in = tasks.Notify.new()
 
 pub shared port Shared = SharedState<Room>
 
@@ -30,7 +30,7 @@ pub type Room {
   sessions: Table<PlayerId, Session> = Table(),  // the one that speaks for each connected player
   outboxes: Table<Session, Outbox> = Table(),
   pub readonly sessions_opened: Int = 0,
-  called: Set<Session> = Set(),  // those that have yet to hand in their lines for a deadline
+  called: Set<Session> = Set(),  // those that have yet to hand in their urgent lines
   heard_until: MonotonicTime,    // Every urgent line that had arrived by then has been run.
 }
 
@@ -203,9 +203,24 @@ fn Room.move_on(edit self, edit tx: Tx) {
 
 pub fn Room.deadline(self) -> MonotonicTime? { @game.deadline }
 
-pub fn Room.call_for_lines(edit self, edit tx: Tx) {
-  for player in @sessions.keys() {
-    session = @sessions.at(player)
+pub fn Room.current_sessions(self) -> List<Session> {
+  @sessions.keys().map(player => @sessions.at(player))
+}
+
+pub fn Room.session_with_key(self, key: Str) -> Session? { @sessions.get(try @keys.get(key)) }
+
+// Returns once each of them has handed in its lines, or false if the task is canceled first.
+pub fn hear_out(sessions: [Session]) -> Bool {
+  shared_state.change(Shared, (state, tx) => state.call_on(edit tx, sessions))
+  handed_in.wait_until(
+    forever,
+    () => shared_state.read(Shared, state => not sessions.any(each => state.is_called(each))),
+  )
+}
+
+fn Room.call_on(edit self, edit tx: Tx, sessions: [Session]) {
+  for session in sessions {
+    if not @is_current(session) { continue }
     @called.add(session)
     tx.wake_all(signal(session))
   }
@@ -219,15 +234,11 @@ pub fn Room.is_urgent(self, session: Session, command: Command) -> Bool {
 
 pub fn Room.cross_off(edit self, edit tx: Tx, session: Session) {
   @called.swap_remove(session)
-  if @have_all_handed_in() { tx.wake_all(all_handed_in) }
+  tx.wake_all(handed_in)
 }
 
-pub fn Room.have_all_handed_in(self) -> Bool { @called.is_empty() }
-
-// `moment` has to be from before the latest call for lines.
+// Every session has to have been heard out since `moment`.
 pub fn Room.pass_time(edit self, edit tx: Tx, moment: MonotonicTime) {
-  require @have_all_handed_in()
-
   @heard_until = moment
   @move_on(edit tx)
 }

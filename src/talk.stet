@@ -43,6 +43,7 @@ fn admit(edit connection: Connection) -> Seat? {
 
     // A stranger may be speaking another protocol, so anything else ends the connection.
     greeting = protocol.parse_greeting(bytes) catch _ { break }
+    if greeting is :rejoin(key) { hear_out_earlier_connection(key) }
     session = shared_state.change(Shared, (state, tx) => state.admit(edit tx, greeting)) catch e {
       connection.send("{e.apology()}\n")
       if e is :wrong_key { return none }
@@ -54,6 +55,17 @@ fn admit(edit connection: Connection) -> Seat? {
 
   connection.send("Sorry, you have to join first. Connect again. {how_to_join}\n")
   none
+}
+
+// A player who gets no reply may rejoin while their answer is still unread. Once its connection has
+// been replaced, that line would do nothing.
+fn hear_out_earlier_connection(key: Str) {
+  var heard: Session? = none
+  while shared_state.read(Shared, state => state.session_with_key(key)) is some(earlier)
+      and heard != earlier {
+    if not room.hear_out([earlier]) { return }
+    heard = earlier
+  }
 }
 
 // Mail is sent by a task of its own, so that lines can be read even while a write is stuck.
@@ -163,7 +175,7 @@ fn is_behind(session: Session) -> Bool {
   shared_state.read(Shared, state => state.unsent_count(session) >= max_replies_ahead)
 }
 
-// Whether a deadline has passed, or the connection is about to end.
+// Whether a deadline has passed, or the connection is about to be replaced or to end.
 fn must_hand_in(session: Session) -> Bool {
   shared_state.read(Shared, state => state.is_called(session) or state.is_closing(session))
 }

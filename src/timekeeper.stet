@@ -33,12 +33,7 @@ pub fn run() {
 // However long the server was held up, the lines that had reached it by `moment` are run first.
 fn pass_time(moment: MonotonicTime) {
   let_callers_in()
-  shared_state.change(Shared, (state, tx) => state.call_for_lines(edit tx))
-  are_all_in = room.all_handed_in.wait_until(
-    forever,
-    () => shared_state.read(Shared, state => state.have_all_handed_in()),
-  )
-  if are_all_in {
+  if room.hear_out(shared_state.read(Shared, state => state.current_sessions())) {
     shared_state.change(Shared, (state, tx) => state.pass_time(edit tx, moment))
   }
 }
@@ -50,7 +45,7 @@ fn let_callers_in() {
     seated = sessions_opened()
 
     // Seating one takes the other tasks a few turns. A hold-up could use up a single long sleep.
-    for _ in 0..5 { _ = tasks.sleep(2ms) }
+    for _ in 0..10 { _ = tasks.sleep(1ms) }
     if sessions_opened() == seated { return }
   }
 }
