@@ -1,8 +1,5 @@
 # Notes
 
-## Open questions
-- **Should a choice be able to begin with the `*` keycap?** The ticket keeps the U+FE0F of any keycap, and leaves the rule that no choice begins with `*`. So `*️⃣` is kept anywhere else, and is refused there. Taking its star for the mark would change the choice without warning.
-
 ## Rules that must always hold
 1. I never answer my own question, and I count in no pair for it.
 2. My question earns me a point for each pair that it's the first to tell apart, one right and the other wrong, and for nothing else. With laps, it shares that point equally with the other standing questions of its lap that tell the pair apart.
