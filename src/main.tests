@@ -2,31 +2,17 @@
 import sim
 import tasks
 import server/scenarios { checkpoint, close, send_sigterm, wait, write_bytes }
-import ./disguise { disguised, Lots, prying_steps }
+import ./disguise { disguised, prying_steps }
 import ./evenings { Clients, Evening, LapSize, Seat, Step }
+import ./scenes/club {
+  all_answer, Brought, capital_and_moon, each_says, five, four, from_ann, gather, get_ready,
+  hang_up, hear, hear_all, join, main_with_lots, next_news, not_in_hand, one_riddle, others_say,
+  play_first_question, riddles, say, say_together, settings_with, start_quiz, three, three_riddles,
+  with_server,
+}
 import ./scorer { Scorer }
 
 with scenarios
-
-fn with_server(scenario: fn()) {
-  scenarios.run(main, settings: ["--listen", "127.0.0.1:8090"], scenario)
-}
-
-// Sends a line on the named connection, and returns all that has arrived since it was last read.
-fn say(connection: Str, line: Str) -> Text {
-  write_bytes(connection, "{line}\n", 1s).bytes().utf8_lossy()
-}
-
-fn hear(connection: Str) -> Text { write_bytes(connection, "", 100ms).bytes().utf8_lossy() }
-
-// Returns the line with which the player can come back.
-fn join(name: Str) -> ignorable Text {
-  reply = say(name, "join {name}")
-  expect reply.contains("Welcome, {name}.")
-  line = reply.lines().first_where(line => line.starts_with("  rejoin ")) else panic("no key")
-  expect line.trim_prefix("  rejoin ").size == 32  // 128 bits, too many to guess
-  line.trim()
-}
 
 // ## Coming and going
 
@@ -153,36 +139,10 @@ test "a shutdown doesn't wait for an idle player" {
 
 // ## Playing
 
-const club: List<Text> = ["ann", "bo", "cy", "di"]
-
-// Returns what ann hears, and leaves nothing unread for anyone.
-fn catch_up() -> ignorable Text { tasks.map(club, name => hear(name))[0] }
-
-fn all_ready() -> ignorable Text {
-  heard = tasks.map(club, name => say(name, "ready"))[0]
-  heard + catch_up()
-}
-
-// Opens the first of two questions, both ann's so that their order is known. Returns each player's
-// line for rejoining.
-fn start_quiz() -> ignorable List<Text> {
-  rejoins = club.map(name => join(name))
-  _ = say("ann", "ask Capital of Australia? | Sydney | *Canberra | Perth")
-  _ = say("ann", "ask Largest moon? | *Ganymede | Titan")
-  expect all_ready().contains("Q1, set by ann")
-  rejoins
-}
-
 // Goes on from the last result, and returns the ending as ann hears it.
 fn finish_quiz() -> Text {
-  expect all_ready().contains("Last call")
-  all_ready()
-}
-
-// Has bo, cy and di each send a line at the same time, and returns what ann hears.
-fn others_say(lines: [Str]) -> ignorable Text {
-  _ = tasks.map_index(lines.size, at => say(club[at + 1], lines[at]))
-  catch_up()
+  expect get_ready(four).contains("Last call")
+  get_ready(four)
 }
 
 test "only its author sees an unasked question" {
@@ -198,8 +158,7 @@ test "only its author sees an unasked question" {
 
 test "--questions sets how many each may bring" {
   allowance = each(1, 10)
-  settings: List<Text> = ["--listen", "127.0.0.1:8090", "--questions", "{allowance}"]
-  scenarios.run(main, settings: settings, () => {
+  with_server("--questions {allowance}", () => {
     join("ann")
     replies = say("ann", "ask Why? | *x | y\n".repeat(11))
     expect replies.count("Got it.") == allowance and replies.count("Sorry") == 11 - allowance
@@ -213,8 +172,8 @@ test "choices reach the room with the invisible characters that shape them, and 
     ("1\u{fe0f}\u{20e3}", "2\u{fe0f}\u{20e3}"),
   ]
   with_server(() => {
-    for name in club { join(name) }
-    catch_up()
+    gather([], four)
+    hear_all(four)
     for choices in ["*\u{200d}Canberra | Canberra", "*1\u{fe0f} | 1", "*1\u{180e} | 1"] {
       expect say("ann", "ask Which? | {choices}") == "Sorry, two of those choices are the same.\n"
     }
@@ -224,7 +183,7 @@ test "choices reach the room with the invisible characters that shape them, and 
     }
 
     for (right, wrong) in pairs {
-      expect all_ready().contains("Which?\n    a) {right}\n    b) {wrong}\n")
+      expect get_ready(four).contains("Which?\n    a) {right}\n    b) {wrong}\n")
       expect others_say(["a", "a", "a"]).contains("  * a) {right}  <- bo, cy, di\n")
     }
   })
@@ -232,19 +191,20 @@ test "choices reach the room with the invisible characters that shape them, and 
 
 test "an author can't answer, and nobody can answer twice" {
   with_server(() => {
-    rejoins = start_quiz()
+    rejoins = start_quiz(capital_and_moon, four).rejoins
     expect say("ann", "b") == "Sorry, it's your own question, so you sit this one out.\n"
     expect say("bo", "d") == "Sorry, that isn't one of the choices.\n"
     expect say("bo", "a") == "You answered a.\n"
     expect hear("cy") == ""
-    expect say("phone", rejoins[1]).contains("Q1, set by ann: Capital of Australia?\n    a) Sydney")
+    expect say("phone", rejoins["bo"])
+      .contains("Q1, set by ann: Capital of Australia?\n    a) Sydney")
     expect say("phone", "b") == "Sorry, you've answered, and your first answer stands.\n"
   })
 }
 
 test "answers that arrive together all count, and close the question once" {
   with_server(() => {
-    start_quiz()
+    start_quiz(capital_and_moon, four)
     heard = simulate(only: [], () => others_say(["b", "a", "b"]))
     expect heard.count("Answer to Q1") == 1
     expect heard.contains("    a) Sydney  <- cy\n  * b) Canberra  <- bo, di\n    c) Perth\n")
@@ -253,7 +213,7 @@ test "answers that arrive together all count, and close the question once" {
 
 test "a player who's ready for the next question doesn't disturb those who are still reading" {
   with_server(() => {
-    start_quiz()
+    start_quiz(capital_and_moon, four)
     others_say(["b", "a", "b"])
     expect say("bo", "ready") == "You're ready (1 of 4).\n"
     expect hear("ann") == ""
@@ -262,7 +222,7 @@ test "a player who's ready for the next question doesn't disturb those who are s
 
 test "the clock moves the quiz on, and a late answer doesn't land on the next question" {
   with_server(() => {
-    start_quiz()
+    start_quiz(capital_and_moon, four)
     _ = say("di", "a")
     wait(58s)
     expect hear("bo") == ""
@@ -287,7 +247,7 @@ fn run_out_both_questions() {
 
 test "a late answer doesn't land on a question that's brought just after the last one closed" {
   with_server(() => {
-    start_quiz()
+    start_quiz(capital_and_moon, four)
     run_out_both_questions()
     expect hear("bo").contains("Answer to Q2")
     _ = say("cy", "ask Symbol for tin? | *Sn | Ti")
@@ -297,11 +257,14 @@ test "a late answer doesn't land on a question that's brought just after the las
 
 test "a network failure pauses the quiz until the room is back" {
   with_server(() => {
-    rejoins = start_quiz()
+    rejoins = start_quiz(capital_and_moon, four).rejoins
     others_say(["b", "a"])
-    for name in club { close(name) }
+    hang_up(four)
     wait(5m)
-    for at, name in club { expect say(name, rejoins[at]).contains("The quiz is paused") }
+    for name in four {
+      expect say(name, rejoins[name]).contains("The quiz is paused")
+    }
+
     expect say("di", "scores").contains("Setting:\n  1.  ann  1\n")
     expect not others_say(["ready", "ready"]).contains("Q2")
     expect say("di", "ready").contains("Q2, set by ann")
@@ -312,10 +275,10 @@ test "a network failure pauses the quiz until the room is back" {
 
 test "a quiz ends with the tree, both standings and the prize" {
   with_server(() => {
-    start_quiz()
+    start_quiz(capital_and_moon, four)
     first = others_say(["b", "a", "b"])
     expect first.contains("ann earns 2 points for telling apart bo/cy, cy/di.\n4 pairs still look")
-    all_ready()
+    get_ready(four)
     expect others_say(["a", "b", "b"]).contains("ann earns 1 point for telling apart bo/di.")
     expect say("bo", "show Q1").contains("ann earns 2 points")
     expect say("bo", "alike").contains("bo looks like ann\n")
@@ -330,7 +293,7 @@ test "a quiz ends with the tree, both standings and the prize" {
 
 test "no command gives anything away while a question is open" {
   with_server(() => {
-    start_quiz()
+    start_quiz(capital_and_moon, four)
     commands = "scores\nalike\ntree\nshow 1\nshow 2\nmine"
     before = say("di", commands)
     expect others_say(["b", "a"]) == ""
@@ -345,12 +308,12 @@ test "no command gives anything away while a question is open" {
 
 test "a strike passes a question's pairs to the next that told them apart" {
   with_server(() => {
-    start_quiz()
+    start_quiz(capital_and_moon, four)
     others_say(["b", "a", "b"])
-    all_ready()
+    get_ready(four)
     others_say(["a", "b", "b"])
     _ = say("cy", "dispute 1 too easy")
-    expect all_ready().contains("Vote on Q1. cy says: too easy\n")
+    expect get_ready(four).contains("Vote on Q1. cy says: too easy\n")
     expect say("ann", "keep").contains("it's your own question")
     verdict = others_say(["strike", "strike", "keep"])
     expect verdict.contains("Q1 is struck (2 to strike, 1 to keep, 0 silent)")
@@ -365,24 +328,25 @@ test "a strike passes a question's pairs to the next that told them apart" {
 
 test "players who dispute and vote at the same time get one vote and one verdict" {
   with_server(() => {
-    start_quiz()
+    start_quiz(capital_and_moon, four)
     others_say(["b", "a", "b"])
     scores = say("ann", "scores")
     simulate(only: [], () => {
       expect others_say(["dispute 1 no"; 3]).count("disputes Q1") == 1
-      expect all_ready().count("Vote on Q1") == 1
+      replies = say_together(four.map(name => (name[..], "ready")))
+      expect (replies[0] + hear_all(four)).count("Vote on Q1") == 1
       heard = others_say(["keep", "strike", "keep"])
       expect heard.count("Q1 stands (1 to strike, 2 to keep, 0 silent)") == 1
     })
 
     expect say("ann", "scores") == scores
-    expect all_ready().contains("Q2, set by ann")
+    expect get_ready(four).contains("Q2, set by ann")
   })
 }
 
 test "a late ballot doesn't land on a dispute that's raised just after the last vote closed" {
   with_server(() => {
-    start_quiz()
+    start_quiz(capital_and_moon, four)
     run_out_both_questions()
     wait(14s)
     expect say("bo", "dispute 1 too easy").contains("Vote on Q1")
@@ -396,57 +360,9 @@ test "a late ballot doesn't land on a dispute that's raised just after the last 
 
 // ## A room that's cut off
 
-const five: List<Text> = ["ann", "bo", "cy", "di", "ed"]
-
-// Has each of them send the line in turn. Returns what ann hears, and leaves nothing unread for
-// those who spoke.
-fn each_says(names: [Text], line: Str) -> ignorable Text {
-  var heard = ""
-  for name in names {
-    reply = say(name, line)
-    if name == "ann" { heard += reply }
-  }
-
-  heard += hear("ann")
-  _ = tasks.map(names, name => hear(name))
-  heard
-}
-
-fn hang_up(names: [Text]) {
-  for name in names { close(name) }
-}
-
-// Skips what the player hasn't read, and waits for what they're sent next.
-fn next_news(name: Str) -> Text {
-  _ = hear(name)
-  write_bytes(name, "", 1h).bytes().utf8_lossy()
-}
-
-// Opens the first of ann's questions, whose right choices are all `a`. Returns each player's line
-// for rejoining.
-fn start_with_five(question_count: Int = 3) -> ignorable Map<Text, Text> {
-  var rejoins = Map<Text, Text>()
-  for name in five { rejoins[name] = join(name) }
-  for number in 1..=question_count { _ = say("ann", "ask Riddle {number}? | *yes | no") }
-  expect each_says(five, "ready").contains("Q1, set by ann")
-  rejoins
-}
-
-// Returns the result.
-fn split_the_room() -> Text {
-  each_says(["bo", "cy"], "b")
-  each_says(["di", "ed"], "a")
-}
-
-fn play_first_question(question_count: Int = 3) -> ignorable Map<Text, Text> {
-  rejoins = start_with_five(question_count)
-  expect split_the_room().contains("ann earns 4 points")
-  rejoins
-}
-
 test "a vote waits until more than half of the room is back" {
   with_server(() => {
-    rejoins = play_first_question()
+    rejoins = play_first_question(three_riddles)
     _ = say("bo", "dispute 1 why")
     hang_up(["cy", "di", "ed"])
     expect next_news("ann") == """
@@ -456,7 +372,7 @@ test "a vote waits until more than half of the room is back" {
       Missing: cy, di, ed. The rest can go on without them in 300s.
 
       """
-    expect each_says(["ann", "bo"], "ready") == "ann is ready (1 of 2).\nbo is ready (2 of 2).\n"
+    expect get_ready(["ann", "bo"]) == "ann is ready (1 of 2).\nbo is ready (2 of 2).\n"
     expect say("bo", "strike") == "Sorry, no vote is open.\n"
 
     expect say("di", rejoins["di"]).contains("Vote on Q1.")
@@ -467,12 +383,12 @@ test "a vote waits until more than half of the room is back" {
 
 test "after five time limits, the rest go on without the missing players" {
   with_server(() => {
-    play_first_question()
+    play_first_question(three_riddles)
     _ = say("bo", "dispute 1 why")
     hang_up(["cy", "di", "ed"])
     expect next_news("ann").contains("The quiz is paused")
     paused_at = Clock.monotonic()
-    each_says(["ann", "bo"], "ready")
+    get_ready(["ann", "bo"])
     wait(paused_at + 299s - Clock.monotonic())
     expect say("bo", "look").ends_with("The rest can go on without them in 1s.\n")
     wait(paused_at + 300s - Clock.monotonic())
@@ -486,14 +402,14 @@ test "after five time limits, the rest go on without the missing players" {
 
 test "a long pause still waits for ready, and those who were given up on keep their places" {
   with_server(() => {
-    rejoins = play_first_question()
+    rejoins = play_first_question(three_riddles)
     _ = say("di", "ask One? | *x | y\nask Two? | x | *y")
     hang_up(["cy", "di", "ed"])
     expect next_news("ann").contains("The quiz is paused")
     scores = say("ann", "scores")
     expect next_news("ann") == ""
     expect say("ann", "look").ends_with("cy, di, ed. The rest can go on without them now.\n")
-    expect each_says(["ann", "bo"], "ready").contains("Q2, set by di: One?")
+    expect get_ready(["ann", "bo"]).contains("Q2, set by di: One?")
 
     expect say("di", rejoins["di"]).contains("Welcome back, di.")
     expect say("di", "mine") == "Your unasked questions:\n  2. Two? | x | *y\n"
@@ -503,7 +419,7 @@ test "a long pause still waits for ready, and those who were given up on keep th
 
 test "the quiz doesn't wait for players who quit" {
   with_server(() => {
-    play_first_question()
+    play_first_question(three_riddles)
     for name in ["cy", "di", "ed"] { _ = say(name, "quit") }
     expect next_news("ann").starts_with("\nQ2, set by ann")
   })
@@ -511,7 +427,7 @@ test "the quiz doesn't wait for players who quit" {
 
 test "the quiz doesn't wait for two of five" {
   with_server(() => {
-    play_first_question()
+    play_first_question(three_riddles)
     hang_up(["di", "ed"])
     expect next_news("ann").starts_with("\nQ2, set by ann")
   })
@@ -519,7 +435,7 @@ test "the quiz doesn't wait for two of five" {
 
 test "exactly half of the room is too few" {
   with_server(() => {
-    rejoins = play_first_question()
+    rejoins = play_first_question(three_riddles)
     _ = say("ed", "quit")
     hang_up(["cy", "di"])
     pause = next_news("ann")
@@ -532,7 +448,7 @@ test "exactly half of the room is too few" {
 
 test "a quiz that everyone has quit waits for one of them to finish it" {
   with_server(() => {
-    rejoins = play_first_question(question_count: 1)
+    rejoins = play_first_question(one_riddle)
     for name in five { _ = say(name, "quit") }
     wait(2m)
     welcome = say("phone", rejoins["bo"])
@@ -543,7 +459,7 @@ test "a quiz that everyone has quit waits for one of them to finish it" {
 
 test "players who come back and get ready at the same time resume the quiz once" {
   with_server(() => {
-    rejoins = play_first_question()
+    rejoins = play_first_question(three_riddles)
     hang_up(five[1..])
     expect next_news("ann").contains("The quiz is paused")
     simulate(only: [], () => {
@@ -556,7 +472,7 @@ test "players who come back and get ready at the same time resume the quiz once"
 
 test "a last call that most of the room missed is given again in full" {
   with_server(() => {
-    rejoins = play_first_question(question_count: 1)
+    rejoins = play_first_question(one_riddle)
     expect next_news("bo").contains("Last call")
     hang_up(["ann", "cy", "di", "ed"])
     expect next_news("bo") == """
@@ -578,11 +494,9 @@ test "a last call that most of the room missed is given again in full" {
 
 // Three play the first of ann's three questions. Returns cy's line for rejoining.
 fn play_first_of_three() -> ignorable Text {
-  rejoins = five[..3].map(name => join(name))
-  for number in 1..=3 { _ = say("ann", "ask Riddle {number}? | *yes | no") }
-  expect three_get_ready().contains("Q1, set by ann")
+  rejoins = start_quiz(three_riddles, three).rejoins
   expect each_says(["bo", "cy"], "a").contains("Answer to Q1")
-  rejoins[2]
+  rejoins["cy"]
 }
 
 test "two wait for a third, without whom their questions couldn't score" {
@@ -596,7 +510,7 @@ test "two wait for a third, without whom their questions couldn't score" {
       Missing: cy. The rest can go on without them in 300s.
 
       """
-    expect each_says(["ann", "bo"], "ready") == "ann is ready (1 of 2).\nbo is ready (2 of 2).\n"
+    expect get_ready(["ann", "bo"]) == "ann is ready (1 of 2).\nbo is ready (2 of 2).\n"
     expect say("cy", rejoin).contains("\nQ2, set by ann")
     _ = say("bo", "a")
     expect say("cy", "b").contains("ann earns 1 point")
@@ -609,7 +523,7 @@ test "two go on without the third after five time limits, and don't pause again"
     close("cy")
     expect next_news("ann").starts_with("\nThe quiz is paused")
     paused_at = Clock.monotonic()
-    each_says(["ann", "bo"], "ready")
+    get_ready(["ann", "bo"])
     wait(paused_at + 299s - Clock.monotonic())
     expect hear("bo") == ""
     wait(paused_at + 300s - Clock.monotonic())
@@ -644,18 +558,10 @@ test "one of three is told that going on without the others takes two" {
 const eight: List<Text> = five + [Text("fay"), "gus", "hal"]
 const missing_five = "\nMissing: di, ed, fay, gus, hal. The rest can go on without them in 300s.\n"
 
-// ann brings a question. Returns each player's line for rejoining.
-fn eight_join() -> ignorable Map<Text, Text> {
-  var rejoins = Map<Text, Text>()
-  for name in eight { rejoins[name] = join(name) }
-  _ = say("ann", "ask one? | *y | n")
-  rejoins
-}
-
 // All but hal get ready. Returns each player's line for rejoining.
 fn count_down_with_eight() -> ignorable Map<Text, Text> {
-  rejoins = eight_join()
-  expect each_says(eight[..7], "ready").contains("Most of the room is ready.")
+  rejoins = gather(one_riddle, eight)
+  expect get_ready(eight[..7]).contains("Most of the room is ready.")
   rejoins
 }
 
@@ -665,7 +571,7 @@ test "players who drop during the countdown are waited for" {
     hang_up(eight[3..])
     pause = next_news("ann")
     expect pause.starts_with("\nThe quiz is paused") and pause.ends_with(missing_five)
-    expect not three_get_ready().contains("Q1")
+    expect not get_ready(three).contains("Q1")
     expect not say("di", rejoins["di"]).contains("Q1")
     expect say("ed", rejoins["ed"]).contains("\nQ1, set by ann")
   })
@@ -677,7 +583,7 @@ test "the rest can start without them after five time limits" {
     hang_up(eight[3..])
     expect next_news("ann").starts_with("\nThe quiz is paused")
     paused_at = Clock.monotonic()
-    _ = three_get_ready()
+    get_ready(three)
     wait(paused_at + 299s - Clock.monotonic())
     expect hear("bo") == ""
     wait(paused_at + 300s - Clock.monotonic())
@@ -687,9 +593,9 @@ test "the rest can start without them after five time limits" {
 
 test "players who drop before any countdown aren't expected" {
   with_server(() => {
-    eight_join()
+    gather(one_riddle, eight)
     hang_up(eight[3..])
-    expect three_get_ready().contains("Most of the room is ready.")
+    expect get_ready(three).contains("Most of the room is ready.")
     expect next_news("ann").starts_with("\nQ1, set by ann")
   })
 }
@@ -715,11 +621,9 @@ test "players are expected even if their countdown stopped" {
 
 // ## A room that's silent
 
-fn three_get_ready() -> Text { each_says(["ann", "bo", "cy"], "ready") }
-
 test "a question that nobody answers is held, and put again as often as need be" {
   with_server(() => {
-    start_with_five()
+    start_quiz(three_riddles)
     pause = """
       The quiz is paused, because nobody answered Q1. It will be asked again.
       We go on once most of the players are here (at least 2), and most of those have typed: ready
@@ -738,7 +642,7 @@ test "a question that nobody answers is held, and put again as often as need be"
       for line in ["drop 1", "drop 4"] { expect say("ann", line) == not_in_hand }
       wait(1h)
       expect say("bo", "look") == pause
-      expect three_get_ready().ends_with("""
+      expect get_ready(three).ends_with("""
 
         Q1, set by ann: Riddle 1?
             a) yes
@@ -748,13 +652,13 @@ test "a question that nobody answers is held, and put again as often as need be"
         """)
     }
 
-    expect split_the_room().contains("ann earns 4 points")
+    expect all_answer(wrong: ["bo", "cy"]).contains("ann earns 4 points")
   })
 }
 
 test "one answer is enough to close a question" {
   with_server(() => {
-    start_with_five()
+    start_quiz(three_riddles)
     _ = say("bo", "a")
     wait(60s)
     expect hear("bo").starts_with("\nAnswer to Q1")
@@ -765,7 +669,7 @@ test "one answer is enough to close a question" {
 
 test "a vote in which nobody votes is held, and put again" {
   with_server(() => {
-    play_first_question()
+    play_first_question(three_riddles)
     _ = say("bo", "dispute 1 why")
     expect next_news("bo").starts_with("\nVote on Q1.")
     scores = say("bo", "scores")
@@ -778,7 +682,7 @@ test "a vote in which nobody votes is held, and put again" {
     expect say("bo", "strike") == "Sorry, no vote is open.\n"
     expect say("bo", "scores") == scores
 
-    motion = three_get_ready()
+    motion = get_ready(three)
     expect motion.contains("Vote on Q1. bo says: why\n") and motion.ends_with("within 60s.\n")
     each_says(["bo", "cy", "di"], "strike")
     verdict = each_says(["ed"], "keep")
@@ -789,12 +693,12 @@ test "a vote in which nobody votes is held, and put again" {
 
 test "a held question comes before a dispute that's raised in the pause" {
   with_server(() => {
-    play_first_question()
+    play_first_question(three_riddles)
     expect next_news("bo").starts_with("\nQ2, set by ann")
     expect next_news("bo").starts_with("\nThe quiz is paused, because nobody answered Q2.")
     _ = say("bo", "dispute 1 why")
-    expect three_get_ready().contains("Q2, set by ann: Riddle 2?")
-    expect split_the_room().contains("Answer to Q2")
+    expect get_ready(three).contains("Q2, set by ann: Riddle 2?")
+    expect all_answer(wrong: ["bo", "cy"]).contains("Answer to Q2")
     expect next_news("bo").starts_with("\nVote on Q1.")
     expect each_says(five[1..], "keep").contains("Q1 stands")
     expect next_news("bo").starts_with("\nQ3, set by ann: Riddle 3?")
@@ -803,7 +707,7 @@ test "a held question comes before a dispute that's raised in the pause" {
 
 test "a question is held at once if all who could answer it quit" {
   with_server(() => {
-    rejoins = start_with_five(question_count: 1)
+    rejoins = start_quiz(one_riddle).rejoins
     for name in five[1..] { _ = say(name, "quit") }
     expect hear("ann").contains("The quiz is paused, because nobody answered Q1.")
     expect say("ann", "ready") == "ann is ready (1 of 1).\n"
@@ -814,12 +718,12 @@ test "a question is held at once if all who could answer it quit" {
 // Three of the five drop an hour into a pause, and the other two get ready. Returns each player's
 // line for rejoining, and when the three dropped.
 fn go_short_in_an_old_pause() -> (Map<Text, Text>, MonotonicTime) {
-  rejoins = start_with_five(question_count: 1)
+  rejoins = start_quiz(one_riddle).rejoins
   expect next_news("ann").contains("The quiz is paused, because nobody answered Q1.")
   wait(1h)
   hang_up(["cy", "di", "ed"])
   dropped_at = Clock.monotonic()
-  expect not each_says(["ann", "bo"], "ready").contains("Q1, set by")
+  expect not get_ready(["ann", "bo"]).contains("Q1, set by")
   expect say("ann", "look").ends_with("cy, di, ed. The rest can go on without them in 300s.\n")
   (rejoins, dropped_at)
 }
@@ -854,8 +758,8 @@ fn say_while_suspended(texts: [(Str, Str)]) -> List<Text> {
 }
 
 test "answers that arrive while the server is suspended count" {
-  with_options("--seconds 2", () => {
-    start_with_five(question_count: 1)
+  with_server("--seconds 2", () => {
+    start_quiz(one_riddle)
     replies = say_while_suspended([("bo", "a"), ("cy", "a"), ("di", "b"), ("ed", "b")])
     for at, reply in replies {
       expect reply.starts_with("You answered {["a", "b"][at / 2]}.\n")
@@ -866,8 +770,8 @@ test "answers that arrive while the server is suspended count" {
 }
 
 test "a server that isn't held up closes a question at its deadline" {
-  with_options("--seconds 2", () => {
-    start_with_five(question_count: 1)
+  with_server("--seconds 2", () => {
+    start_quiz(one_riddle)
     _ = say("bo", "a")
     expect say("cy", "look").ends_with("within 2s.\n")
     expect write_bytes("cy", "", 2s).bytes().starts_with("\nAnswer to Q1")
@@ -877,19 +781,19 @@ test "a server that isn't held up closes a question at its deadline" {
 }
 
 test "ballots that arrive while the server is suspended count" {
-  with_options("--seconds 2", () => {
-    play_first_question(question_count: 1)
+  with_server("--seconds 2", () => {
+    play_first_question(one_riddle)
     _ = say("bo", "dispute 1 why")
-    expect go_on().contains("Vote on Q1")
+    expect get_ready().contains("Vote on Q1")
     _ = say_while_suspended(five[1..].map(name => (name[..], "strike")))
     expect hear("ann").contains("Q1 is struck (4 to strike, 0 to keep, 0 silent)")
   })
 }
 
 test "a last-call dispute that arrives while the server is suspended counts" {
-  with_options("--seconds 2", () => {
-    play_first_question(question_count: 1)
-    expect go_on().contains("Last call")
+  with_server("--seconds 2", () => {
+    play_first_question(one_riddle)
+    expect get_ready().contains("Last call")
     _ = say_while_suspended([("bo", "scores"), ("cy", "who"), ("ed", "dispute 1 wrong")])
     heard = hear("ann")
     expect heard.contains("Vote on Q1. ed says: wrong") and not heard.contains("The quiz is over")
@@ -897,26 +801,26 @@ test "a last-call dispute that arrives while the server is suspended counts" {
 }
 
 test "so does one that's still unread when the last player gets ready" {
-  with_options("--seconds 60", () => {
-    play_first_question(question_count: 1)
-    expect go_on().contains("Last call")
-    go_on(["ann", "cy", "di", "ed"])
+  with_server("--seconds 60", () => {
+    play_first_question(one_riddle)
+    expect get_ready().contains("Last call")
+    get_ready(["ann", "cy", "di", "ed"])
     _ = say_while_suspended([("ed", "{"who\n".repeat(40)}dispute 1 wrong"), ("bo", "ready")])
     expect hear("ann").contains("Vote on Q1. ed says: wrong")
   })
 }
 
 test "an answer counts though its sender got no reply, and rejoined" {
-  with_options("--seconds 2", () => {
-    rejoins = start_with_five(question_count: 1)
+  with_server("--seconds 2", () => {
+    rejoins = start_quiz(one_riddle).rejoins
     _ = say_while_suspended([("bo", "{"who\n".repeat(each(0, 40))}a"), ("phone", rejoins["bo"])])
     expect hear("ann").contains("  * a) yes  <- bo\n")
   })
 }
 
 test "lines that were held up are answered in order" {
-  with_options("--seconds 2", () => {
-    start_with_five(question_count: 1)
+  with_server("--seconds 2", () => {
+    start_quiz(one_riddle)
     [reply] = say_while_suspended([("bo", "{"mine\n".repeat(1_100)}f\na")]) else panic("no reply")
     expect reply.starts_with(
       "You have no unasked questions.\n".repeat(1_100)
@@ -927,8 +831,8 @@ test "lines that were held up are answered in order" {
 
 test "a player who keeps sending lines can't keep a question open" {
   chatter = each("who", "f", "a", "", "dispute 1 why")
-  with_options("--seconds 2", () => {
-    start_with_five(question_count: 1)
+  with_server("--seconds 2", () => {
+    start_quiz(one_riddle)
     opened_at = Clock.monotonic()
     _ = say("bo", "a")
     while Clock.monotonic() < opened_at + 2s {
@@ -1001,12 +905,12 @@ test "whatever holds the server up, all that's sent in time counts, and it close
     :last_call => ("dispute 1 wrong", "bo disputes Q1.")
   }
 
-  with_options("--seconds 10", () => {
-    rejoins = start_with_five(question_count: 1)
+  with_server("--seconds 10", () => {
+    rejoins = start_quiz(one_riddle).rejoins
     if business is not :question {
-      _ = split_the_room()
+      all_answer(wrong: ["bo", "cy"])
       if business is :vote { _ = say("bo", "dispute 1 why") }
-      go_on()
+      get_ready()
     }
 
     opened_at = Clock.monotonic()
@@ -1029,30 +933,6 @@ test "whatever holds the server up, all that's sent in time counts, and it close
 
 // ## Laps
 
-fn settings_with(options: Str) -> List<Text> {
-  "--listen 127.0.0.1:8090 {options}".words().map(word => Text(word))
-}
-
-fn with_options(options: Str, scenario: fn()) {
-  scenarios.run(main, settings: settings_with(options), scenario)
-}
-
-// The five join, and bring a question for each time that they're named. Every right choice is `a`.
-// Returns what ann hears as they get ready.
-fn start_with_questions_from(authors: [Str]) -> ignorable Text {
-  for name in five { join(name) }
-  for at, name in authors { _ = say(name, "ask Riddle {at + 1}? | *yes | no") }
-  each_says(five, "ready")
-}
-
-// Everyone answers the open question, which is refused for its author. Returns what ann hears.
-fn wrong_are(wrong: [Str], players: [Text] = five) -> ignorable Text {
-  heard = each_says(players.filter(name => wrong.has(name)), "b")
-  heard + each_says(players.filter(name => not wrong.has(name)), "a")
-}
-
-fn go_on(players: [Text] = five) -> ignorable Text { each_says(players, "ready") }
-
 test "--lap takes only 1 to 10" {
   size = each("0", "11", "x", "-1")
   scenarios.run(main, autostart: false, () => {
@@ -1062,15 +942,15 @@ test "--lap takes only 1 to 10" {
 }
 
 test "a lap can be larger than the allowance, and names its authors in order of joining" {
-  with_options("--questions 3 --lap 10", () => {
-    heard = start_with_questions_from(["bo", "ann", "ann", "ann"])
+  with_server("--questions 3 --lap 10", () => {
+    heard = start_quiz(riddles(["bo", "ann", "ann", "ann"])).heard
     expect heard.contains("\nLap 1: 4 questions, from ann, bo.\n\nQ1, set by ")
   })
 }
 
 test "a dealt question can't be dropped, and one that's written later waits for the next lap" {
-  with_options("--lap 2", () => {
-    expect start_with_questions_from(["ann"; 3]).contains("\nLap 1: 2 questions, from ann.\n")
+  with_server("--lap 2", () => {
+    expect start_quiz(riddles(["ann"; 3])).heard.contains("\nLap 1: 2 questions, from ann.\n")
     expect say("bo", "look").starts_with("It's lap 1, with 2 questions not closed.\nQ1, set by ann")
     dealt = "Your unasked questions:\n  2. Riddle 2? | *yes | no (in this lap)\n"
     expect say("ann", "mine") == "{dealt}  3. Riddle 3? | *yes | no\n"
@@ -1079,44 +959,37 @@ test "a dealt question can't be dropped, and one that's written later waits for 
     _ = say("bo", "ask Late? | *yes | no")
     expect say("bo", "mine") == "Your unasked questions:\n  1. Late? | *yes | no\n"
 
-    wrong_are(["cy"])
+    all_answer(wrong: ["cy"])
     expect say("bo", "look").starts_with("It's lap 1, with 1 question not closed.\nWe go on in")
-    second = go_on()
+    second = get_ready()
     expect second.contains("Q2, set by ann: Riddle 2?") and not second.contains("Lap")
-    wrong_are(["di"])
+    all_answer(wrong: ["di"])
     expect say("bo", "look").starts_with("We go on in")
-    expect go_on().contains("\nLap 2: 1 question, from bo.\n\nQ3, set by bo: Late?")
+    expect get_ready().contains("\nLap 2: 1 question, from bo.\n\nQ3, set by bo: Late?")
   })
 }
 
 test "a vote and a pause come before the deal, which includes an author who has left" {
-  with_options("--lap 1", () => {
-    start_with_questions_from(["ann", "ann"])
-    wrong_are(["cy"])
+  with_server("--lap 1", () => {
+    start_quiz(riddles(["ann", "ann"]))
+    all_answer(wrong: ["cy"])
     _ = say("bo", "dispute 1 why")
-    expect not go_on().contains("Lap 2")
+    expect not get_ready().contains("Lap 2")
     expect next_news("ann").starts_with("\nThe quiz is paused")
     expect say("ann", "look").starts_with("The quiz is paused")
     _ = say("ed", "ask Parting shot? | *yes | no\nquit")
-    expect not three_get_ready().contains("Lap 2")
+    expect not get_ready(three).contains("Lap 2")
     each_says(["bo", "cy", "di"], "keep")
-    expect go_on(five[..4]).contains("\nLap 2: 2 questions, from ann, ed.\n\nQ2, set by ed")
+    expect get_ready(four).contains("\nLap 2: 2 questions, from ann, ed.\n\nQ2, set by ed")
   })
 }
 
-// Opens ann's first question.
-fn start_with_a_typo() {
-  for name in five { join(name) }
-  for text in ["one?", "typo?", "three?"] { _ = say("ann", "ask {text} | *y | n") }
-  expect go_on().contains("Q1, set by ann: one?")
-}
-
+const with_a_typo: List<Brought> = from_ann(["one? | *y | n", "typo? | *y | n", "three? | *y | n"])
 const unasked = "Your unasked questions:\n"
-const not_in_hand = "Sorry, you have no unasked question with that number. See: mine\n"
 
 test "a question keeps its number when an earlier one is asked" {
   with_server(() => {
-    start_with_a_typo()
+    expect start_quiz(with_a_typo).heard.contains("Q1, set by ann: one?")
     expect say("ann", "mine") == "{unasked}  2. typo? | *y | n\n  3. three? | *y | n\n"
     expect say("ann", "drop 1") == not_in_hand
     expect say("ann", "drop 2") == "Dropped. {unasked}  2. three? | *y | n\n"
@@ -1126,8 +999,8 @@ test "a question keeps its number when an earlier one is asked" {
 }
 
 test "so does a dealt one" {
-  with_options("--lap 2", () => {
-    start_with_a_typo()
+  with_server("--lap 2", () => {
+    expect start_quiz(with_a_typo).heard.contains("Q1, set by ann: one?")
     dealt = "{unasked}  2. typo? | *y | n (in this lap)\n"
     expect say("ann", "mine") == "{dealt}  3. three? | *y | n\n"
     expect say("ann", "drop 1") == not_in_hand
@@ -1138,16 +1011,16 @@ test "so does a dealt one" {
 
 test "the welcome explains the sharing, but only if there are laps" {
   (options, has_laps) = each(("--lap 2", true), ("", false))
-  with_options(options, () => {
+  with_server(options, () => {
     expect say("ann", "join ann").contains("share its point equally") == has_laps
   })
 }
 
 // bo can't answer his own question, so only cy is wrong on that. Returns the second result.
 fn play_two_with_bo_and_cy_wrong() -> ignorable Text {
-  expect not wrong_are(["bo", "cy"]).contains("is over")
-  go_on()
-  wrong_are(["bo", "cy"])
+  expect not all_answer(wrong: ["bo", "cy"]).contains("is over")
+  get_ready()
+  all_answer(wrong: ["bo", "cy"])
 }
 
 fn with_draw(seed: Int, options: Str, scenario: fn()) {
@@ -1160,7 +1033,7 @@ const draws: List<(Int, Bool)> = [(2, true), (0, false)]
 test "in a lap, it doesn't matter whose question is drawn first" {
   (seed, is_anns_first) = each(draws)
   with_draw(seed, "--lap 1", () => {
-    opening = start_with_questions_from(["ann", "bo"])
+    opening = start_quiz(riddles(["ann", "bo"])).heard
     expect opening.contains("\nLap 1: 2 questions, from ann, bo.\n")
     expect opening.contains("Q1, set by ann") == is_anns_first
     result = play_two_with_bo_and_cy_wrong()
@@ -1175,15 +1048,15 @@ test "in a lap, it doesn't matter whose question is drawn first" {
         3.  ed   0.00
 
       """)
-    expect go_on().contains("Last call")
-    expect go_on().ends_with("{standings}\nThe Setter's Prize goes to ann!\n")
+    expect get_ready().contains("Last call")
+    expect get_ready().ends_with("{standings}\nThe Setter's Prize goes to ann!\n")
   })
 }
 
 test "without laps, it does" {
   (seed, is_anns_first) = each(draws)
   with_draw(seed, "", () => {
-    heard = start_with_questions_from(["ann", "bo"]) + play_two_with_bo_and_cy_wrong()
+    heard = start_quiz(riddles(["ann", "bo"])).heard + play_two_with_bo_and_cy_wrong()
     expect heard.contains("Q1, set by ann") == is_anns_first and not heard.contains("Lap")
     expect say("ann", "scores").contains(
       if is_anns_first { "1.  ann  4\n  2.  bo   1\n" } else { "1.  bo   3\n  2.  ann  2\n" }
@@ -1194,26 +1067,26 @@ test "without laps, it does" {
 test "a strike hands shares to the rest of the lap, and frees the other pairs for the next" {
   (seed, is_anns_first) = each(draws)
   with_draw(seed, "--lap 1", () => {
-    start_with_questions_from(["ann", "bo", "ann"])
+    start_quiz(riddles(["ann", "bo", "ann"]))
     play_two_with_bo_and_cy_wrong()
-    expect go_on().contains("\nLap 2: 1 question, from ann.\n")
-    third = wrong_are(["cy", "ed"])
+    expect get_ready().contains("\nLap 2: 1 question, from ann.\n")
+    third = all_answer(wrong: ["cy", "ed"])
     expect third.contains("ann earns 2.00 points for telling apart bo/cy, di/ed.\n")
     expect third.contains("Setting:\n  1.  ann  5.00\n")
 
     _ = say("bo", "dispute {if is_anns_first { 1 } else { 2 }} why")
-    go_on()
+    get_ready()
     expect each_says(five[1..], "strike").contains("Setting:\n  1.  ann  3.00\n  1.  bo   3.00\n")
     expect say("bo", "show 3")
       .ends_with("ann earns 3.00 points for telling apart bo/cy, bo/ed, di/ed.\n")
-    expect go_on().contains("Last call")
-    expect go_on().ends_with("The Setter's Prize is shared by ann, bo!\n")
+    expect get_ready().contains("Last call")
+    expect get_ready().ends_with("The Setter's Prize is shared by ann, bo!\n")
   })
 }
 
 test "shares fall as the lap goes on, and an author's sum is rounded once" {
-  with_options("--questions 8 --lap 8", () => {
-    start_with_questions_from(["ann"; 8])
+  with_server("--questions 8 --lap 8", () => {
+    start_quiz(riddles(["ann"; 8]))
     for at, figure in ["1.00", "0.50", "0.33", "0.25", "0.20", "0.17", "0.14", "0.13"] {
       each_says(["bo"], "b")
       each_says(["cy"], "a")
@@ -1224,56 +1097,56 @@ test "shares fall as the lap goes on, and an author's sum is rounded once" {
       scores = say("ann", "scores")
       expect scores.contains("Setting:\n  1.  ann  1.00\n")
       expect scores.ends_with("\nThis lap's shares may still fall.\n") == (at < 7)
-      go_on()
+      get_ready()
     }
   })
 }
 
 test "a latecomer answers in this lap, and sets in the next" {
-  with_options("--lap 2", () => {
-    start_with_questions_from(["ann", "ann"])
-    expect wrong_are(["bo", "cy"]).contains("ann earns 4.00 points so far for")
+  with_server("--lap 2", () => {
+    start_quiz(riddles(["ann", "ann"]))
+    expect all_answer(wrong: ["bo", "cy"]).contains("ann earns 4.00 points so far for")
     join("fay")
     _ = say("fay", "ask Late? | *yes | no")
     six = five + [Text("fay")]
-    expect go_on(six).contains("Q2, set by ann")
-    second = wrong_are(["bo"], six)
+    expect get_ready(six).contains("Q2, set by ann")
+    second = all_answer(wrong: ["bo"], players: six)
     expect second.contains("ann earns 3.00 points for") and second.contains("1.  ann  6.00\n")
     expect say("ann", "show 1").contains("ann earns 3.00 points for")
 
-    expect go_on(six).contains("\nLap 2: 1 question, from fay.\n")
-    expect wrong_are(["ann", "bo", "di"])
+    expect get_ready(six).contains("\nLap 2: 1 question, from fay.\n")
+    expect all_answer(wrong: ["ann", "bo", "di"])
       .contains("fay earns 3.00 points for telling apart ann/cy, ann/ed, di/ed.\n")
   })
 }
 
 test "a held question stays in its lap" {
-  with_options("--lap 2", () => {
-    start_with_questions_from(["ann", "ann"])
-    wrong_are(["bo", "cy"])
-    go_on()
+  with_server("--lap 2", () => {
+    start_quiz(riddles(["ann", "ann"]))
+    all_answer(wrong: ["bo", "cy"])
+    get_ready()
     expect next_news("ann").starts_with("\nThe quiz is paused, because nobody answered Q2.")
     expect say("ann", "show 1").contains("ann earns 4.00 points so far for")
     expect say("ann", "look").starts_with("It's lap 1, with 1 question not closed.\nThe quiz is")
     _ = say("bo", "ask Late? | *yes | no")
-    again = three_get_ready()
+    again = get_ready(three)
     expect again.contains("Q2, set by ann") and not again.contains("Lap")
 
-    second = wrong_are(["bo", "cy"])
+    second = all_answer(wrong: ["bo", "cy"])
     expect second.contains("ann earns 2.00 points for") and second.contains("\nLap 1 is over.\n")
     expect second.contains("Setting:\n  1.  ann  4.00\n")
-    expect go_on().contains("\nLap 2: 1 question, from bo.\n")
+    expect get_ready().contains("\nLap 2: 1 question, from bo.\n")
   })
 }
 
 test "a question that's brought or dropped as a lap is dealt is either in it or out of it" {
-  with_options("--lap 1", () => {
-    start_with_questions_from(["ann", "ann"])
-    wrong_are(["cy"])
+  with_server("--lap 1", () => {
+    start_quiz(riddles(["ann", "ann"]))
+    all_answer(wrong: ["cy"])
     _ = say("bo", "ask Dropped? | *yes | no")
-    each_says(["ann", "bo", "cy", "di"], "ready")
+    get_ready(four)
     lines = [("bo", "drop 1"), ("cy", "ask Brought? | *yes | no"), ("ed", "ready")]
-    replies = simulate(only: [], () => tasks.map(lines, ((name, line)) => say(name, line)))
+    replies = simulate(only: [], () => say_together(lines))
 
     deal =
       hear("ann").lines().first_where(line => line.starts_with("Lap 2: ")) else panic("no deal")
@@ -1284,25 +1157,19 @@ test "a question that's brought or dropped as a lap is dealt is either in it or 
 
 // ## Catching up
 
+const general_knowledge: List<Brought> = from_ann([
+  "Capital of Australia? | Sydney | *Canberra | Perth",
+  "Symbol for tin? | *Sn | Ti",
+  "Who wrote Middlemarch? | Austen | *Eliot",
+])
+
 const to_catch_up = "To catch you up:\n"
 const q1_line = "  Q1, set by ann: Capital of Australia? Answer: b) Canberra"
 const q2_line = "  Q2, set by ann: Symbol for tin? Answer: a) Sn"
 const q3_line = "  Q3, set by ann: Who wrote Middlemarch? Answer: b) Eliot"
-const all_but_ed: List<Text> = ["ann", "bo", "cy", "di"]
-
-// Opens the first of ann's three questions. Returns each player's line for rejoining.
-fn start_with_three_questions() -> ignorable Map<Text, Text> {
-  var rejoins = Map<Text, Text>()
-  for name in five { rejoins[name] = join(name) }
-  _ = say("ann", "ask Capital of Australia? | Sydney | *Canberra | Perth")
-  _ = say("ann", "ask Symbol for tin? | *Sn | Ti")
-  _ = say("ann", "ask Who wrote Middlemarch? | Austen | *Eliot")
-  expect go_on().contains("Q1, set by ann")
-  rejoins
-}
 
 fn play_next(players: [Text]) {
-  go_on(players)
+  get_ready(players)
   expect each_says(players, "b").contains("Answer to Q")
 }
 
@@ -1319,13 +1186,13 @@ fn arrive(connection: Str, greeting: Str) -> Text {
 
 // Returns ed's line for rejoining.
 fn ed_drops_and_misses_q2() -> Text {
-  rejoins = start_with_three_questions()
+  rejoins = start_quiz(general_knowledge).rejoins
   _ = say("ed", "a")
-  each_says(all_but_ed, "b")
+  each_says(four, "b")
   close("ed")
-  go_on(all_but_ed)
+  get_ready(four)
   wait(10s)  // The room waits for ed until the interval is over.
-  expect each_says(all_but_ed, "b").contains("Answer to Q2")
+  expect each_says(four, "b").contains("Answer to Q2")
   rejoins["ed"]
 }
 
@@ -1339,15 +1206,15 @@ test "a player who comes back is caught up from their last answer, and nobody el
       We go on in 10s, or when all type: ready
 
       """)
-    for name in all_but_ed { expect hear(name) == "ed is back.\n" }
+    for name in four { expect hear(name) == "ed is back.\n" }
   })
 }
 
 // Returns each player's line for rejoining.
 fn ed_quits_after_q2() -> Map<Text, Text> {
-  rejoins = start_with_three_questions()
+  rejoins = start_quiz(general_knowledge).rejoins
   each_says(five, "b")
-  go_on()
+  get_ready()
   expect each_says(five, "a").contains("Answer to Q2")
   _ = say("ed", "quit")
   rejoins
@@ -1356,7 +1223,7 @@ fn ed_quits_after_q2() -> Map<Text, Text> {
 test "so is one who quit, and an author whose old connection is still open" {
   with_server(() => {
     rejoins = ed_quits_after_q2()
-    play_next(all_but_ed)
+    play_next(four)
     expect arrive("phone", rejoins["ed"])
       .starts_with("{to_catch_up}{q2_line} (you said a)\n{q3_line}\nWe go on in")
     expect arrive("tablet", rejoins["ann"])
@@ -1369,9 +1236,9 @@ test "a struck question isn't listed, and an answer to it doesn't start the list
   with_server(() => {
     rejoins = ed_quits_after_q2()
     _ = say("bo", "dispute 2 why")
-    go_on(all_but_ed)
-    expect each_says(all_but_ed, "strike").contains("Q2 is struck")
-    play_next(all_but_ed)
+    get_ready(four)
+    expect each_says(four, "strike").contains("Q2 is struck")
+    play_next(four)
     expect arrive("phone", rejoins["ed"])
       .starts_with("{to_catch_up}{q1_line} (you said b)\n{q3_line}\nWe go on in")
     expect arrive("tablet", rejoins["ann"])
@@ -1389,7 +1256,7 @@ test "nobody is caught up before the start" {
 
 test "a latecomer is caught up from the first question" {
   with_server(() => {
-    start_with_three_questions()
+    start_quiz(general_knowledge)
     each_says(five, "a")
     expect arrive("fay", "join fay").starts_with("{to_catch_up}{q1_line}\nWe go on in")
     for name in five { expect hear(name) == "fay joined.\n" }
@@ -1398,29 +1265,29 @@ test "a latecomer is caught up from the first question" {
 
 test "a player is caught up during a vote, and once the quiz is over" {
   with_server(() => {
-    rejoins = start_with_three_questions()
+    rejoins = start_quiz(general_knowledge).rejoins
     each_says(five, "a")
     _ = say("ed", "quit")
     close("ed")
-    play_next(all_but_ed)
+    play_next(four)
     _ = say("bo", "dispute 2 why")
-    go_on(all_but_ed)
+    get_ready(four)
     expect arrive("ed", rejoins["ed"])
       .starts_with("{to_catch_up}{q1_line} (you said a)\n{q2_line}\nVote on Q2.")
     expect say("ed", "keep") == "You voted to keep.\n"
-    expect each_says(all_but_ed, "keep").contains("Q2 stands (0 to strike, 4 to keep, 0 silent)")
+    expect each_says(four, "keep").contains("Q2 stands (0 to strike, 4 to keep, 0 silent)")
 
     play_next(five)
-    go_on()
-    results = go_on().cut_text("The quiz is over.").1 else panic("it isn't over")
+    get_ready()
+    results = get_ready().cut_text("The quiz is over.").1 else panic("it isn't over")
     expect arrive("phone", rejoins["ed"])
       == "{to_catch_up}{q3_line} (you said b)\nThe quiz is over.{results}"
   })
 }
 
 test "only the latest ten are listed, and an open question doesn't count as one" {
-  with_options("--questions 6", () => {
-    var heard = start_with_questions_from(["ann"; 6] + ["bo"; 6])
+  with_server("--questions 6", () => {
+    var heard = start_quiz(riddles(["ann"; 6] + ["bo"; 6])).heard
     var players = copy five, lines = List<Text>()
     for number in 1..=12 {
       heading = heard.lines().first_where(line => line.starts_with("Q{number}, set by "))
@@ -1442,13 +1309,13 @@ test "only the latest ten are listed, and an open question doesn't count as one"
         players.push(name)
       }
 
-      heard = go_on(players)
+      heard = get_ready(players)
     }
   })
 }
 
 test "during a lap, the list is followed by which lap it is" {
-  with_options("--lap 3", () => {
+  with_server("--lap 3", () => {
     expect arrive("phone", ed_drops_and_misses_q2()).starts_with("""
       To catch you up:
       {q1_line} (you said a)
@@ -1456,15 +1323,15 @@ test "during a lap, the list is followed by which lap it is" {
       It's lap 1, with 1 question not closed.
       We go on in
       """)
-    play_next(all_but_ed + [Text("phone")])
+    play_next(four + [Text("phone")])
     expect arrive("fay", "join fay")
       .starts_with("{to_catch_up}{q1_line}\n{q2_line}\n{q3_line}\nWe go on in")
   })
 }
 
 test "the lap is named even if there's no list" {
-  with_options("--lap 3", () => {
-    start_with_three_questions()
+  with_server("--lap 3", () => {
+    start_quiz(general_knowledge)
     expect arrive("fay", "join fay")
       .starts_with("It's lap 1, with 3 questions not closed.\nQ1, set by ann")
   })
@@ -1472,11 +1339,11 @@ test "the lap is named even if there's no list" {
 
 test "catching up gives nothing away about an open or held question" {
   with_server(() => {
-    rejoins = start_with_three_questions()
+    rejoins = start_quiz(general_knowledge).rejoins
     expect arrive("fay", "join fay").starts_with("Q1, set by ann: Capital of Australia?\n")
     _ = say("fay", "quit")
     each_says(five, "a")
-    go_on()
+    get_ready()
     list = "{to_catch_up}{q1_line} (you said a)\n"
     expect arrive("phone", rejoins["ed"]).starts_with("{list}Q2, set by ann: Symbol for tin?\n")
 
@@ -1488,12 +1355,12 @@ test "catching up gives nothing away about an open or held question" {
 
 test "a player who has answered the open question has nothing to catch up on until it closes" {
   with_server(() => {
-    rejoins = start_with_three_questions()
+    rejoins = start_quiz(general_knowledge).rejoins
     each_says(five, "a")
-    go_on()
+    get_ready()
     _ = say("ed", "b")
     expect arrive("phone", rejoins["ed"]).starts_with("Q2, set by ann: Symbol for tin?\n")
-    each_says(all_but_ed, "a")
+    each_says(four, "a")
     expect arrive("tablet", rejoins["ed"])
       .starts_with("{to_catch_up}{q2_line} (you said b)\nWe go on in")
   })
@@ -1501,10 +1368,10 @@ test "a player who has answered the open question has nothing to catch up on unt
 
 test "players who come back as a question closes each learn its answer once" {
   with_server(() => {
-    rejoins = start_with_three_questions()
+    rejoins = start_quiz(general_knowledge).rejoins
     _ = (say("bo", "a"), say("cy", "b"), say("di", "c"))
-    lines = [("bo-2", rejoins["bo"]), ("ed", "a"), ("di-2", rejoins["di"])]
-    replies = simulate(only: [], () => tasks.map(lines, ((name, line)) => say(name, line)))
+    lines = [("bo-2", rejoins["bo"][..]), ("ed", "a"), ("di-2", rejoins["di"][..])]
+    replies = simulate(only: [], () => say_together(lines))
     for (at, said) in [(0, "a"), (2, "c")] {
       heard = replies[at] + hear(lines[at].0)
       expect heard.count("{q1_line} (you said {said})\n") + heard.count("Answer to Q1") == 1
@@ -1545,10 +1412,6 @@ test "with laps, so does every deal and share" (evening: Evening, lap_size: LapS
 
 // What ann and the viewer were sent after each step. The viewer's own key is blanked out.
 data Transcript { news: List<Text> = [], seen: List<Text> = [] }
-
-fn main_with_lots(salt: u8, seed: Int = 0) -> u8 {
-  with Random = Lots { salt, seed } { main() }
-}
 
 // Even two runs of the very same steps drift a few milliseconds apart, which can change how the
 // time left is rounded. secrecy.stet proves that no secret moves a deadline.
