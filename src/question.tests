@@ -167,7 +167,9 @@ test "a choice is found by its letter" (choice: Choice) {
   expect choice_of(letter(choice)) == choice
 }
 
-test "no other word is a choice" { expect choice_of(each("", "g", "ab", "1", "é")) is none }
+test "only the letters a to f are choices" {
+  expect choice_of(each("", "g", "ab", "1", "é")) is none
+}
 
 test "look-alike letters from different scripts make different choices" {
   expect parse("Which is Latin? | *A | \u{410} | \u{391}").choices == ["A", "\u{410}", "\u{391}"]

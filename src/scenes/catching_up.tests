@@ -70,7 +70,7 @@ fn ed_quits_after_q2() -> Map<Text, Text> {
   rejoins
 }
 
-test "so is one who quit, and an author whose old connection is still open" {
+test "a player who quit is caught up, and so is an author whose old connection is still open" {
   with_server(() => {
     rejoins = ed_quits_after_q2()
     play_next(four)
@@ -82,7 +82,7 @@ test "so is one who quit, and an author whose old connection is still open" {
   })
 }
 
-test "a struck question isn't listed, and an answer to it doesn't start the list" {
+test "a catch-up list leaves out a struck question, and doesn't start at an answer to it" {
   with_server(() => {
     rejoins = ed_quits_after_q2()
     _ = say("bo", "dispute 2 why")
@@ -135,7 +135,7 @@ test "a player is caught up during a vote, and once the quiz is over" {
   })
 }
 
-test "only the latest ten are listed, and an open question doesn't count as one" {
+test "a catch-up list has only the latest ten, and an open question doesn't count as one" {
   with_server("--questions 6", () => {
     var heard = start_quiz(riddles(["ann"; 6] + ["bo"; 6])).heard
     var players = copy five, lines = List<Text>()
@@ -164,7 +164,7 @@ test "only the latest ten are listed, and an open question doesn't count as one"
   })
 }
 
-test "during a lap, the list is followed by which lap it is" {
+test "during a lap, the catch-up list is followed by which lap it is" {
   with_server("--lap 3", () => {
     expect arrive("phone", ed_drops_and_misses_q2()).starts_with("""
       To catch you up:
@@ -179,7 +179,7 @@ test "during a lap, the list is followed by which lap it is" {
   })
 }
 
-test "the lap is named even if there's no list" {
+test "a latecomer is told which lap it is, even if there's no catch-up list" {
   with_server("--lap 3", () => {
     start_quiz(general_knowledge)
     expect arrive("fay", "join fay")

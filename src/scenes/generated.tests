@@ -32,7 +32,10 @@ test "every result, verdict, standing, tree and prize follows from what was type
   check_with_scorer(evening, none)
 }
 
-test "with laps, so does every deal and share" (evening: Evening, lap_size: LapSize) {
+test "with laps, every deal, share and result follows from what was typed" (
+  evening: Evening,
+  lap_size: LapSize,
+) {
   set_time_limit(120s)
   check_with_scorer(evening, lap_size)
 }

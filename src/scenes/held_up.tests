@@ -59,7 +59,7 @@ test "a last-call dispute that arrives while the server is suspended counts" {
   })
 }
 
-test "so does one that's still unread when the last player gets ready" {
+test "a last-call dispute counts if it's still unread when the last player gets ready" {
   with_server("--seconds 60", () => {
     play_first_question(one_riddle)
     expect get_ready().contains("Last call")

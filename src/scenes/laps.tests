@@ -94,7 +94,7 @@ test "in a lap, it doesn't matter whose question is drawn first" {
   })
 }
 
-test "without laps, it does" {
+test "without laps, the question that's drawn first takes the pairs that both tell apart" {
   (seed, is_anns_first) = each(draws)
   with_draw(seed, "", () => {
     heard = start_quiz(riddles(["ann", "bo"])).heard + play_two_with_bo_and_cy_wrong()

@@ -58,7 +58,7 @@ test "a question keeps its number when an earlier one is asked" {
   })
 }
 
-test "so does a dealt one" {
+test "a dealt question keeps its number when an earlier one is asked" {
   with_server("--lap 2", () => {
     expect start_quiz(with_a_typo).heard.contains("Q1, set by ann: one?")
     dealt = "{unasked}  2. typo? | *y | n (in this lap)\n"

@@ -89,7 +89,7 @@ test "the quiz doesn't wait for players who quit" {
   })
 }
 
-test "the quiz doesn't wait for two of five" {
+test "the quiz doesn't pause when just two of five are cut off" {
   with_server(() => {
     play_first_question(three_riddles)
     hang_up(["di", "ed"])
@@ -241,7 +241,7 @@ test "players who drop during the countdown are waited for" {
   })
 }
 
-test "the rest can start without them after five time limits" {
+test "after five time limits, the rest start without those who dropped during the countdown" {
   with_server(() => {
     count_down_with_eight()
     hang_up(eight[3..])
@@ -264,7 +264,7 @@ test "players who drop before any countdown aren't expected" {
   })
 }
 
-test "nor are players who quit during one" {
+test "players who quit during a countdown aren't expected" {
   with_server(() => {
     count_down_with_eight()
     heard = each_says(eight[3..], "quit")
