@@ -1,37 +1,10 @@
 #!/bin/bash
 # Plays a short quiz against the built server, over real sockets and on the real clock.
-# The test runner sets PROGRAM and PORT.
-set -e
-trap 'kill "$pid" 2> /dev/null || true' EXIT
+source "$(dirname "$0")/client.sh" || exit 1
+patience=30
 
-# Each player is a file descriptor.
-ann=3 bo=4 cy=5
-
-say() { printf '%s\r\n' "$2" >&"$1"; }
-all_ready() { for player in $ann $bo $cy; do say $player ready; done; }
-
-# Reads player $1's connection up to a line that begins with $2.
-hear() {
-  while read -r -t 30 line <&"$1"; do
-    if [[ $line == "$2"* ]]; then return; fi
-  done
-  echo "never heard: $2"
-  exit 1
-}
-
-"$PROGRAM" --listen "127.0.0.1:$PORT" --questions 1 --seconds 10 &
-pid=$!
-server="/dev/tcp/127.0.0.1/$PORT"
-for _ in $(seq 100); do
-  (exec 3<> "$server") 2> /dev/null && break
-  sleep 0.1
-done
-exec 3<> "$server" 4<> "$server" 5<> "$server"
-
-for name in ann bo cy; do
-  say "${!name}" "join $name"
-  hear "${!name}" "Welcome, $name."
-done
+start_server --questions 1 --seconds 10
+gather ann bo cy
 say $ann 'ask Capital of Australia? | Sydney | *Canberra | Perth'
 hear $ann 'Got it. You can bring 0 more.'
 all_ready
@@ -42,8 +15,7 @@ say $cy a
 hear $bo 'ann earns 1 point for telling apart bo/cy.'
 
 # A latecomer looks in.
-di=6
-exec 6<> "$server"
+connect di
 say $di 'join di'
 hear $di 'Q1, set by ann: Capital of Australia? Answer: b) Canberra'
 say $di quit
@@ -61,5 +33,4 @@ all_ready
 hear $bo '|-- right: bo'
 hear $bo "The Setter's Prize goes to ann!"
 
-kill "$pid"
-wait "$pid"
+stop_server
