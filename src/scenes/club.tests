@@ -110,6 +110,7 @@ pub fn riddles(authors: [Str]) -> List<Brought> {
   })
 }
 
+pub const one_question: List<Brought> = from_ann(["one? | *y | n"])
 pub const one_riddle: List<Brought> = riddles(["ann"])
 pub const three_riddles: List<Brought> = riddles(["ann"; 3])
 

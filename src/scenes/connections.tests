@@ -1,7 +1,7 @@
 // Joining, leaving and rejoining, and connections that misbehave.
 import tasks
 import server/scenarios { checkpoint, close, send_sigterm, wait, write_bytes }
-import ./club { hear, join, say, with_server }
+import ./club { gather, hear, join, one_question, say, with_server }
 
 with scenarios
 
@@ -52,6 +52,16 @@ test "a player who rejoins from several places at once is left with one connecti
   })
 }
 
+test "a full quiz refuses a newcomer, whose connection can still be used to rejoin" {
+  with_server(() => {
+    rejoins = gather([], List.filled_by(100, number => "p{number}"))
+    _ = say("p0", "quit")
+    _ = hear("late")
+    expect say("late", "join late") == "Sorry, the quiz already has 100 players.\n"
+    expect say("late", rejoins["p0"]).starts_with("Welcome back, p0.\n")
+  })
+}
+
 test "a stranger's lines don't run" {
   with_server(() => {
     reply = write_bytes("stranger", "EHLO there\njoin ann\n", 1s)
@@ -79,6 +89,21 @@ test "lines that are sent just before a hang-up still run" {
     close("ann")
     wait(2s)
     expect say("phone", "{rejoin}\nmine").ends_with("  1. One? | *x | y\n")
+  })
+}
+
+test "a line doesn't run if it follows quit, or if a hang-up cuts it short" {
+  with_server(() => {
+    rejoin = gather(one_question)["bo"]
+    _ = hear("bo")
+    expect say("bo", "ask two? | *y | n\nquit\nask three? | *y | n")
+      == "Got it. You can bring 2 more.\nGoodbye.\n"
+
+    expect say("phone", rejoin).contains("Welcome back, bo.")
+    _ = write_bytes("phone", "ask four? | *y | n", 1s)
+    close("phone")
+    expect say("tablet", rejoin).contains("Welcome back, bo.")
+    expect say("tablet", "mine") == "Your unasked questions:\n  1. two? | *y | n\n"
   })
 }
 

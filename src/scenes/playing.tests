@@ -1,11 +1,46 @@
-// A quiz of four, from its first answer to the prize.
-import server/scenarios { wait }
+// A quiz, from getting ready to the prize.
+import server/scenarios { close, wait }
 import ./club {
-  capital_and_moon, four, get_ready, hear, hear_all, others_say, say, say_together, start_quiz,
-  with_server,
+  all_answer, capital_and_moon, each_says, five, four, gather, get_ready, hear, hear_all,
+  one_question, others_say, say, say_together, start_quiz, with_server,
 }
 
 with scenarios
+
+// ## Getting ready
+
+test "a player can be ready only once, and not while a question is open" {
+  with_server(() => {
+    gather(one_question)
+    get_ready(["bo"])
+    expect say("bo", "ready") == "Sorry, you've already said that you're ready.\n"
+    expect get_ready(["ann", "cy", "di", "ed"]).contains("\nQ1, set by ann")
+    hear_all(five)
+    expect say("bo", "ready") == "Sorry, there's nothing to be ready for just now.\n"
+  })
+}
+
+test "a countdown stops when the last question is dropped, and begins again in full" {
+  with_server(() => {
+    gather(one_question)
+    countdown = "\nMost of the room is ready. We start in 60s, or when all type: ready\n"
+    expect get_ready(["ann", "bo", "cy"]).ends_with(countdown)
+    wait(40s)
+    expect each_says(["ann"], "drop 1").contains("\nThe countdown has stopped.")
+    for name in five[1..] { expect hear(name).contains("\nThe countdown has stopped.") }
+
+    wait(40s)
+    begun_at = Clock.monotonic()
+    expect say("ann", "ask two? | *y | n").ends_with(countdown)
+    for name in five[1..] { expect hear(name) == countdown }
+    wait(begun_at + 59s - Clock.monotonic())
+    expect hear("bo") == ""
+    wait(begun_at + 60s - Clock.monotonic())
+    expect hear("bo").starts_with("\nQ1, set by ann: two?\n")
+  })
+}
+
+// ## Answering
 
 // Goes on from the last result, and returns the ending as ann hears it.
 fn finish_quiz() -> Text {
@@ -23,6 +58,26 @@ test "an author can't answer, and nobody can answer twice" {
     expect say("phone", rejoins["bo"])
       .contains("Q1, set by ann: Capital of Australia?\n    a) Sydney")
     expect say("phone", "b") == "Sorry, you've answered, and your first answer stands.\n"
+  })
+}
+
+test "who shows who is here, what they have left to ask, and who is being waited for" {
+  with_server(() => {
+    start_quiz(one_question)
+    _ = say("cy", "ask two? | *y | n")
+    _ = say("bo", "a")
+    _ = say("ed", "quit")
+    close("di")
+    _ = hear("bo")
+    expect say("bo", "who") == """
+      Players:
+        ann  here  0 to ask
+        bo   here  0 to ask
+        cy   here  1 to ask  (waiting for them)
+        di   away  0 to ask  (waiting for them)
+        ed   away  0 to ask
+
+      """
   })
 }
 
@@ -96,6 +151,24 @@ test "a quiz ends with the tree, both standings and the prize" {
     expect ending.contains("Setting:\n  1.  ann  3\n")
     expect ending.contains(say("bo", "tree")) and ending.contains(say("bo", "scores"))
     expect ending.ends_with("The Setter's Prize goes to ann!\n")
+  })
+}
+
+test "once the quiz is over, its results can be read and nothing can be added" {
+  with_server(() => {
+    start_quiz(one_question)
+    all_answer(wrong: ["di", "ed"])
+    get_ready()
+    expect get_ready().ends_with("The Setter's Prize goes to ann!\n")
+    for line in ["ready", "ask two? | *y | n", "dispute 1 why"] {
+      expect say("bo", line) == "Sorry, the quiz is over.\n"
+    }
+
+    _ = hear("fay")
+    expect say("fay", "join fay") == "Sorry, the quiz is over.\n"
+    expect say("bo", "a") == "Sorry, no question is open.\n"
+    expect say("bo", "show 1")
+      .ends_with("ann earns 4 points for telling apart bo/di, cy/di, bo/ed, cy/ed.\n")
   })
 }
 

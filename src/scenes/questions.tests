@@ -1,8 +1,8 @@
 // Bringing, listing and dropping questions.
 import server/scenarios
 import ./club {
-  Brought, four, from_ann, gather, get_ready, hear_all, join, not_in_hand, others_say, say,
-  start_quiz, three, with_server,
+  Brought, four, from_ann, gather, get_ready, hear_all, join, not_in_hand, one_question, others_say,
+  say, start_quiz, three, with_server,
 }
 
 with scenarios
@@ -15,6 +15,24 @@ test "only its author sees an unasked question" {
     expect say("bo", "ask Two? | x | *y") == "Got it. You can bring 1 more.\n"
     expect say("ann", "mine") == "bo joined.\nYou have no unasked questions.\n"
     expect say("bo", "drop 1") == "Dropped. Your unasked questions:\n  1. Two? | x | *y\n"
+  })
+}
+
+test "a question with several faults is refused for just one" {
+  (line, apology) = each(
+    ("ask | *a", "a question needs 2 to 6 choices, each after a |."),
+    ("ask | a | a", "two of those choices are the same."),
+    ("ask | a | b", "neither the question nor a choice can be blank."),
+    ("ask Why? | a* | b", "put a * before the right choice, and before no other."),
+    ("ask Why? | a | a | **b", "two of those choices are the same."),
+    (
+      "ask Why? | **b | a | a",
+      "a second * before the right choice would be shown, and give it away.",
+    ),
+  )
+  with_server(() => {
+    gather(one_question)
+    expect say("ann", line) == "Sorry, {apology}\n"
   })
 }
 

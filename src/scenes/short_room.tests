@@ -2,8 +2,9 @@
 import tasks
 import server/scenarios { close, wait }
 import ./club {
-  capital_and_moon, each_says, five, four, gather, get_ready, hang_up, hear, next_news, one_riddle,
-  others_say, play_first_question, say, start_quiz, three, three_riddles, with_server,
+  capital_and_moon, each_says, five, four, gather, get_ready, hang_up, hear, next_news,
+  one_question, one_riddle, others_say, play_first_question, say, start_quiz, three, three_riddles,
+  with_server,
 }
 
 with scenarios
@@ -224,7 +225,7 @@ const missing_five = "\nMissing: di, ed, fay, gus, hal. The rest can go on witho
 
 // All but hal get ready. Returns each player's line for rejoining.
 fn count_down_with_eight() -> ignorable Map<Text, Text> {
-  rejoins = gather(one_riddle, eight)
+  rejoins = gather(one_question, eight)
   expect get_ready(eight[..7]).contains("Most of the room is ready.")
   rejoins
 }
@@ -257,7 +258,7 @@ test "after five time limits, the rest start without those who dropped during th
 
 test "players who drop before any countdown aren't expected" {
   with_server(() => {
-    gather(one_riddle, eight)
+    gather(one_question, eight)
     hang_up(eight[3..])
     expect get_ready(three).contains("Most of the room is ready.")
     expect next_news("ann").starts_with("\nQ1, set by ann")
