@@ -4,13 +4,12 @@ import shared_state
 import tasks
 import server/listener { Connection, EndReason }
 import ./limits
+import ./lines
+import ./mail
 import ./protocol
 import ./room { Room, Session, Shared }
 
 const how_to_join = "Type: join NAME (or, to come back: rejoin KEY)"
-const max_read_ahead = 1 << 20    // in bytes, for each connection
-const max_replies_ahead = 16      // A burst of lines is answered this many to a write.
-const max_wasted_mail = 64 << 10  // in bytes. After that, only an urgent line is still run.
 
 pub const options: listener.Options = listener.Options {
   idle_timeout: 5m,
@@ -72,8 +71,10 @@ fn hear_out_earlier_connection(key: Str) {
 fn play(edit connection: Connection, seat: Seat) {
   connection.flush()
   (socket, session) = (connection.socket, seat.session)
-  (failure, _) =
-    tasks.all(() => listen_to_end(edit connection, session), () => send_mail(socket, session))
+  (failure, _) = tasks.all(
+    () => listen_to_end(edit connection, session),
+    () => mail.send_all(socket, session, options.write_timeout),
+  )
   if failure is some(reason) { fail reason }
 }
 
@@ -89,11 +90,11 @@ fn listen(edit connection: Connection, session: Session) {
   signal = room.signal(session)
   while tasks.yield_now() {
     // A player's next line waits until they've made room for its reply, unless it can't wait.
-    _ = signal.wait_until(forever, () => not is_behind(session) or must_hand_in(session))
+    _ = signal.wait_until(forever, () => not mail.is_behind(session) or must_hand_in(session))
     if must_hand_in(session) {
       hand_in(edit connection, session)
-      if is_closing(session) { return }
-    } else if not run_next_line(edit connection, session) {
+      if mail.is_closing(session) { return }
+    } else if not lines.run_next(edit connection, session) {
       connection.mark_idle()
       _ = connection.wait_for_more_input_or(signal, forever, () => must_hand_in(session))
     }
@@ -103,14 +104,10 @@ fn listen(edit connection: Connection, session: Session) {
 // Runs the lines that have arrived, as far as the first that's urgent. The rest can wait, so a
 // player who keeps sending can't hold a deadline off.
 fn hand_in(edit connection: Connection, session: Session) {
-  while connection.buffered_size() <= max_read_ahead
-      and not net.read_would_block(connection.socket) {
-    connection.fill_buffer() catch _ { break }  // What came before the end still counts.
-  }
-
+  lines.read_ahead(edit connection)
   arrived = connection.buffered()
   for _ in 0..shared_state.read(Shared, state => count_urgent(state, session, arrived)) {
-    _ = run_next_line(edit connection, session)
+    _ = lines.run_next(edit connection, session)
     _ = tasks.sleep(0s)  // This lets the reply go out.
   }
 
@@ -129,59 +126,9 @@ fn count_urgent(state: Room, session: Session, input: [u8]) -> Size {
   0
 }
 
-// Returns false if no whole line is buffered. It never waits.
-fn run_next_line(edit connection: Connection, session: Session) -> Bool {
-  (line, rest) = connection.buffered().cut('\n')
-  size = line.size
-  if rest is none {
-    // What's left of an endless line is still enough to have it refused.
-    if size > max_read_ahead { connection.skip(size - 2 * limits.max_line_size) }
-    return false
-  }
-
-  run_line(session, line) catch reason {
-    shared_state.change(Shared, (state, tx) => state.refuse(edit tx, session, reason))
-  }
-
-  connection.skip(size + 1)
-  true
-}
-
-fn run_line(session: Session, line: [u8]) {
-  command = protocol.parse_line(line) else return
-  shared_state.change(Shared, (state, tx) => state.run(edit tx, session, command))
-}
-
-fn send_mail(socket: net.ConnId, session: Session) {
-  var wasted = 0
-  while room.signal(session).wait_until(forever, () => has_mail(session) or is_closing(session)) {
-    mail = shared_state.change(Shared, (state, tx) => state.take_mail(edit tx, session))
-    text = mail.messages.map(message => "{message.value}\n").join("")
-    (outcome, _) = net.write_counted(socket, text, options.write_timeout)
-
-    // A player who has hung up may have left lines that are still to be run.
-    if outcome is :closed { wasted += text.size }
-    if mail.is_last or wasted > max_wasted_mail or outcome is not :sent | :closed { break }
-  }
-
-  shared_state.change(Shared, (state, tx) => state.close_outbox(edit tx, session))
-}
-
-fn has_mail(session: Session) -> Bool {
-  shared_state.read(Shared, state => state.unsent_count(session) > 0)
-}
-
-fn is_behind(session: Session) -> Bool {
-  shared_state.read(Shared, state => state.unsent_count(session) >= max_replies_ahead)
-}
-
 // Whether a deadline has passed, or the connection is about to be replaced or to end.
 fn must_hand_in(session: Session) -> Bool {
   shared_state.read(Shared, state => state.is_called(session) or state.is_closing(session))
-}
-
-fn is_closing(session: Session) -> Bool {
-  shared_state.read(Shared, state => state.is_closing(session))
 }
 
 // The listener calls this whenever a connection ends, unless handle_connection returned normally.
