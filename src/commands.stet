@@ -115,6 +115,7 @@ pub fn carry_out(edit game: Quiz, sender: PlayerId, command: Command, now: Monot
   }
 }
 
+// Whether a deadline has to wait for this command. hearing.stet says how it does.
 pub fn is_urgent(game: Quiz, sender: PlayerId, command: Command) -> Bool {
   match (command, game.phase) {
     (:answer(choice), :asking(open)) => game.awaits(sender) and choice < open.question.choices.size

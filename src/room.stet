@@ -4,6 +4,7 @@ import codec
 import shared_state { SharedState, Table, Tx, Visitor }
 import tasks
 import ./commands
+import ./hearing { Hearing }
 import ./protocol { Command, Greeting }
 import ./quiz { Quiz }
 import ./recap
@@ -14,7 +15,6 @@ import ./wording
 const max_unsent_messages = 1_000  // A player who falls further behind is disconnected.
 const session_changed = tasks.Notify.new()
 pub const deadline_moved = tasks.Notify.new()
-const handed_in = tasks.Notify.new()
 
 pub shared port Shared = SharedState<Room>
 
@@ -30,8 +30,7 @@ pub type Room {
   sessions: Table<PlayerId, Session> = Table(),  // the one that speaks for each connected player
   outboxes: Table<Session, Outbox> = Table(),
   pub readonly sessions_opened: Int = 0,
-  called: Set<Session> = Set(),  // those that have yet to hand in their urgent lines
-  heard_until: MonotonicTime,    // Every urgent line that had arrived by then has been run.
+  pub hearing: Hearing,
 }
 
 fn Room.visit_tables(edit self, edit visitor: Visitor) {
@@ -41,7 +40,7 @@ fn Room.visit_tables(edit self, edit visitor: Visitor) {
 }
 
 pub fn new(take game: Quiz) -> SharedState<Room> {
-  shared_state.new(Room { game, heard_until: Clock.monotonic() }, Room.visit_tables)
+  shared_state.new(Room { game, hearing: Hearing(Clock.monotonic()) }, Room.visit_tables)
 }
 
 // ## Mail
@@ -143,12 +142,18 @@ fn Room.open_session(edit self, edit tx: Tx, player: PlayerId, take welcome: Tex
   session
 }
 
-fn Room.is_current(self, session: Session) -> Bool { @sessions.get(session.player) == session }
+pub fn Room.is_current(self, session: Session) -> Bool { @sessions.get(session.player) == session }
+
+pub fn Room.current_sessions(self) -> List<Session> {
+  @sessions.keys().map(player => @sessions.at(player))
+}
+
+pub fn Room.session_with_key(self, key: Str) -> Session? { @sessions.get(try @keys.get(key)) }
 
 // No more lines will come from this session, though its last mail may still go out.
 pub fn Room.hang_up(edit self, edit tx: Tx, session: Session) {
   @close_outbox(edit tx, session)
-  @cross_off(edit tx, session)
+  @hearing.mark_heard(edit tx, session)
   if not @is_current(session) { return }
   @unseat(edit tx, session.player, :dropped)
   @move_on(edit tx)
@@ -187,58 +192,18 @@ pub fn Room.run(edit self, edit tx: Tx, session: Session, command: Command) {
   @move_on(edit tx)
 }
 
-// Takes the quiz as far as it can go now, and announces each step.
-fn Room.move_on(edit self, edit tx: Tx) {
-  (now, was_due) = (Clock.monotonic(), @game.deadline)
-  while @game.advance(now, @heard_until) is some(event) {
-    @announce(edit tx, "\n{wording.event(@game, event, now)}")
-  }
-
-  if @game.deadline != was_due { tx.wake_all(deadline_moved) }
-}
-
-// ## Deadlines
-// The clock can't say whether a line that's still unread came in time. So a deadline passes only
-// once each connection has been called on, and has handed in what had arrived.
-
-pub fn Room.deadline(self) -> MonotonicTime? { @game.deadline }
-
-pub fn Room.current_sessions(self) -> List<Session> {
-  @sessions.keys().map(player => @sessions.at(player))
-}
-
-pub fn Room.session_with_key(self, key: Str) -> Session? { @sessions.get(try @keys.get(key)) }
-
-// Returns once each of them has handed in its lines, or false if the task is canceled first.
-pub fn hear_out(sessions: [Session]) -> Bool {
-  shared_state.change(Shared, (state, tx) => state.call_on(edit tx, sessions))
-  handed_in.wait_until(
-    forever,
-    () => shared_state.read(Shared, state => not sessions.any(each => state.is_called(each))),
-  )
-}
-
-fn Room.call_on(edit self, edit tx: Tx, sessions: [Session]) {
-  for session in sessions {
-    if not @is_current(session) { continue }
-    @called.add(session)
-    tx.wake_all(signal(session))
-  }
-}
-
-pub fn Room.is_called(self, session: Session) -> Bool { @called.has(session) }
-
 pub fn Room.is_urgent(self, session: Session, command: Command) -> Bool {
   @is_current(session) and commands.is_urgent(@game, session.player, command)
 }
 
-pub fn Room.cross_off(edit self, edit tx: Tx, session: Session) {
-  @called.swap_remove(session)
-  tx.wake_all(handed_in)
-}
+pub fn Room.deadline(self) -> MonotonicTime? { @game.deadline }
 
-// Every session has to have been heard out since `moment`.
-pub fn Room.pass_time(edit self, edit tx: Tx, moment: MonotonicTime) {
-  @heard_until = moment
-  @move_on(edit tx)
+// Takes the quiz as far as it can go now, and announces each step.
+pub fn Room.move_on(edit self, edit tx: Tx) {
+  (now, was_due) = (Clock.monotonic(), @game.deadline)
+  while @game.advance(now, @hearing.heard_until) is some(event) {
+    @announce(edit tx, "\n{wording.event(@game, event, now)}")
+  }
+
+  if @game.deadline != was_due { tx.wake_all(deadline_moved) }
 }

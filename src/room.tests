@@ -4,7 +4,7 @@ import ./vote
 fn empty_room() -> Room {
   Room {
     game: Quiz(quiz.Settings { allowance: 3, time_limit: 60s }, 0),
-    heard_until: Clock.monotonic(),
+    hearing: Hearing(Clock.monotonic()),
   }
 }
 
@@ -71,7 +71,7 @@ fn Club.take_step(edit self, step: Step) {
     }
     :wait => {
       _ = tasks.sleep(60s)
-      @state.pass_time(edit @tx, Clock.monotonic())
+      hearing.move_on_to(edit @state, edit @tx, Clock.monotonic())
     }
   }
 }

@@ -1,13 +1,14 @@
-// Handles one connection: it seats the player, passes on their lines, and sends them their mail.
+// The life of one connection: it seats the player, and then runs their lines and sends their mail.
 import net
 import shared_state
 import tasks
 import server/listener { Connection, EndReason }
+import ./hearing
 import ./limits
 import ./lines
 import ./mail
 import ./protocol
-import ./room { Room, Session, Shared }
+import ./room { Session, Shared }
 
 const how_to_join = "Type: join NAME (or, to come back: rejoin KEY)"
 
@@ -42,7 +43,7 @@ fn admit(edit connection: Connection) -> Seat? {
 
     // A stranger may be speaking another protocol, so anything else ends the connection.
     greeting = protocol.parse_greeting(bytes) catch _ { break }
-    if greeting is :rejoin(key) { hear_out_earlier_connection(key) }
+    if greeting is :rejoin(key) { hearing.wait_before_rejoin(key) }
     session = shared_state.change(Shared, (state, tx) => state.admit(edit tx, greeting)) catch e {
       connection.send("{e.apology()}\n")
       if e is :wrong_key { return none }
@@ -54,17 +55,6 @@ fn admit(edit connection: Connection) -> Seat? {
 
   connection.send("Sorry, you have to join first. Connect again. {how_to_join}\n")
   none
-}
-
-// A player who gets no reply may rejoin while their answer is still unread. Once its connection has
-// been replaced, that line would do nothing.
-fn hear_out_earlier_connection(key: Str) {
-  var heard: Session? = none
-  while shared_state.read(Shared, state => state.session_with_key(key)) is some(earlier)
-      and heard != earlier {
-    if not room.hear_out([earlier]) { return }
-    heard = earlier
-  }
 }
 
 // Mail is sent by a task of its own, so that lines can be read even while a write is stuck.
@@ -89,46 +79,21 @@ fn listen_to_end(edit connection: Connection, session: Session) -> EndReason? {
 fn listen(edit connection: Connection, session: Session) {
   signal = room.signal(session)
   while tasks.yield_now() {
-    // A player's next line waits until they've made room for its reply, unless it can't wait.
-    _ = signal.wait_until(forever, () => not mail.is_behind(session) or must_hand_in(session))
-    if must_hand_in(session) {
-      hand_in(edit connection, session)
+    // A player's next line waits until they've made room for its reply.
+    _ = signal.wait_until(forever, () => not mail.is_behind(session) or is_interrupted(session))
+    if is_interrupted(session) {
+      hearing.hear(edit connection, session)
       if mail.is_closing(session) { return }
     } else if not lines.run_next(edit connection, session) {
       connection.mark_idle()
-      _ = connection.wait_for_more_input_or(signal, forever, () => must_hand_in(session))
+      _ = connection.wait_for_more_input_or(signal, forever, () => is_interrupted(session))
     }
   }
 }
 
-// Runs the lines that have arrived, as far as the first that's urgent. The rest can wait, so a
-// player who keeps sending can't hold a deadline off.
-fn hand_in(edit connection: Connection, session: Session) {
-  lines.read_ahead(edit connection)
-  arrived = connection.buffered()
-  for _ in 0..shared_state.read(Shared, state => count_urgent(state, session, arrived)) {
-    _ = lines.run_next(edit connection, session)
-    _ = tasks.sleep(0s)  // This lets the reply go out.
-  }
-
-  shared_state.change(Shared, (state, tx) => state.cross_off(edit tx, session))
-}
-
-// How many lines there are up to and including the first urgent one, or 0 if none is.
-fn count_urgent(state: Room, session: Session, input: [u8]) -> Size {
-  var rest = input, count: Size = 0
-  while rest.cut('\n') is (line, some(after)) {
-    (rest, count) = (after, count + 1)
-    command = (protocol.parse_line(line) catch _ { none }) else continue
-    if state.is_urgent(session, command) { return count }
-  }
-
-  0
-}
-
-// Whether a deadline has passed, or the connection is about to be replaced or to end.
-fn must_hand_in(session: Session) -> Bool {
-  shared_state.read(Shared, state => state.is_called(session) or state.is_closing(session))
+// Two things can't wait for the player: someone needs the session heard, or it has to close.
+fn is_interrupted(session: Session) -> Bool {
+  shared_state.read(Shared, state => state.hearing.is_unheard(session) or state.is_closing(session))
 }
 
 // The listener calls this whenever a connection ends, unless handle_connection returned normally.
