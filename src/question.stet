@@ -1,5 +1,6 @@
 // A multiple-choice question, and the one line that it's written in.
 import unicode
+import ./invisible
 import ./limits
 import ./refusal { Refusal }
 
@@ -18,51 +19,6 @@ pub fn choice_of(word: Str) -> Choice? {
   Choice.of(try letters.find(word[0]))
 }
 
-// Emoji, flags and scripts such as Persian use invisible characters to choose a shape.
-fn may_be_reshaped(base: Char) -> Bool {
-  base.utf8_size() > 1
-    and not base.is_space()
-    and not unicode.is_default_ignorable(base)
-    and unicode.script(base) is not :latin | :greek | :cyrillic
-}
-
-fn is_letter_of(character: Char, script: unicode.Script) -> Bool {
-  unicode.is_letter(character) and unicode.script(character) == script
-}
-
-// What these do depends on the character that follows them.
-fn shapes_next(before: Char, unseen: Char, next: Char) -> Bool {
-  match unseen {
-    '\u{200d}' => is_letter_of(next, :arabic)
-    '\u{180e}' => is_letter_of(before, :mongolian) and is_letter_of(next, :mongolian)
-    '\u{fe0f}' => before is '0'..='9' | '#' | '*' and next == '\u{20e3}'  // a keycap
-    else => false
-  }
-}
-
-// Makes every space a plain one, and drops the invisible characters that have nothing to reshape.
-fn as_shown(line: Str) -> Text {
-  typed = line.char_list()
-
-  // For each character, the first of its grapheme.
-  var bases = List<Char>()
-  for grapheme in unicode.graphemes(line) {
-    bases.grow_by(grapheme.char_count(), typed[bases.size])
-  }
-
-  var shown = ""
-  for at, character in typed {
-    is_kept = not unicode.is_default_ignorable(character)
-      or may_be_reshaped(bases[at])
-      or shapes_next(bases.get(at - 1) else ' ', character, typed.get(at + 1) else ' ')
-    if is_kept {
-      shown.push_char(if character.is_space() { ' ' } else { character })
-    }
-  }
-
-  shown
-}
-
 // Reads a line such as "Capital of Australia? | Sydney | *Canberra | Perth".
 pub fn parse(line: Str) -> Question {
   // Only the right choice could be shown with a star in front, so none is.
@@ -70,14 +26,14 @@ pub fn parse(line: Str) -> Question {
     every choice in result.choices { not choice.starts_with("*") }
   }
 
-  shown = as_shown(line)
+  shown = invisible.as_shown(line)
   parts = shown.split('|').map(part => unicode.trim(part))
   if not 2 <= parts.size - 1 <= limits.max_choices { fail Refusal.bad_choice_count }
 
   var choices = List<Text>(), starred = List<Choice>()
   for at, part in parts[1..] {
     // Taking this one's star for the mark would change the choice.
-    if part.starts_with("*\u{fe0f}\u{20e3}") { fail Refusal.keycap_star }
+    if part.starts_with("*") and invisible.starts_with_keycap(part) { fail Refusal.keycap_star }
     if part.starts_with("*") { starred.push(at) }
     choice = unicode.trim(part.trim_prefix("*"))
     if choice.is_empty() { fail Refusal.blank_part }
