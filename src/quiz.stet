@@ -4,7 +4,7 @@ import ./deck { Allowance, Deck, LapSize }
 import ./history { History }
 import ./question { Choice, Question }
 import ./refusal { Refusal }
-import ./roster { PlayerId, Roster }
+import ./roster { Player, PlayerId, Roster }
 import ./round { Round }
 import ./vote { Ballot, Dispute, Tally, Vote }
 
@@ -52,7 +52,6 @@ pub type Quiz {
   pub readonly deadline: MonotonicTime? = none,
   waiting_disputes: List<Dispute> = [],
   ever_disputed: Set<Int> = Set(),
-  pub readonly counted_in: Set<PlayerId> = Set(),  // who has been connected during a countdown
 }
   // No two questions share a number, so a strike can't take a second question with it.
   claim every later in 0..@history.rounds.size {
@@ -131,7 +130,6 @@ pub spec fn Quiz.looks_like(self, other: Quiz) -> Bool {
     and identical(@history, other.history)
     and identical(@waiting_disputes, other.waiting_disputes)
     and identical(@ever_disputed, other.ever_disputed)
-    and identical(@counted_in, other.counted_in)
     and @time_limit == other.time_limit
     and @asked_count == other.asked_count
     and @deadline == other.deadline
@@ -354,7 +352,7 @@ pub fn Quiz.advance(edit self, now: MonotonicTime, heard_until: MonotonicTime) -
   // If nothing is announced, nothing has changed but who is counted in, and the deadline of a pause
   // or a last call.
   claim if result is none {
-    identical(self, Quiz { ..old self, deadline: @deadline, counted_in: @counted_in })
+    identical(self, Quiz { ..old self, deadline: @deadline, roster: @roster })
       and (@phase is :paused(_) | :last_call or @deadline == old @deadline)
   }
 
@@ -406,7 +404,9 @@ pub fn Quiz.advance(edit self, now: MonotonicTime, heard_until: MonotonicTime) -
 
   // From the start on, each phase begins with nobody ready, and no wait for those who had dropped.
   claim if result is none | some(:countdown_began | :countdown_stopped) {
-    identical(@roster, old @roster)
+    every id, player in @roster.players {
+      player == Player { ..(old @roster).players[id], is_counted_in: player.is_counted_in }
+    }
   } else {
     every player in @roster.players { not player.is_ready and player.presence is not :dropped }
   }
@@ -449,8 +449,8 @@ pub fn Quiz.advance(edit self, now: MonotonicTime, heard_until: MonotonicTime) -
   // Until the start, a player is counted in just when they're connected during a countdown.
   claim if @phase is :lobby | :countdown {
     every id, player in (old @roster).players {
-      @counted_in.has(id)
-        == ((old @counted_in).has(id)
+      @roster.players[id].is_counted_in
+        == (player.is_counted_in
           or (player.presence is :here and (old @phase is :countdown or @phase is :countdown)))
     }
   }
@@ -461,8 +461,7 @@ pub fn Quiz.advance(edit self, now: MonotonicTime, heard_until: MonotonicTime) -
     (@roster.players[id].presence is :away) == match (player.presence, old @phase) {
       (:here, _) => false
       (:away, _) => true
-      (_, :lobby | :countdown) =>
-        @phase is not :lobby | :countdown and not (old @counted_in).has(id)
+      (_, :lobby | :countdown) => @phase is not :lobby | :countdown and not player.is_counted_in
       (_, :paused(_)) => result is not none and was_short
       else => false
     }
@@ -522,11 +521,11 @@ pub fn Quiz.advance(edit self, now: MonotonicTime, heard_until: MonotonicTime) -
     :lobby => if @can_start() {
       @phase = :countdown
       @deadline = now + @time_limit
-      @counted_in.add_all(@roster.connected())
+      @roster.count_in_connected()
       return :countdown_began
     }
     :countdown => {
-      @counted_in.add_all(@roster.connected())
+      @roster.count_in_connected()
       if not @can_start() {
         @phase = :lobby
         @deadline = none
@@ -634,7 +633,7 @@ fn Quiz.take_up_business(edit self, now: MonotonicTime) -> Event {
   claim every id, player in @roster.players {
     was = (old @roster).players[id].presence
     is_given_up = match old @phase {
-      :lobby | :countdown => not (old @counted_in).has(id)
+      :lobby | :countdown => not (old @roster).players[id].is_counted_in
       :paused(_) => is_room_short(old @roster)
       else => false
     }
@@ -657,9 +656,9 @@ fn Quiz.take_up_business(edit self, now: MonotonicTime) -> Event {
 
   claim @phase is :paused(:too_few) | :asking(_) | :voting(_) | :last_call
 
-  if @phase is :lobby | :countdown { @roster.wait_only_for(@counted_in) }
+  if @phase is :lobby | :countdown { @roster.give_up_on_uncounted() }
   if @phase is :paused(_) and @roster.is_short() {
-    @roster.wait_only_for(Set())
+    @roster.give_up_on_cut_off()
   } else if @roster.is_short() or not @can_go_on() {
     return @pause(:too_few, now)
   }

@@ -1,4 +1,4 @@
-// Who is playing.
+// Who is playing, and which of them the quiz expects.
 import unicode
 import ./limits
 import ./refusal { Refusal }
@@ -12,7 +12,12 @@ pub type Presence =
   | missing  // It broke in an earlier phase, and they're expected back.
   | away     // They quit, or the quiz went on without them, so they aren't expected.
 
-pub data Player { name: Text, presence: Presence = :here, is_ready: Bool = false }
+pub data Player {
+  name: Text,
+  presence: Presence = :here,
+  is_ready: Bool = false,
+  is_counted_in: Bool = false,  // They've been connected during a countdown, even one that stopped.
+}
 
 pub type Roster { pub readonly players: List<Player> = [] }
 
@@ -63,14 +68,6 @@ pub fn Roster.in_room(self) -> List<PlayerId> {
   @everyone().filter(player => @players[player].presence is :here | :dropped)
 }
 
-pub fn Roster.connected(self) -> Set<PlayerId> {
-  claim every player: PlayerId {
-    result.has(player) == (player < @players.size and @players[player].presence is :here)
-  }
-
-  Set.of(@everyone().filter(player => @players[player].presence is :here))
-}
-
 pub fn Roster.connected_count(self) -> Size { @players.count(player => player.presence is :here) }
 
 pub fn Roster.mark_ready(edit self, player: PlayerId) {
@@ -94,6 +91,7 @@ pub fn Roster.begin_phase(edit self) {
     was = (old @players)[id]
     not player.is_ready
       and player.name == was.name
+      and player.is_counted_in == was.is_counted_in
       and player.presence == if was.presence is :dropped { :missing } else { was.presence }
   }
 
@@ -107,6 +105,9 @@ pub fn Roster.begin_phase(edit self) {
 }
 
 // ## Who is expected
+// From the start of the quiz, a player is *expected* unless they're `away`. One whose connection
+// drops before the start is expected only if they've been counted in. So the start gives up on the
+// others, and after that presence says it all.
 
 // The room is short unless more than half of the expected players are connected. So are two who are
 // waiting for a third, since their questions would have no pair to tell apart.
@@ -124,18 +125,48 @@ pub fn Roster.cut_off(self) -> List<PlayerId> {
   @everyone().filter(player => @players[player].presence is :dropped | :missing)
 }
 
-// Stops expecting everyone else who isn't connected.
-pub fn Roster.wait_only_for(edit self, kept: Set<PlayerId>) {
+pub fn Roster.count_in_connected(edit self) {
   claim @players.size == old @players.size
   claim every id, player in @players {
     was = (old @players)[id]
-    player
-      == if was.presence is :here or kept.has(id) { was } else { Player { ..was, presence: :away } }
+    player == Player { ..was, is_counted_in: was.is_counted_in or was.presence is :here }
+  }
+
+  claim @connected_count() == (old self).connected_count()
+  claim @ready_count() == (old self).ready_count()
+
+  for edit player in @players {
+    if player.presence is :here { player.is_counted_in = true }
+  }
+}
+
+// Stops expecting those who are cut off, unless they've been counted in.
+pub fn Roster.give_up_on_uncounted(edit self) {
+  claim @players.size == old @players.size
+  claim every id, player in @players {
+    was = (old @players)[id]
+    is_kept = was.presence is :here or was.is_counted_in
+    player == if is_kept { was } else { Player { ..was, presence: :away } }
   }
 
   claim @connected_count() == (old self).connected_count()
 
-  for id, edit player in @players {
-    if player.presence is not :here and not kept.has(id) { player.presence = :away }
+  for edit player in @players {
+    if player.presence is not :here and not player.is_counted_in { player.presence = :away }
+  }
+}
+
+// Stops expecting everyone who is cut off.
+pub fn Roster.give_up_on_cut_off(edit self) {
+  claim @players.size == old @players.size
+  claim every id, player in @players {
+    was = (old @players)[id]
+    player == if was.presence is :here { was } else { Player { ..was, presence: :away } }
+  }
+
+  claim @connected_count() == (old self).connected_count()
+
+  for edit player in @players {
+    if player.presence is not :here { player.presence = :away }
   }
 }

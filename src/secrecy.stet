@@ -201,7 +201,6 @@ pub fn opening_keeps_secrets(
   prove every id, player in game.roster.players { player == twin.roster.players[id] }
 
   prove identical(game.roster, twin.roster)
-  prove identical(game.counted_in, twin.counted_in)
 
   proof_only(event == twin_event and (game.looks_like(twin) or drew_other_words(game, twin)))
 }
