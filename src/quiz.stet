@@ -4,11 +4,10 @@ import ./deck { Allowance, Deck, LapSize }
 import ./history { History }
 import ./question { Choice, Question }
 import ./refusal { Refusal }
-import ./roster { Player, PlayerId, Roster }
+import ./roster { Player, PlayerId, Roster, Stage }
 import ./round { Round }
 import ./vote { Ballot, Dispute, Tally, Vote }
 
-pub const players_to_start = 3  // an author and a pair
 const time_limits_to_come_back = 5
 
 // This gap also keeps an answer that's typed just too late from landing on the next question.
@@ -579,15 +578,15 @@ pub fn Quiz.awaits(self, player: PlayerId) -> Bool {
 }
 
 fn Quiz.can_start(self) -> Bool {
-  @roster.connected_count() >= players_to_start and @has_business() and @roster.are_most_ready()
+  @roster.has_enough_for(:start) and @has_business() and @roster.are_most_ready()
 }
 
-// A question or a vote needs someone besides its author, and the last call doesn't.
-pub fn Quiz.players_to_go_on(self) -> Int {
-  if @has_business() { 2 } else { 1 }
+// What the quiz goes on to, once it has started.
+pub fn Quiz.next_stage(self) -> Stage {
+  if @has_business() { :question_or_vote } else { :last_call }
 }
 
-fn Quiz.can_go_on(self) -> Bool { @roster.connected_count() >= @players_to_go_on() }
+fn Quiz.can_go_on(self) -> Bool { @roster.has_enough_for(@next_stage()) }
 
 fn Quiz.can_resume(self, moment: MonotonicTime) -> Bool {
   @can_go_on()

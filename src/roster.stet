@@ -1,4 +1,4 @@
-// Who is playing, and which of them the quiz expects.
+// Who is playing, which of them the quiz expects, and how many it takes to go on.
 import unicode
 import ./limits
 import ./refusal { Refusal }
@@ -109,20 +109,13 @@ pub fn Roster.begin_phase(edit self) {
 // drops before the start is expected only if they've been counted in. So the start gives up on the
 // others, and after that presence says it all.
 
-// The room is short unless more than half of the expected players are connected. So are two who are
-// waiting for a third, since their questions would have no pair to tell apart.
-pub fn Roster.is_short(self) -> Bool {
-  cut_off_count = @players.count(player => player.presence is :dropped | :missing)
-  @connected_count() <= cut_off_count or (@connected_count() == 2 and cut_off_count > 0)
-}
-
-pub fn Roster.expected_count(self) -> Size {
-  @players.count(player => player.presence is not :away)
-}
-
 // Those who are expected, and aren't connected.
 pub fn Roster.cut_off(self) -> List<PlayerId> {
   @everyone().filter(player => @players[player].presence is :dropped | :missing)
+}
+
+fn Roster.cut_off_count(self) -> Size {
+  @players.count(player => player.presence is :dropped | :missing)
 }
 
 pub fn Roster.count_in_connected(edit self) {
@@ -169,4 +162,46 @@ pub fn Roster.give_up_on_cut_off(edit self) {
   for edit player in @players {
     if player.presence is not :here { player.presence = :away }
   }
+}
+
+// ## How many it takes
+
+const players_to_score = 3  // an author, and a pair to tell apart
+
+// How many have to be connected for each stage of the quiz to begin.
+pub table Stage    | fewest: Size {
+  start            | players_to_score
+  question_or_vote | 2  // its author, and someone else
+  last_call        | 1
+}
+
+pub fn Roster.has_enough_for(self, stage: Stage) -> Bool { @connected_count() >= stage.fewest }
+
+// A stage also waits while the room is *short*, which it is unless more than half of the expected
+// players are connected.
+pub fn Roster.is_short(self) -> Bool {
+  if @needs_everyone() { @cut_off_count() > 0 } else { @connected_count() <= @cut_off_count() }
+}
+
+// When just three are expected, most of them won't do, since two have no pair to tell apart.
+fn Roster.needs_everyone(self) -> Bool { @connected_count() + @cut_off_count() == players_to_score }
+
+// What it takes to go on, for telling the players. `fewest` is needed besides most of the room.
+pub data Quorum { fewest: Size, shortfall: Shortfall? }
+
+// Who a short room is waiting for. `fewest_without_them` is set if it takes a smaller number to go
+// on without them, and even that many aren't connected.
+pub data Shortfall { missing: List<PlayerId>, fewest_without_them: Size? }
+
+pub fn Roster.quorum_for(self, stage: Stage) -> Quorum {
+  fewest = if @needs_everyone() { players_to_score } else { stage.fewest }
+  if not @is_short() { return Quorum { fewest, shortfall: none } }
+
+  fewest_without_them = if stage.fewest < fewest and not @has_enough_for(stage) {
+    stage.fewest
+  } else {
+    none
+  }
+
+  Quorum { fewest, shortfall: Shortfall { missing: @cut_off(), fewest_without_them } }
 }

@@ -3,7 +3,7 @@ import ./question { letter, Question }
 import ./quiz { Event, Pause, Quiz }
 import ./recap { Entry, Recap }
 import ./reports { indented_table, Laps, names }
-import ./roster { PlayerId, Roster }
+import ./roster { PlayerId, Roster, Stage }
 import ./round { Round }
 import ./vote { Dispute, Tally }
 
@@ -130,9 +130,8 @@ pub fn look(game: Quiz, now: MonotonicTime) -> Text {
 
 pub fn situation(game: Quiz, now: MonotonicTime) -> Text {
   match game.phase {
-    :lobby =>
-      "We start once {quiz.players_to_start} or more are here, there's a question, and most "
-        + "have typed: ready"
+    :lobby => "We start once {Stage.start.fewest} or more are here, there's a question, and most "
+      + "have typed: ready"
     :countdown =>
       "Most of the room is ready. We start in {time_left(game, now)}, or when all type: ready"
     :asking(open) => {
@@ -161,18 +160,14 @@ fn reason_for(pause: Pause) -> Text {
 }
 
 fn how_to_resume(game: Quiz, now: MonotonicTime) -> Text {
-  // Two are most of three, but would be a short room.
-  fewest = game.players_to_go_on()
-  needs_all_three = game.roster.expected_count() == 3
-  needed = if needs_all_three { 3 } else { fewest }
-  terms = "We go on once most of the players are here (at least {needed}), and most of those have "
-    + "typed: ready"
-  if not game.roster.is_short() { return terms }
+  quorum = game.roster.quorum_for(game.next_stage())
+  terms = "We go on once most of the players are here (at least {quorum.fewest}), and most of "
+    + "those have typed: ready"
+  shortfall = quorum.shortfall else return terms
 
-  missing = names(game.roster, game.roster.cut_off())
+  missing = names(game.roster, shortfall.missing)
   when = if game.is_past_deadline(now) { "now" } else { "in {time_left(game, now)}" }
-  is_alone = needs_all_three and game.roster.connected_count() < fewest
-  proviso = if is_alone { ", if at least {fewest} are here" } else { "" }
+  proviso = shortfall.fewest_without_them.map(fewest => ", if at least {fewest} are here") else ""
   "{terms}\nMissing: {missing}. The rest can go on without them {when}{proviso}."
 }
 
