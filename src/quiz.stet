@@ -624,8 +624,10 @@ fn Quiz.pause_deadline(self, now: MonotonicTime) -> MonotonicTime? {
   now + @time_limit * time_limits_to_come_back
 }
 
+// Opens whatever is due, or pauses if too few are there for it.
 fn Quiz.take_up_business(edit self, now: MonotonicTime) -> Event {
   proved require @phase is not :asking(_)
+  proved require if @phase is :paused(_) { @can_go_on() }
 
   // What becomes of the roster.
   claim @roster.players.size == old @roster.players.size
@@ -655,23 +657,38 @@ fn Quiz.take_up_business(edit self, now: MonotonicTime) -> Event {
 
   claim @phase is :paused(:too_few) | :asking(_) | :voting(_) | :last_call
 
-  if @phase is :lobby | :countdown { @roster.give_up_on_uncounted() }
-  if @phase is :paused(_) and @roster.is_short() {
-    @roster.give_up_on_cut_off()
-  } else if @roster.is_short() or not @can_go_on() {
-    return @pause(:too_few, now)
-  }
+  @give_up_on_absent_players()
+  if @roster.is_short() or not @can_go_on() { return @pause(:too_few, now) }
 
   deadline = now + @time_limit
-  if @phase is :paused(:no_answers(held)) {
-    @begin(:asking(held), deadline)
-    return :question_opened
-  }
+  @reopen_held_business(deadline) else @open_new_business(deadline)
+}
 
-  if @phase is :paused(:no_ballots(held)) {
-    @begin(:voting(Vote(held)), deadline)
-    return :vote_opened
+// The quiz starts without those whom it never counted in. A pause that ends while the room is still
+// short has waited long enough, so the quiz resumes without those who are cut off.
+fn Quiz.give_up_on_absent_players(edit self) {
+  if @phase is :lobby | :countdown { @roster.give_up_on_uncounted() }
+  if @phase is :paused(_) and @roster.is_short() { @roster.give_up_on_cut_off() }
+}
+
+// Returns none if no question or vote is held.
+fn Quiz.reopen_held_business(edit self, deadline: MonotonicTime) -> Event? {
+  match @phase {
+    :paused(:no_answers(held)) => {
+      @begin(:asking(held), deadline)
+      :question_opened
+    }
+    :paused(:no_ballots(held)) => {
+      @begin(:voting(Vote(held)), deadline)
+      :vote_opened
+    }
+    else => none
   }
+}
+
+// A vote comes before the next question, and the last call when there's neither.
+fn Quiz.open_new_business(edit self, deadline: MonotonicTime) -> Event {
+  proved require @phase is not :asking(_) | :paused(:no_answers(_))
 
   if not @waiting_disputes.is_empty() {
     open = Vote(@waiting_disputes.remove(0))
