@@ -32,7 +32,7 @@ pub fn carry_out(edit game: Quiz, sender: PlayerId, command: Command, now: Monot
   }
 
   claim every player: PlayerId {
-    game.deck.turns_taken(player) == (old game).deck.turns_taken(player)
+    game.deck.asked_count(player) == (old game).deck.asked_count(player)
   }
 
   // **What's dealt stays dealt.** No command adds a question to the lap, or takes one out of it.

@@ -8,11 +8,12 @@ import ./roster { PlayerId }
 pub type Allowance = Int where 1 <= it <= limits.max_questions_each
 pub type LapSize = Int where 1 <= it <= limits.max_lap_size
 
-// The first `dealt_count` of the unasked questions are in this lap.
-data Hand { unasked: List<Frozen<Question>> = [], dealt_count: Size = 0, turns_taken: Size = 0 }
+// The first `dealt_count` of the unasked questions are in this lap. `asked_count` is how many have
+// been drawn, which decides both whose turn it is and how the rest are numbered.
+data Hand { unasked: List<Frozen<Question>> = [], dealt_count: Size = 0, asked_count: Size = 0 }
 
 // All that the room may know about a hand.
-data Outline { author: PlayerId, unasked_count: Size, dealt_count: Size, turns_taken: Size }
+data Outline { author: PlayerId, unasked_count: Size, dealt_count: Size, asked_count: Size }
 
 pub type Deck {
   pub readonly allowance: Allowance,
@@ -42,11 +43,15 @@ pub spec fn Deck.dealt(self, author: PlayerId) -> [Frozen<Question>] {
   @unasked(author)[..@dealt_count(author)]
 }
 
-pub fn Deck.turns_taken(self, author: PlayerId) -> Size { @hands.get(author)?.turns_taken else 0 }
+pub fn Deck.asked_count(self, author: PlayerId) -> Size { @hands.get(author)?.asked_count else 0 }
+
+// An author's questions are numbered from 1, including those that have been asked. This is the
+// number that `mine` and `drop` give their first unasked one.
+pub fn Deck.first_number(self, author: PlayerId) -> Int { @asked_count(author) + 1 }
 
 // Where the question with this number is among the author's unasked ones, if it's there at all.
 pub spec fn Deck.place_of(self, author: PlayerId, number: Int) -> Int {
-  number - @turns_taken(author) - 1
+  number - @asked_count(author) - 1
 }
 
 // The question that `mine` lists with this number.
@@ -66,7 +71,7 @@ pub spec fn Deck.looks_like(self, other: Deck) -> Bool {
       match (@hands.get(author), other.hands.get(author)) {
         (some(hand), some(twin)) => hand.unasked.size == twin.unasked.size
           and hand.dealt_count == twin.dealt_count
-          and hand.turns_taken == twin.turns_taken
+          and hand.asked_count == twin.asked_count
         (none, none) => true
         else => false
       }
@@ -78,7 +83,7 @@ fn Deck.outlines(self) -> List<Outline> {
     author,
     unasked_count: hand.unasked.size,
     dealt_count: hand.dealt_count,
-    turns_taken: hand.turns_taken,
+    asked_count: hand.asked_count,
   })
 }
 
@@ -105,20 +110,18 @@ pub proof fn outlines_are_public(pile: Deck, twin: Deck) {
 // Returns how many more the author may add.
 pub fn Deck.add(edit self, author: PlayerId, take written: Question) -> ignorable Int {
   edit hand = @hands.get_or_insert(author, Hand {})
-  room_left = @allowance - hand.turns_taken - hand.unasked.size
+  room_left = @allowance - hand.asked_count - hand.unasked.size
   if room_left <= 0 { fail Refusal.allowance_used }
   hand.unasked.push(Frozen.of(written))
   room_left - 1
 }
 
-// `number` counts the author's questions from 1, including those that have been asked.
 pub fn Deck.withdraw(edit self, author: PlayerId, number: Int) {
+  first = @first_number(author)
   edit hand = @hands.get(author) else fail Refusal.not_in_hand
-  if not hand.turns_taken < number <= hand.turns_taken + hand.unasked.size {
-    fail Refusal.not_in_hand
-  }
+  if not first <= number < first + hand.unasked.size { fail Refusal.not_in_hand }
 
-  at = number - hand.turns_taken - 1
+  at = number - first
   if at < hand.dealt_count { fail Refusal.already_dealt }
   _ = hand.unasked.remove(at)
 }
@@ -130,8 +133,8 @@ fn next_author(outlines: [Outline], edit rng: random.Rng) -> PlayerId? {
   is_mid_lap = outlines.any(hand => hand.dealt_count > 0)
   waiting =
     outlines.filter(hand => if is_mid_lap { hand.dealt_count > 0 } else { hand.unasked_count > 0 })
-  fewest = try waiting.map(hand => hand.turns_taken).min()
-  drawn = rng.choice(waiting.filter(hand => hand.turns_taken == fewest))
+  fewest = try waiting.map(hand => hand.asked_count).min()
+  drawn = rng.choice(waiting.filter(hand => hand.asked_count == fewest))
     else panic("someone has had the fewest turns")
   drawn.author
 }
@@ -156,20 +159,20 @@ pub fn Deck.draw(edit self) -> (PlayerId, Question)? {
   claim @hands.keys() == (old @hands).keys()
   claim @lap == old @lap + Int(result is not none and (old self).dealt_size() == 0)
   claim every player: PlayerId {
-    @turns_taken(player)
-      == (old self).turns_taken(player) + Int(result is some((drawn, _)) and drawn == player)
+    @asked_count(player)
+      == (old self).asked_count(player) + Int(result is some((drawn, _)) and drawn == player)
   }
 
   // **Numbers don't move.** A draw takes one question away, and the rest keep their numbers.
   claim every player: PlayerId, number: Int {
-    is_drawn = result is some((drawn, _)) and drawn == player and number == @turns_taken(player)
+    is_drawn = result is some((drawn, _)) and drawn == player and number == @asked_count(player)
     @numbered(player, number) == if is_drawn { none } else { (old self).numbered(player, number) }
   }
 
   author = try next_author(@outlines(), edit @rng)
   if @dealt_size() == 0 { @begin_lap() }
   edit hand = @hands.get(author) else panic("a waiting author has a hand")
-  hand.turns_taken += 1
+  hand.asked_count += 1
   if @lap_size is not none { hand.dealt_count -= 1 }
   (author, hand.unasked.remove(0).value)
 }
@@ -191,7 +194,7 @@ pub proof fn draws_are_public(pile: Deck, twin: Deck) {
   prove pile.dealt_size() == twin.dealt_size()
   if pile.after_draw() returns one and twin.after_draw() returns other {
     prove one.0 == other.0
-    prove every author: PlayerId { one.1.turns_taken(author) == other.1.turns_taken(author) }
+    prove every author: PlayerId { one.1.asked_count(author) == other.1.asked_count(author) }
     prove one.1.lap == other.1.lap
     prove one.1.hands.keys() == other.1.hands.keys()
     prove every author: PlayerId { one.1.hands.has(author) == other.1.hands.has(author) }

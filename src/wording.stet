@@ -88,7 +88,7 @@ fn player_table(roster: Roster, unasked_counts: [Int], awaited: [PlayerId]) -> T
 }
 
 pub fn hand(game: Quiz, author: PlayerId) -> Text {
-  first_number = game.deck.turns_taken(author) + 1
+  first_number = game.deck.first_number(author)
   question_list(game.deck.unasked(author), first_number, game.deck.dealt_count(author))
 }
 
