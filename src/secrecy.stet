@@ -83,7 +83,6 @@ pub fn announcements_keep_secrets(
   proof counts_are_public(game, twin)
   proof deal_is_public(game, twin)
   wording.event(game, event, now) == wording.event(twin, event, now)
-    and wording.situation(game, now) == wording.situation(twin, now)
     and wording.welcome(game, name, key) == wording.welcome(twin, name, key)
     and wording.look(game, now) == wording.look(twin, now)
     and wording.catch_up(game.roster, recap.of(game, player))

@@ -128,7 +128,7 @@ pub fn look(game: Quiz, now: MonotonicTime) -> Text {
   "It's lap {game.deck.lap}, with {left} not closed.\n{situation(game, now)}"
 }
 
-pub fn situation(game: Quiz, now: MonotonicTime) -> Text {
+fn situation(game: Quiz, now: MonotonicTime) -> Text {
   match game.phase {
     :lobby => "We start once {Stage.start.fewest} or more are here, there's a question, and most "
       + "have typed: ready"
