@@ -1,4 +1,4 @@
-// The steps behind history.stet's claims about shares.
+// The steps behind the claims about shares in history.stet and history_theorems.stet.
 part of history
 
 proof fn counted_sum<T: Exact>(items: [T], is_paid: fn(T) -> Bool, amount: Int, pay: fn(T) -> Int) {
