@@ -88,44 +88,39 @@ test "the tree shows who went each way" {
     """
 }
 
-fn sheet_of(rows: [Row]) -> Sheet {
-  var sheet = Sheet { names: club().players.map(player => player.name) }
-  for at, row in rows {
-    number = at + 1
-    var asked = Asked { number, author: row.author, text: "Question {number}?", right_choice: 0 }
-    for player, mark in row.marks {
-      if player != row.author and mark is not :silent { asked.picks[player] = Int(mark is :wrong) }
-    }
+// The same questions and answers, written down for the pencil. With laps, the last is still open.
+fn sheet_of(laps: [List<Row>], has_laps: Bool) -> Sheet {
+  var sheet = Sheet { names: club().players.map(player => player.name), has_laps }
+  if has_laps { sheet.open_lap = laps.size }
+  for at, rows in laps {
+    for row in rows {
+      number = sheet.questions.size + 1
+      var asked = Asked { number, author: row.author, text: "Question {number}?", right_choice: 0 }
+      if has_laps { asked.lap = at + 1 }
+      for player, mark in row.marks {
+        if player != row.author and mark is not :silent {
+          asked.picks[player] = Int(mark is :wrong)
+        }
+      }
 
-    sheet.questions.push(asked)
+      sheet.questions.push(asked)
+    }
   }
 
   sheet
 }
 
-test "every report is the one that a pencil gives" (rows: List<Row>) {
-  (past, sheet) = (generated_history(rows), sheet_of(rows))
-  expect unpadded(standings(club(), past, :off)) == sheet.standings()
-  expect prize(club(), past) == sheet.prize()
-  expect look_alikes(club(), past) == sheet.look_alikes()
-  expect knowledge_tree(club(), past) == sheet.tree()
-  for at in 0..rows.size { expect payout(club(), past, at, :off) == sheet.payout(at) }
-}
-
-test "with laps too, every report is the one that a pencil gives" (laps: List<List<Row>>) {
-  past = generated_laps(laps)
-  var sheet = sheet_of(laps.flat_map(rows => copy rows)), next = 0
-  for at, rows in laps {
-    for edit asked in sheet.questions[next..next + rows.size] { asked.lap = at + 1 }
-    next += rows.size
-  }
-
-  (sheet.has_laps, sheet.open_lap) = (true, laps.size)
-  expect unpadded(standings(club(), past, :during(laps.size))) == sheet.standings()
-  expect prize(club(), past) == sheet.prize()
-  expect look_alikes(club(), past) == sheet.look_alikes()
-  expect knowledge_tree(club(), past) == sheet.tree()
-  for at in 0..next {
-    expect payout(club(), past, at, :during(laps.size)) == sheet.payout(at)
+test "with laps or without, every report is the one that a pencil gives" (laps: List<List<Row>>) {
+  rows = laps.flat_map(lap => copy lap)
+  for (past, mode) in [
+    (generated_history(rows), Laps.off),
+    (generated_laps(laps), Laps.during(laps.size)),
+  ] {
+    sheet = sheet_of(laps, has_laps: mode is not :off)
+    expect unpadded(standings(club(), past, mode)) == sheet.standings()
+    expect prize(club(), past) == sheet.prize()
+    expect look_alikes(club(), past) == sheet.look_alikes()
+    expect knowledge_tree(club(), past) == sheet.tree()
+    for at in 0..rows.size { expect payout(club(), past, at, mode) == sheet.payout(at) }
   }
 }
