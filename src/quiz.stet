@@ -3,8 +3,9 @@
 //
 // This file has the state of a quiz, and what players do to it. Its parts have the rest:
 // - quiz_advance.stet moves it from one phase to the next.
+// - quiz_rules.stet states what each such move is proved to do.
 // - quiz_terms.stet defines the words that claims use.
-part quiz_advance, quiz_terms
+part quiz_advance, quiz_rules, quiz_terms
 
 import ./deck { Allowance, Deck, LapSize }
 import ./history { History }

@@ -8,228 +8,51 @@ const interval_length = 10s
 
 // Moves to the next phase if this one is over. Call it until it returns none, after anything that a
 // player does and at the deadline. Time limits start from `now`, but run out by `heard_until`, the
-// time up to which the players' lines are known to have been read.
+// time up to which every connection has been heard (hearing.stet).
 pub fn Quiz.advance(edit self, now: MonotonicTime, heard_until: MonotonicTime) -> Event? {
-  // **What changes the scores.** A question joins the history as it closes, with the answers that
-  // it had, and leaves only when most of the voters on that very question want it struck.
-  claim match (old @phase, result) {
-    (:asking(open), some(_)) if not is_blank(open) =>
-      @history.rounds == old @history.rounds + [Frozen.of(open)]
-    (:voting(open), some(_)) if most_want_it_struck(open, (old @roster).in_room()) =>
-      @history.rounds
-        == (old @history.rounds).filter(played => played.number != open.dispute.disputed.number)
-    else => @history == old @history
-  }
+  // Questions and scores. quiz_rules.stet defines each of these rules, under the same headings.
+  claim only_results_change_history(old self, self, result)
+  claim no_question_is_lost(old self, self, result)
+  claim only_a_draw_changes_the_deck(old self, self)
+  claim votes_come_first(old self, self)
+  claim lap_begins_when_due(old self, self, result)
+  claim lap_includes_every_author(old self, self)
+  claim nothing_changes_unannounced(old self, self, result)
 
-  // **No question is lost.** One leaves its author's hand only to be asked, whole and in their
-  // name.
-  claim every player: PlayerId {
-    (old @deck).unasked(player)
-      == if result is not none
-          and old @phase is not :paused(:no_answers(_))
-          and @phase is :asking(open)
-          and open.author == player {
-            [Frozen.of(open.question)] + @deck.unasked(player)
-          } else {
-            @deck.unasked(player)
-          }
-  }
+  // Silence
+  claim business_opens_blank(self, result)
+  claim silence_decides_nothing(old self, self, result)
+  claim silent_business_is_held(old self, self, result)
 
-  // **Dealing.** A lap begins just when a new question opens with no dealt one left, and so never
-  // ahead of a vote. It takes the first few questions of every author, and each leaves it only to
-  // be asked.
-  spec was_dealt_out = (old @deck).dealt_size() == 0
-  claim if new_author(old self, self) is not none { (old @waiting_disputes).is_empty() }
-  claim @deck.lap == old @deck.lap + Int(new_author(old self, self) is not none and was_dealt_out)
-  claim (result == :lap_dealt) == (@deck.lap > old @deck.lap and @deck.lap_size is not none)
-  claim if @deck.lap_size is some(lap_size) {
-    every player: PlayerId {
-      @deck.dealt_count(player) + Int(new_author(old self, self) == player)
-        == if @deck.lap > old @deck.lap {
-          min(lap_size, (old @deck).unasked(player).size)
-        } else {
-          (old @deck).dealt_count(player)
-        }
-    }
-  }
+  // Time
+  claim time_limit_is_given_in_full(old self, self, result, now)
+  claim nobody_is_cut_short(old self, result, heard_until)
+  claim interval_follows_each_result(old self, self, result, now)
+  claim interval_ends_when_due(old self, result, heard_until)
 
-  // The deck changes only by a draw for a new question.
-  claim if new_author(old self, self) is some(author) {
-    (old @deck).after_draw() returns _
-      and (old @deck).after_draw().0 == author
-      and identical((old @deck).after_draw().1, @deck)
-      and @asked_count == old @asked_count + 1
-  } else {
-    identical(@deck, old @deck) and @asked_count == old @asked_count
-  }
+  // Who is expected
+  claim same_players_are_connected(old self, self)
+  claim phase_begins_afresh(old self, self, result)
+  claim countdown_counts_players_in(old self, self)
+  claim gives_up_only_at_start_or_resumption(old self, self, result)
 
-  // Moving on never answers or votes for anyone: each question and each vote opens blank.
-  claim if result is not none { has_nobody_acted(self) }
+  // How many it takes
+  claim business_needs_two(old self, self, result)
+  claim no_question_is_thrown_away(old self, self, result, heard_until)
+  claim nobody_is_left_behind(old self, self, result, heard_until)
 
-  // If nothing is announced, nothing has changed but who is counted in, and the deadline of a pause
-  // or a last call.
-  claim if result is none {
-    identical(self, Quiz { ..old self, deadline: @deadline, roster: @roster })
-      and (@phase is :paused(_) | :last_call or @deadline == old @deadline)
-  }
+  // Pauses
+  claim pause_begins_when_due(old self, self, result)
+  claim pause_begins_with_nobody_ready(self, result)
+  claim missing_get_five_time_limits(old self, self, now)
+  claim pause_ends_when_due(old self, result, heard_until)
+  claim play_follows_a_pause(old self, self, result)
 
-  // **Silence decides nothing.** Until somebody has answered or voted, no result or verdict is
-  // given, and no score changes.
-  claim if has_nobody_acted(old self) {
-    result is not some(:question_closed | :vote_closed(_, _)) and @history == old @history
-  }
-
-  // The question or the vote is held instead, and it's the next to be put, at no cost to anyone.
-  claim if result is not none {
-    match old @phase {
-      :asking(_) | :voting(_) if has_nobody_acted(old self) => is_held_in(self, old self)
-      :paused(:no_answers(_) | :no_ballots(_)) => is_held_in(old self, self)
-      else => @phase is not :paused(:no_answers(_) | :no_ballots(_))
-    }
-  }
-
-  // **Nobody is cut short.** A question or a vote is closed or held just when its time is up, or
-  // all who are in the room have acted, but for its author.
-  claim if old @phase is :asking(_) | :voting(_) {
-    (result is not none) == (has_run_out(old self, heard_until) or have_all_acted(old self))
-  }
-
-  // **A late line lands on nothing.** After each result, nothing opens for ten seconds, or until
-  // all who are in the room are ready.
-  claim if not has_nobody_acted(old self) and result is not none {
-    @phase is :interval
-      and @deadline == now + 10s
-      and every player in @roster.players { not player.is_ready }
-  }
-
-  claim if old @phase is :interval {
-    (result is not none) == (has_run_out(old self, heard_until) or is_room_ready(old @roster))
-  }
-
-  // **The time limit** is given in full to each question and vote, and to the last call.
-  claim if result is not none and @phase is :countdown | :asking(_) | :voting(_) | :last_call {
-    @deadline == now + old @time_limit
-  }
-
-  // Nothing is put to fewer than two, and nobody who's connected stops being waited for.
-  claim if result is not none and @phase is :asking(_) | :voting(_) { head_count(old @roster) >= 2 }
-
-  claim @roster.players.size == old @roster.players.size
-  claim every id, player in @roster.players {
-    (player.presence is :here) == ((old @roster).players[id].presence is :here)
-  }
-
-  // From the start on, each phase begins with nobody ready, and no wait for those who had dropped.
-  claim if result is none | some(:countdown_began | :countdown_stopped) {
-    every id, player in @roster.players {
-      player == Player { ..(old @roster).players[id], is_counted_in: player.is_counted_in }
-    }
-  } else {
-    every player in @roster.players { not player.is_ready and player.presence is not :dropped }
-  }
-
-  // **Nobody is left behind.** Nothing opens and the quiz doesn't end while the room is short,
-  // unless the missing have had five time limits to come back.
-  spec was_short = is_room_short(old @roster)
-  claim if result is not none and @phase is :asking(_) | :voting(_) | :last_call | :finished {
-    match old @phase {
-      :lobby | :countdown => not is_room_short(@roster)
-      :paused(_) => not was_short or has_run_out(old self, heard_until)
-      else => not was_short
-    }
-  }
-
-  // **No question is thrown away.** It takes an author and a pair to score. So nothing is put to
-  // fewer than three while anyone is expected back, or before those five time limits are up.
-  claim if result is not none
-      and @phase is :asking(_) | :voting(_)
-      and head_count(old @roster) < 3 {
-    every player in (old @roster).players { player.presence is :here | :away }
-      or (old @phase is :paused(_) and has_run_out(old self, heard_until))
-  }
-
-  // Those five start when the room is found short during the pause, and any break cancels them.
-  claim if @phase is :paused(_) {
-    if not is_room_short(@roster) {
-      @deadline is none
-    } else if old @phase is :paused(_) and old @deadline is some(running) {
-      @deadline == running
-    } else {
-      @deadline == now + (old @time_limit) * 5
-    }
-  }
-
-  claim if result is not none and @phase is :paused(_) {
-    every player in @roster.players { not player.is_ready }
-  }
-
-  // Until the start, a player is counted in just when they're connected during a countdown.
-  claim if @phase is :lobby | :countdown {
-    every id, player in (old @roster).players {
-      @roster.players[id].is_counted_in
-        == (player.is_counted_in
-          or (player.presence is :here and (old @phase is :countdown or @phase is :countdown)))
-    }
-  }
-
-  // The room stops expecting a player just when it starts without having counted them in, or
-  // resumes while it's short.
-  claim every id, player in (old @roster).players {
-    (@roster.players[id].presence is :away) == match (player.presence, old @phase) {
-      (:here, _) => false
-      (:away, _) => true
-      (_, :lobby | :countdown) => @phase is not :lobby | :countdown and not player.is_counted_in
-      (_, :paused(_)) => result is not none and was_short
-      else => false
-    }
-  }
-
-  // **A pause** begins just when nobody has acted, or too few are connected for what's due. It ends
-  // as soon as enough are connected, and most of those are ready.
-  claim if result is not none {
-    (@phase is :paused(_)) == match old @phase {
-      :lobby | :countdown => @phase is not :lobby | :countdown and is_room_short(@roster)
-      :asking(_) | :voting(_) => has_nobody_acted(old self)
-      :interval | :last_call =>
-        was_short or (has_more_to_put(old self) and head_count(old @roster) < 2)
-      else => false
-    }
-  }
-
-  claim if old @phase is :paused(_) {
-    (result is not none)
-      == ((not was_short or has_run_out(old self, heard_until))
-        and head_count(old @roster) >= (if has_more_to_put(old self) { 2 } else { 1 })
-        and 2 * (old @roster).players.count(player => player.presence is :here and player.is_ready)
-          > head_count(old @roster))
-  }
-
-  claim if old @phase is :paused(_) and result is not none {
-    @phase is :asking(_) | :voting(_) | :last_call
-  }
-
-  // A last call lasts until there's something more to put, or all lines have been read up to its
-  // deadline. That moves only if all are ready, and then to now.
-  spec is_cut_short = is_room_ready(old @roster) and not has_run_out(old self, now)
-  spec is_call_over = if is_cut_short {
-    heard_until >= now
-  } else {
-    has_run_out(old self, heard_until)
-  }
-
-  claim if old @phase is :last_call {
-    (result is not none) == (is_call_over or has_more_to_put(old self))
-      and (result is not none or @deadline == if is_cut_short { now } else { old @deadline })
-  }
-
-  // **The end** comes just when a last call is over, with nothing left to ask or vote on, and a
-  // room that isn't short.
-  claim if result is not none and @phase is :finished { @deadline is none }
-  claim (@phase is :finished) == match old @phase {
-    :finished => true
-    :last_call => not has_more_to_put(old self) and not was_short and is_call_over
-    else => false
-  }
+  // The last call, and the end
+  claim last_call_ends_when_due(old self, result, now, heard_until)
+  claim only_ready_shortens_last_call(old self, self, result, now)
+  claim quiz_ends_when_due(old self, self, now, heard_until)
+  claim end_clears_the_deadline(self, result)
 
   if @is_next_due(heard_until) { return @take_up_business(now) }
 

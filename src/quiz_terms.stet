@@ -82,7 +82,16 @@ spec fn new_author(before: Quiz, after: Quiz) -> PlayerId? {
   if after.phase is :asking(open) { open.author } else { none }
 }
 
+// A question or a vote has just opened, whether it's new or was held.
+spec fn opens_business(after: Quiz, event: Event?) -> Bool {
+  event is not none and after.phase is :asking(_) | :voting(_)
+}
+
 // ## The room and the clock
+
+spec fn is_nobody_ready(room: Roster) -> Bool {
+  every player in room.players { not player.is_ready }
+}
 
 spec fn is_room_ready(room: Roster) -> Bool {
   any player in room.players { player.presence is :here }
@@ -91,6 +100,15 @@ spec fn is_room_ready(room: Roster) -> Bool {
 
 spec fn has_run_out(game: Quiz, heard_until: MonotonicTime) -> Bool {
   game.deadline is some(deadline) and heard_until >= deadline
+}
+
+spec fn is_ready_early(game: Quiz, now: MonotonicTime) -> Bool {
+  is_room_ready(game.roster) and not has_run_out(game, now)
+}
+
+// Every connection has been heard up to the deadline, or up to now if all are ready before that.
+spec fn is_last_call_over(game: Quiz, now: MonotonicTime, heard_until: MonotonicTime) -> Bool {
+  if is_ready_early(game, now) { heard_until >= now } else { has_run_out(game, heard_until) }
 }
 
 spec fn head_count(room: Roster) -> Int { room.players.count(player => player.presence is :here) }
