@@ -163,6 +163,16 @@ pub fn Deck.draw(edit self) -> (PlayerId, Question)? {
       == (old self).asked_count(player) + Int(result is some((drawn, _)) and drawn == player)
   }
 
+  // The drawn question is the first of its author's, and no other leaves a hand.
+  claim every player: PlayerId {
+    (old self).unasked(player)
+      == if result is some((author, drawn)) and author == player {
+        [Frozen.of(drawn)] + @unasked(player)
+      } else {
+        @unasked(player)
+      }
+  }
+
   // **Numbers don't move.** A draw takes one question away, and the rest keep their numbers.
   claim every player: PlayerId, number: Int {
     is_drawn = result is some((drawn, _)) and drawn == player and number == @asked_count(player)
